@@ -1,1 +1,15 @@
 // A power flow solver for a training simulator. C calls each `export fn` here.
+
+import ./src/network { Invalid, Network }
+
+// The live grid: the network, with its switches and taps as they now stand.
+pub type Grid { network: Network }
+
+// Makes a grid from its own copy of the network.
+export fn Grid.new(network: Network) -> Grid fails Invalid {
+  network.validate()
+  Grid { network }
+}
+
+// Returns a copy of the network as it now stands, which `Grid.new` can restore.
+export fn Grid.snapshot(self) -> Network { @network }
