@@ -42,6 +42,12 @@ pub data Transformer {
   deadband: F64 = 0.0,
 }
 
+// The factor by which a branch raises the voltage, on the way from its `from` bus.
+pub fn Branch.boost(self) -> F64 {
+  transformer = @transformer else return 1.0
+  (1.0 + transformer.step * F64(transformer.position)) / transformer.ratio
+}
+
 pub data Generator {
   bus: Int,
   // It moves away from this to take its share of any imbalance.

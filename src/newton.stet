@@ -1,0 +1,166 @@
+// Newton's method for the AC power flow of one island, in polar form.
+//
+// No bus is the slack. Instead the island's total supply is one more unknown, and the caller says
+// how any total is spread over the buses. Bus 0 is only the reference for angles.
+
+import ./complex { Complex }
+import ./network { Network }
+import ./sparse { Block, Matrix, Pair }
+
+// The most that the buses' mismatches may add up to, in MW and MVAr.
+const tolerance = 1e-5
+
+// From a flat start it takes about 5, or 10 on the edge of voltage collapse.
+const max_iterations = 30
+
+// A step is shortened so that it changes no voltage by more than this fraction, and the angle
+// across no branch by more than this many radians. So a voltage always stays above 0.
+const max_voltage_step = 0.25
+const max_angle_step = 0.75
+
+const reference = 0
+
+// A branch's entry in the admittance matrix, which is the same in both directions.
+data Coupling { from: Int, to: Int, admittance: Complex }
+
+// Admittances are scaled by base_mva, so that power comes out in MW and MVAr.
+pub type Circuit { own_admittances: List<Complex>, couplings: List<Coupling>, jacobian: Matrix }
+
+// The unknowns. Angles are in radians.
+pub data State { magnitudes: List<F64>, angles: List<F64>, supply_mw: F64 }
+
+// What a bus's generators and loads put into the circuit at some total supply, and how that changes
+// with each further MW of the total.
+pub data Injection { power: Complex = Complex {}, slope: Complex = Complex {} }
+
+pub type Diverged {}
+
+// The island has to be connected, and have no open branches.
+pub fn Circuit.new(island: Network) -> Circuit {
+  var own_admittances = island.buses.map(bus => Complex { im: bus.shunt_mvar })
+  var couplings = List<Coupling>()
+  for branch in island.branches {
+    series = Complex { re: branch.resistance, im: branch.reactance }.inverse() * island.base_mva
+    own = series + Complex { im: branch.charging / 2.0 * island.base_mva }
+    boost = branch.boost()
+    own_admittances[branch.from] += own * (boost * boost)
+    own_admittances[branch.to] += own
+    couplings.push(Coupling { from: branch.from, to: branch.to, admittance: -series * boost })
+  }
+
+  jacobian = Matrix.new(island.buses.size, couplings.map(each => (each.from, each.to)))
+  Circuit { own_admittances, couplings, jacobian }
+}
+
+pub fn State.flat(bus_count: Size, supply_mw: F64) -> State {
+  State { magnitudes: List.filled(bus_count, 1.0), angles: List.filled(bus_count, 0.0), supply_mw }
+}
+
+// Moves `state` to where power balances at every bus. A bus that `is_held` keeps its voltage, with
+// whatever MVAr that takes. Returns the MVAr that each bus needs beyond its injection.
+pub fn Circuit.balance(
+  edit self,
+  edit state: State,
+  is_held: [Bool],
+  injections_at: fn(F64) -> List<Injection>,
+) -> List<F64> fails Diverged {
+  for _ in 0..max_iterations {
+    injections = injections_at(state.supply_mw)
+    drawn = @linearize(state, is_held)
+    mismatches = List.filled_by(drawn.size, bus => {
+      equations(injections[bus].power - drawn[bus], is_held[bus])
+    })
+
+    // A NaN makes the sum NaN, so it can't pass for a small error.
+    var error = 0.0
+    for mismatch in mismatches { error += mismatch.first.abs() + mismatch.second.abs() }
+    if not error.is_finite() { fail Diverged {} }
+    if error <= tolerance {
+      return List.filled_by(drawn.size, bus => drawn[bus].im - injections[bus].power.im)
+    }
+
+    slopes = List.filled_by(drawn.size, bus => equations(injections[bus].slope, is_held[bus]))
+    @advance(edit state, is_held, mismatches, slopes)
+  }
+
+  fail Diverged {}
+}
+
+// The parts of a bus's power that have to balance.
+fn equations(power: Complex, is_held: Bool) -> Pair {
+  Pair { first: power.re, second: if is_held { 0.0 } else { power.im } }
+}
+
+// Returns the power that the circuit draws from each bus, and fills in the Jacobian.
+//
+// A bus's two unknowns are its angle and the fraction by which its voltage changes. Where one is
+// fixed, its column stands for the power that's free instead: MW at the reference, or MVAr at a
+// held bus. So every block is 2x2, and the matrix has the shape of the grid.
+fn Circuit.linearize(edit self, state: State, is_held: [Bool]) -> List<Complex> {
+  voltages =
+    List.filled_by(is_held.size, bus => { Complex.polar(state.magnitudes[bus], state.angles[bus]) })
+
+  @jacobian.clear()
+  var drawn = List.filled(voltages.size, Complex {})
+  for coupling in @couplings {
+    for (near, far) in [(coupling.from, coupling.to), (coupling.to, coupling.from)] {
+      power = voltages[near] * (coupling.admittance * voltages[far]).conjugate()
+      drawn[near] += power
+      @jacobian.add(near, far, derivatives(-power, power, far, is_held[far]))
+    }
+  }
+
+  for bus, magnitude in state.magnitudes {
+    own = @own_admittances[bus].conjugate() * (magnitude * magnitude)
+    var block = derivatives(drawn[bus], drawn[bus] + own * 2.0, bus, is_held[bus])
+    if bus == reference { block.left.first = 1.0 }
+    if is_held[bus] { block.right.second = 1.0 }
+    @jacobian.add(bus, bus, block)
+    drawn[bus] += own
+  }
+
+  drawn
+}
+
+// The block for a power in which `turned` turns with a bus's angle, and `scaled` grows with its
+// voltage.
+fn derivatives(turned: Complex, scaled: Complex, bus: Int, is_held: Bool) -> Block {
+  Block {
+    left: if bus == reference { Pair {} } else { Pair { first: -turned.im, second: turned.re } },
+    right: if is_held { Pair {} } else { Pair { first: scaled.re, second: scaled.im } },
+  }
+}
+
+// Takes one step of Newton's method.
+fn Circuit.advance(
+  edit self,
+  edit state: State,
+  is_held: [Bool],
+  mismatches: [Pair],
+  slopes: [Pair],
+) {
+  @jacobian.factor()
+  var steps = @jacobian.solve(mismatches)
+
+  // Change the supply by just enough that the reference bus needs no free MW.
+  per_mw = @jacobian.solve(slopes)
+  extra_mw = -steps[reference].first / per_mw[reference].first
+  for bus, edit step in steps {
+    step += per_mw[bus] * extra_mw
+    if bus == reference { step.first = 0.0 }
+    if is_held[bus] { step.second = 0.0 }
+  }
+
+  var excess = 1.0
+  for step in steps { excess = max(excess, step.second.abs() / max_voltage_step) }
+  for coupling in @couplings {
+    across = steps[coupling.from].first - steps[coupling.to].first
+    excess = max(excess, across.abs() / max_angle_step)
+  }
+
+  state.supply_mw += extra_mw / excess
+  for bus, step in steps {
+    state.angles[bus] += step.first / excess
+    state.magnitudes[bus] *= 1.0 + step.second / excess
+  }
+}
