@@ -1,6 +1,8 @@
 // A power flow solver for a training simulator. C calls each `export fn` here.
 
+import ./src/flow
 import ./src/network { Invalid, Network }
+import ./src/solution { NoSolution, Solution }
 
 // The live grid: the network, with its switches and taps as they now stand.
 pub type Grid { network: Network }
@@ -13,3 +15,6 @@ export fn Grid.new(network: Network) -> Grid fails Invalid {
 
 // Returns a copy of the network as it now stands, which `Grid.new` can restore.
 export fn Grid.snapshot(self) -> Network { @network }
+
+// Works out the voltages and flows.
+export fn Grid.solve(self) -> Solution fails NoSolution { flow.solve(@network) }

@@ -32,3 +32,64 @@ pub fn feeder(mw: F64, mvar: F64) -> Network {
     loads: [Load { bus: 1, mw, mvar }],
   }
 }
+
+// The IEEE 14-bus test case, numbered from 0. As in its published solution, the generator at bus 0
+// takes up the losses and has no MVAr limits. The ratings are made up.
+pub fn ieee_14() -> Network {
+  var buses = List.filled(14, Bus { min_voltage: 0.9, max_voltage: 1.1 })
+  buses[8].shunt_mvar = 19.0
+
+  lines = [
+    (0, 1, 0.01938, 0.05917, 0.0528),
+    (0, 4, 0.05403, 0.22304, 0.0492),
+    (1, 2, 0.04699, 0.19797, 0.0438),
+    (1, 3, 0.05811, 0.17632, 0.034),
+    (1, 4, 0.05695, 0.17388, 0.0346),
+    (2, 3, 0.06701, 0.17103, 0.0128),
+    (3, 4, 0.01335, 0.04211, 0.0),
+    (5, 10, 0.09498, 0.1989, 0.0),
+    (5, 11, 0.12291, 0.25581, 0.0),
+    (5, 12, 0.06615, 0.13027, 0.0),
+    (6, 7, 0.0, 0.17615, 0.0),
+    (6, 8, 0.0, 0.11001, 0.0),
+    (8, 9, 0.03181, 0.0845, 0.0),
+    (8, 13, 0.12711, 0.27038, 0.0),
+    (9, 10, 0.08205, 0.19207, 0.0),
+    (11, 12, 0.22092, 0.19988, 0.0),
+    (12, 13, 0.17093, 0.34802, 0.0),
+  ].map(((from, to, resistance, reactance, charging)) => {
+    Branch { from, to, resistance, reactance, charging, rating_mva: 200.0 }
+  })
+
+  transformers = [(3, 6, 0.20912, 0.978), (3, 8, 0.55618, 0.969), (4, 5, 0.25202, 0.932)].map(
+    ((from, to, reactance, ratio)) => {
+      Branch { ..line(from, to, 0.0, reactance), transformer: Transformer { ratio } }
+    }
+  )
+
+  fixed = [
+    (1, 40.0, -40.0, 50.0, 1.045),
+    (2, 0.0, 0.0, 40.0, 1.01),
+    (5, 0.0, -6.0, 24.0, 1.07),
+    (7, 0.0, -6.0, 24.0, 1.09),
+  ].map(((bus, mw, min_mvar, max_mvar, target_voltage)) => {
+    Generator { bus, scheduled_mw: mw, min_mw: mw, max_mw: mw, min_mvar, max_mvar, target_voltage }
+  })
+
+  loads = [
+    (1, 21.7, 12.7),
+    (2, 94.2, 19.0),
+    (3, 47.8, -3.9),
+    (4, 7.6, 1.6),
+    (5, 11.2, 7.5),
+    (8, 29.5, 16.6),
+    (9, 9.0, 5.8),
+    (10, 3.5, 1.8),
+    (11, 6.1, 1.6),
+    (12, 13.5, 5.8),
+    (13, 14.9, 5.0),
+  ].map(((bus, mw, mvar)) => Load { bus, mw, mvar })
+
+  generators = [Generator { ..plant(0), target_voltage: 1.06 }].list() + fixed
+  Network { buses, branches: lines + transformers, generators, loads }
+}

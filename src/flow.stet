@@ -1,0 +1,77 @@
+// Solves a whole network with its taps where they are, one island at a time.
+//
+// It always starts from flat voltages, so the answer depends on the network alone, and not on the
+// order of the actions that led to it.
+
+import ./complex { Complex }
+import ./dispatch
+import ./island_flow
+import ./islands { Island }
+import ./network { Branch, Network }
+import ./solution { BranchResult, BusResult, GeneratorResult, NoSolution, Power, Solution }
+
+// The network has to be valid.
+pub fn solve(network: Network) -> Solution fails NoSolution {
+  var buses = List.filled(network.buses.size, BusResult {})
+  var served = List.filled(network.loads.size, Power {})
+  var generators = network.generators.map(generator => {
+    GeneratorResult { state: if generator.is_off { :off } else { :tripped } }
+  })
+
+  for number, island in islands.split(network) {
+    for bus in island.buses { buses[bus].island = number }
+    if dispatch.capacity_mw(island.network.generators) == 0.0 { continue }
+    flow = island_flow.solve(island.network) catch reason {
+      fail NoSolution { reason, bus: island.buses[0] }
+    }
+
+    for i, bus in island.buses {
+      (voltage, angle_degrees) = (flow.state.magnitudes[i], flow.state.angles[i].to_degrees())
+      buses[bus] = BusResult { island: number, is_live: true, voltage, angle_degrees }
+    }
+
+    for i, generator in island.generators { generators[generator] = flow.generators[i] }
+    for i, load in island.network.loads {
+      served[island.loads[i]] = Power { mw: load.mw, mvar: load.mvar } * flow.served
+    }
+  }
+
+  branches = network.branches.map(branch => branch_result(branch, buses, network.base_mva))
+  served_mw = served.sum(power => power.mw)
+  Solution {
+    generation_mw: generators.sum(generator => generator.output.mw),
+    served_mw,
+    loss_mw: branches.sum(branch => branch.at_from.mw + branch.at_to.mw),
+    unserved_mw: network.loads.sum(load => if load.is_off { 0.0 } else { load.mw }) - served_mw,
+    buses,
+    branches,
+    generators,
+    served,
+  }
+}
+
+// Works from the voltages as they're reported, and not from the solver's matrix, so that a mistake
+// in either shows as power that doesn't add up.
+fn branch_result(branch: Branch, buses: [BusResult], base_mva: F64) -> BranchResult {
+  if branch.is_open { return BranchResult {} }
+  (from, to) = (buses[branch.from], buses[branch.to])
+  if not from.is_live { return BranchResult {} }
+
+  // The ideal transformer is at the `from` end, and the impedance comes after it.
+  sending = Complex.polar(from.voltage * branch.boost(), from.angle_degrees.to_radians())
+  receiving = Complex.polar(to.voltage, to.angle_degrees.to_radians())
+  current =
+    (sending - receiving) * Complex { re: branch.resistance, im: branch.reactance }.inverse()
+  half_charging = Complex { im: branch.charging / 2.0 }
+  at_from = power_of(sending, current + sending * half_charging) * base_mva
+  at_to = power_of(receiving, receiving * half_charging - current) * base_mva
+  busier = max(mva(at_from) / from.voltage, mva(at_to) / to.voltage)
+  BranchResult { at_from, at_to, loading: busier / branch.rating_mva }
+}
+
+fn power_of(voltage: Complex, current: Complex) -> Power {
+  power = voltage * current.conjugate()
+  Power { mw: power.re, mvar: power.im }
+}
+
+fn mva(power: Power) -> F64 { power.mw.hypot(power.mvar) }

@@ -1,0 +1,59 @@
+// What the solver returns. Each list is in the order of the network's.
+
+pub data Power { mw: F64 = 0.0, mvar: F64 = 0.0 }
+pub Power is vector
+
+pub data BusResult {
+  // Buses that are connected to each other have the same number.
+  island: Int = 0,
+  // False if no running generator reaches it. Its voltage is then 0.
+  is_live: Bool = false,
+  voltage: F64 = 0.0,
+  // The first bus of each island is at 0.
+  angle_degrees: F64 = 0.0,
+}
+
+pub data BranchResult {
+  // What flows into the branch at each end. Their sum is what it loses.
+  at_from: Power = Power {},
+  at_to: Power = Power {},
+  // The current at its busier end, where 1.0 is its rating.
+  loading: F64 = 0.0,
+}
+
+pub type GeneratorState =
+  | off
+  // It's switched on, but can't run on its island.
+  | tripped
+  | holding_voltage
+
+pub data GeneratorResult { state: GeneratorState, output: Power = Power {} }
+
+pub data Solution {
+  buses: List<BusResult>,
+  branches: List<BranchResult>,
+  generators: List<GeneratorResult>,
+  // What each load gets.
+  served: List<Power>,
+  generation_mw: F64,
+  served_mw: F64,
+  loss_mw: F64,
+  // Demand that's switched on, but is cut off or beyond what the generators can make.
+  unserved_mw: F64,
+}
+
+pub table Reason | explanation: Str {
+  diverged       | "the voltages don't settle, which usually means more demand than the lines can carry"
+}
+
+// `bus` is the first bus of the island that couldn't be solved.
+pub data NoSolution { reason: Reason, bus: Int }
+
+pub NoSolution is Shown {
+  fn text(self) -> Text {
+    "No solution was found for the part of the grid with bus {@bus}: {@reason.explanation}."
+  }
+}
+
+// Says in a sentence for the trainee that there's no solution, and why.
+export fn NoSolution.message(self) -> Text { "{self}" }
