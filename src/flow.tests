@@ -79,3 +79,52 @@ test "an island that can't be solved is named" {
 
   expect solve(network) fails NoSolution { reason: :diverged, bus: 1 }
 }
+
+// A large plant at bus 0, and a small one beside the town at bus 1.
+fn with_local_unit(town_mvar: F64) -> Network {
+  var network = feeder(50.0, town_mvar)
+  network.generators.push(Generator { ..plant(1), max_mw: 0.0, min_mvar: -10.0, max_mvar: 20.0 })
+  network
+}
+
+test "a generator holds its voltage until it reaches an MVAr limit" {
+  held = solve(with_local_unit(5.0))
+  expect held.generators[1].state is :holding_voltage and held.buses[1].voltage == 1.0
+
+  sagging = solve(with_local_unit(60.0))
+  expect sagging.generators[1].state is :at_max_mvar and sagging.generators[1].output.mvar == 20.0
+  expect sagging.buses[1].voltage.is_near(solve(feeder(50.0, 40.0)).buses[1].voltage, 1e-7)
+
+  rising = solve(with_local_unit(-60.0))
+  expect rising.generators[1].state is :at_min_mvar and rising.generators[1].output.mvar == -10.0
+  expect rising.buses[1].voltage.is_near(solve(feeder(50.0, -50.0)).buses[1].voltage, 1e-7)
+}
+
+test "a generator that was pushed to its limit by a neighbor comes back off it" {
+  var network = with_local_unit(5.0)
+  network.buses.push(Bus {})
+  network.branches.push(line(1, 2))
+  neighbor = Generator { ..plant(2), max_mw: 0.0, max_mvar: 5.0, target_voltage: 1.1 }
+  network.generators.push(neighbor)
+  states = solve(network).generators.map(generator => generator.state)
+  expect states == [:holding_voltage, :holding_voltage, :at_max_mvar]
+}
+
+test "generators at one bus hold the higher target, and share MVAr by their ranges" {
+  var network = feeder(0.0, 0.0)
+  network.loads = [Load { bus: 0, mw: 10.0, mvar: 20.0 }]
+  network.generators = [
+    Generator { ..plant(0), min_mvar: 0.0, max_mvar: 10.0, target_voltage: 1.03 },
+    Generator { ..plant(0), min_mvar: -20.0, max_mvar: 20.0 },
+  ]
+
+  solution = solve(network)
+  expect solution.buses[0].voltage == 1.03
+  expect solution.generators.map(generator => generator.output.mvar.round_to(4)) == [8.0, 12.0]
+}
+
+test "there's no solution if the only generator runs out of MVAr" {
+  var network = feeder(50.0, 30.0)
+  network.generators[0].max_mvar = each(10.0, 31.0)
+  expect solve(network) fails NoSolution { reason: :mvar_limits, bus: 0 }
+}

@@ -26,6 +26,10 @@ pub type GeneratorState =
   // It's switched on, but can't run on its island.
   | tripped
   | holding_voltage
+  // It can give no more, so its bus is below its target.
+  | at_max_mvar
+  // It can absorb no more, so its bus is above its target.
+  | at_min_mvar
 
 pub data GeneratorResult { state: GeneratorState, output: Power = Power {} }
 
@@ -44,6 +48,7 @@ pub data Solution {
 
 pub table Reason | explanation: Str {
   diverged       | "the voltages don't settle, which usually means more demand than the lines can carry"
+  mvar_limits    | "its generators can't hold the voltage within their MVAr limits"
 }
 
 // `bus` is the first bus of the island that couldn't be solved.
