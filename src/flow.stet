@@ -4,9 +4,8 @@
 // order of the actions that led to it.
 
 import ./complex { Complex }
-import ./dispatch
 import ./island_flow
-import ./islands { Island }
+import ./islands
 import ./network { Branch, Network }
 import ./solution { BranchResult, BusResult, GeneratorResult, NoSolution, Power, Solution }
 
@@ -18,13 +17,14 @@ pub fn solve(network: Network) -> Solution fails NoSolution {
     GeneratorResult { state: if generator.is_off { :off } else { :tripped } }
   })
 
-  for number, island in islands.split(network) {
+  var parts = islands.split(network)
+  for number, edit island in parts {
     for bus in island.buses { buses[bus].island = number }
-    if dispatch.capacity_mw(island.network.generators) == 0.0 { continue }
-    flow = island_flow.solve(island.network) catch reason {
+    found = island_flow.solve(edit island) catch reason {
       fail NoSolution { reason, bus: island.buses[0] }
     }
 
+    flow = found else continue
     for i, bus in island.buses {
       (voltage, angle_degrees) = (flow.state.magnitudes[i], flow.state.angles[i].to_degrees())
       buses[bus] = BusResult { island: number, is_live: true, voltage, angle_degrees }

@@ -1,5 +1,6 @@
 import ./network { Bus, Generator, Load }
 import ./samples { feeder, ieee_14, line, plant }
+import ./solution { GeneratorState }
 
 test "the IEEE 14-bus case gives its published solution" {
   voltages = [
@@ -127,4 +128,26 @@ test "there's no solution if the only generator runs out of MVAr" {
   var network = feeder(50.0, 30.0)
   network.generators[0].max_mvar = each(10.0, 31.0)
   expect solve(network) fails NoSolution { reason: :mvar_limits, bus: 0 }
+}
+
+// The states of two generators whose minimums are 50 and 10 MW.
+fn states_at(demand_mw: F64) -> List<GeneratorState> {
+  var network = feeder(demand_mw, 0.0)
+  network.generators =
+    [50.0, 10.0].map(min_mw => Generator { ..plant(0), min_mw, scheduled_mw: min_mw })
+  solve(network).generators.map(generator => generator.state)
+}
+
+test "generators trip until the rest can turn down to the demand" {
+  expect states_at(60.0) == [:holding_voltage, :holding_voltage]
+  expect states_at(55.0) == [:holding_voltage, :tripped]
+  expect states_at(15.0) == [:tripped, :holding_voltage]
+  expect states_at(5.0) == [:tripped, :tripped]
+}
+
+test "there's no solution if the generators can't cover the losses" {
+  var network = feeder(each(0.0, 5.0), 0.0)
+  network.buses[1].shunt_mvar = 100.0
+  network.generators[0].max_mw = 0.5
+  expect solve(network) fails NoSolution { reason: :mw_limits, bus: 0 }
 }

@@ -2,6 +2,7 @@
 
 import ./complex { Complex }
 import ./dispatch { Dispatch }
+import ./islands { Island }
 import ./network { Network }
 import ./newton { Circuit, Injection, State }
 import ./solution { GeneratorResult, Power, Reason }
@@ -14,8 +15,27 @@ pub data IslandFlow {
   served: F64,
 }
 
-// The island's generators have to be able to make some MW.
-pub fn solve(island: Network) -> IslandFlow fails Reason {
+// Removes generators from the island until the rest can turn down far enough. Returns none if the
+// island is dark, because none that can make MW is left.
+pub fn solve(edit island: Island) -> IslandFlow? fails Reason {
+  while dispatch.capacity_mw(island.network.generators) > 0.0 {
+    flow = settle_stations(island.network)
+    if dispatch.generator_to_trip(island.network.generators, flow.state.supply_mw) is some(i) {
+      island.generators.remove(i)
+      island.network.generators.remove(i)
+      continue
+    }
+
+    losses_mw = flow.state.supply_mw - island.network.loads.sum(load => load.mw)
+    if losses_mw > dispatch.capacity_mw(island.network.generators) { fail Reason.mw_limits }
+    return flow
+  }
+
+  none
+}
+
+// Solves the island again and again, until no station changes its mode.
+fn settle_stations(island: Network) -> IslandFlow fails Reason {
   demand_mw = island.loads.sum(load => load.mw)
   var circuit = Circuit.new(island), state = State.flat(island.buses.size, demand_mw)
   var by_bus = stations.of(island.generators), tried = Set<List<Mode>>()
@@ -78,9 +98,9 @@ fn generator_results(
     generator = island.generators[i]
     station = by_bus.get(generator.bus) else panic("every generator has a station")
     mvar = station.share_of(generator, needed_mvar[generator.bus])
-    GeneratorResult {
-      state: station.mode.state,
-      output: Power { mw: shares.outputs_mw[i].value, mvar },
-    }
+
+    // This only takes off the margin, since an island whose supply is out of reach isn't reported.
+    mw = shares.outputs_mw[i].value.clamp(generator.min_mw, generator.max_mw)
+    GeneratorResult { state: station.mode.state, output: Power { mw, mvar } }
   })
 }

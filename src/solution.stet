@@ -23,7 +23,7 @@ pub data BranchResult {
 
 pub type GeneratorState =
   | off
-  // It's switched on, but can't run on its island.
+  // It's switched on, but its island has too little demand for it, or nothing that makes MW.
   | tripped
   | holding_voltage
   // It can give no more, so its bus is below its target.
@@ -49,6 +49,7 @@ pub data Solution {
 pub table Reason | explanation: Str {
   diverged       | "the voltages don't settle, which usually means more demand than the lines can carry"
   mvar_limits    | "its generators can't hold the voltage within their MVAr limits"
+  mw_limits      | "its generators can't even cover the losses"
 }
 
 // `bus` is the first bus of the island that couldn't be solved.
