@@ -3,6 +3,7 @@
 // It always starts from flat voltages, so the answer depends on the network alone, and not on the
 // order of the actions that led to it.
 
+import ./audit
 import ./complex { Complex }
 import ./island_flow
 import ./islands
@@ -11,6 +12,14 @@ import ./solution { BranchResult, BusResult, GeneratorResult, NoSolution, Power,
 
 // The network has to be valid.
 pub fn solve(network: Network) -> Solution fails NoSolution {
+  claim if succeeds { audit.is_sound(network, result) }
+
+  solution = solve_islands(network)
+  if not audit.is_sound(network, solution) { fail NoSolution { reason: :failed_check } }
+  solution
+}
+
+fn solve_islands(network: Network) -> Solution fails NoSolution {
   var buses = List.filled(network.buses.size, BusResult {})
   var served = List.filled(network.loads.size, Power {})
   var generators = network.generators.map(generator => {

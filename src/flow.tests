@@ -151,3 +151,16 @@ test "there's no solution if the generators can't cover the losses" {
   network.generators[0].max_mw = 0.5
   expect solve(network) fails NoSolution { reason: :mw_limits, bus: 0 }
 }
+
+test "an answer that rounding has spoiled is thrown away" {
+  // Each island balances, but the small loads vanish when they're added to the huge one.
+  small = Load { bus: 1, mw: 0.05, mvar: 0.0 }
+  network = Network {
+    buses: [Bus {}, Bus {}],
+    branches: [],
+    generators: [Generator { ..plant(0), max_mw: 1e15 }, plant(1)],
+    loads: [Load { bus: 0, mw: 1e15, mvar: 0.0 }, small, small],
+  }
+
+  expect solve(network) fails NoSolution { reason: :failed_check, bus: none }
+}

@@ -50,14 +50,17 @@ pub table Reason | explanation: Str {
   diverged       | "the voltages don't settle, which usually means more demand than the lines can carry"
   mvar_limits    | "its generators can't hold the voltage within their MVAr limits"
   mw_limits      | "its generators can't even cover the losses"
+  failed_check   | "the answer was thrown away, since its power didn't add up or it broke a limit"
 }
 
-// `bus` is the first bus of the island that couldn't be solved.
-pub data NoSolution { reason: Reason, bus: Int }
+// `bus` is the first bus of the island that couldn't be solved. It's none for `failed_check`, which
+// is about the whole grid.
+pub data NoSolution { reason: Reason, bus: Int? = none }
 
 pub NoSolution is Shown {
   fn text(self) -> Text {
-    "No solution was found for the part of the grid with bus {@bus}: {@reason.explanation}."
+    bus = @bus else return "No solution was found: {@reason.explanation}."
+    "No solution was found for the part of the grid with bus {bus}: {@reason.explanation}."
   }
 }
 
