@@ -75,6 +75,8 @@ pub data Network {
 pub type Part = network | bus | branch | generator | load
 
 pub table Flaw   | explanation: Str {
+  unknown        | "there's no such part"
+  no_tap         | "it's a line, so it has no tap"
   unknown_bus    | "it's connected to a bus that doesn't exist"
   same_bus       | "both of its ends are on the same bus"
   not_finite     | "one of its numbers is infinite or NaN"
@@ -90,7 +92,7 @@ pub table Flaw   | explanation: Str {
   bad_demand     | "its demand in MW can't be negative"
 }
 
-// Why a network was refused. `index` is the position of the part in its list.
+// Why a network or an action was refused. `index` is the position of the part in its list.
 pub data Invalid { part: Part, index: Int, flaw: Flaw }
 
 pub Invalid is Shown {

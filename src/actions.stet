@@ -1,0 +1,66 @@
+// What the trainee or the scenario can do to the network.
+
+import ./network { Invalid, Network, Part, Transformer }
+
+pub data Demand { load: Int, mw: F64, mvar: F64 }
+pub data Schedule { generator: Int, mw: F64, target_voltage: F64 }
+pub data TapSetting { branch: Int, position: i8 }
+
+// A case that holds a number holds the position of a branch, a generator or a load.
+pub type Action =
+  | open_branch(Int)
+  | close_branch(Int)
+  | stop_generator(Int)
+  | start_generator(Int)
+  | disconnect_load(Int)
+  | connect_load(Int)
+  | set_demand(Demand)
+  | set_schedule(Schedule)
+  // Moves a tap by hand, and keeps it there until `release_tap`.
+  | set_tap(TapSetting)
+  // Makes a tap automatic.
+  | release_tap(Int)
+
+// Returns the network as it would be after the actions, which are taken in order.
+pub fn applied(network: Network, actions: [Action]) -> Network fails Invalid {
+  var draft = copy network
+  for action in actions { apply(edit draft, action) }
+  draft.validate()
+  draft
+}
+
+fn apply(edit network: Network, action: Action) fails Invalid {
+  match action {
+    :open_branch(index) => find(edit network.branches, :branch, index).is_open = true
+    :close_branch(index) => find(edit network.branches, :branch, index).is_open = false
+    :stop_generator(index) => find(edit network.generators, :generator, index).is_off = true
+    :start_generator(index) => find(edit network.generators, :generator, index).is_off = false
+    :disconnect_load(index) => find(edit network.loads, :load, index).is_off = true
+    :connect_load(index) => find(edit network.loads, :load, index).is_off = false
+    :set_demand(demand) => {
+      edit load = find(edit network.loads, :load, demand.load)
+      load.mw = demand.mw
+      load.mvar = demand.mvar
+    }
+    :set_schedule(schedule) => {
+      edit generator = find(edit network.generators, :generator, schedule.generator)
+      generator.scheduled_mw = schedule.mw
+      generator.target_voltage = schedule.target_voltage
+    }
+    :set_tap(setting) => {
+      edit transformer = find_transformer(edit network, setting.branch)
+      transformer.position = setting.position
+      transformer.is_automatic = false
+    }
+    :release_tap(index) => find_transformer(edit network, index).is_automatic = true
+  }
+}
+
+fn find<T>(items: [T], part: Part, index: Int) -> edit T fails Invalid {
+  items.get(index) else fail Invalid { part, index, flaw: :unknown }
+}
+
+fn find_transformer(network: Network, index: Int) -> edit Transformer fails Invalid {
+  find(edit network.branches, :branch, index).transformer
+    else fail Invalid { part: :branch, index, flaw: :no_tap }
+}
