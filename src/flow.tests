@@ -1,4 +1,5 @@
 import ./network { Bus, Generator, Load }
+import ./planted { Planted, plant_network }
 import ./samples { feeder, ieee_14, line, plant }
 import ./solution { GeneratorState }
 
@@ -163,4 +164,60 @@ test "an answer that rounding has spoiled is thrown away" {
   }
 
   expect solve(network) fails NoSolution { reason: :failed_check, bus: none }
+}
+
+type BusCount = Int where 1 <= it <= 40
+
+test "without MVAr limits, the planted voltages are found" (seed: Int, size: BusCount) {
+  Planted { network, voltages } = plant_network(seed, size)
+  generators = network.generators.map(generator => {
+    target_voltage = voltages[generator.bus]
+    Generator { ..generator, min_mvar: -1e9, max_mvar: 1e9, target_voltage }
+  })
+
+  for i, bus in solve(Network { ..network, generators }).buses {
+    expect bus.voltage.is_near(voltages[i], 1e-6)
+  }
+}
+
+// A network with MVAr limits can have several solutions, so this accepts any that obeys them.
+fn expect_solved_within_mvar_limits(network: Network) {
+  solution = solve(network)
+  expect solution.buses.all(bus => 0.85 < bus.voltage < 1.15)
+  for i, generator in network.generators {
+    (voltage, mvar) = (solution.buses[generator.bus].voltage, solution.generators[i].output.mvar)
+    if voltage < generator.target_voltage - 1e-6 { expect mvar == generator.max_mvar }
+    if voltage > generator.target_voltage + 1e-6 { expect mvar == generator.min_mvar }
+  }
+}
+
+// Limiting every station that's out of range at once found no solution for 15% of the smallest.
+test "generators that push against each other's MVAr limits settle" {
+  size = each(2, 3, 5, 8, 30)
+  for seed in 0..200 {
+    expect_solved_within_mvar_limits(plant_network(seed, size).network)
+  }
+}
+
+test "a solution that the quick pace overshoots is found by the slow one" {
+  expect_solved_within_mvar_limits(plant_network(2413, 8, 0.08).network)
+  expect_solved_within_mvar_limits(plant_network(530, 120, 0.02).network)
+}
+
+// The equations also have roots at very low voltages, where no real grid could stay.
+test "as demand grows the voltage falls until there's no solution, and none comes back" {
+  var network = ieee_14(), lowest = F64.infinity(), is_collapsed = false
+  network.generators[0].max_mvar = each(100.0, 10_000.0)
+  for _ in 0..100 {
+    for edit load in network.loads { (load.mw, load.mvar) = (load.mw * 1.01, load.mvar * 1.01) }
+    solution = solve(network) catch _ {
+      is_collapsed = true
+      continue
+    }
+
+    expect not is_collapsed and 0.5 < solution.buses[13].voltage < lowest
+    lowest = solution.buses[13].voltage
+  }
+
+  expect is_collapsed and lowest < 1.0
 }

@@ -6,7 +6,7 @@ import ./islands { Island }
 import ./network { Network }
 import ./newton { Circuit, Injection, State }
 import ./solution { GeneratorResult, Power, Reason }
-import ./stations { Mode, Station }
+import ./stations { Mode, Pace, Station }
 
 pub data IslandFlow {
   state: State,
@@ -19,7 +19,11 @@ pub data IslandFlow {
 // island is dark, because none that can make MW is left.
 pub fn solve(edit island: Island) -> IslandFlow? fails Reason {
   while dispatch.capacity_mw(island.network.generators) > 0.0 {
-    flow = settle_stations(island.network)
+    // The slower pace finds a few solutions that the quick one overshoots.
+    flow = settle_stations(island.network, :all_at_once) catch :mvar_limits {
+      settle_stations(island.network, :worst_first)
+    }
+
     if dispatch.generator_to_trip(island.network.generators, flow.state.supply_mw) is some(i) {
       island.generators.remove(i)
       island.network.generators.remove(i)
@@ -34,8 +38,8 @@ pub fn solve(edit island: Island) -> IslandFlow? fails Reason {
   none
 }
 
-// Solves the island again and again, until no station changes its mode.
-fn settle_stations(island: Network) -> IslandFlow fails Reason {
+// Solves the island again and again, until no station changes its mode or the modes repeat.
+fn settle_stations(island: Network, pace: Pace) -> IslandFlow fails Reason {
   demand_mw = island.loads.sum(load => load.mw)
   var circuit = Circuit.new(island), state = State.flat(island.buses.size, demand_mw)
   var by_bus = stations.of(island.generators), tried = Set<List<Mode>>()
@@ -54,14 +58,7 @@ fn settle_stations(island: Network) -> IslandFlow fails Reason {
       fail if tried.size == 1 { Reason.diverged } else { Reason.mvar_limits }
     }
 
-    var is_settled = true
-    for bus, edit station in by_bus {
-      mode = station.next_mode(state.magnitudes[bus], needed_mvar[bus])
-      if mode != station.mode { is_settled = false }
-      station.mode = mode
-    }
-
-    if is_settled {
+    if not stations.adjust(edit by_bus, state.magnitudes, needed_mvar, pace) {
       shares = dispatch.spread(island.generators, demand_mw, state.supply_mw)
       generators = generator_results(island, by_bus, shares, needed_mvar)
       return IslandFlow { state, generators, served: shares.served.value }

@@ -15,6 +15,9 @@ pub table Mode | state: GeneratorState {
   at_min       | :at_min_mvar
 }
 
+// How many of the stations that are beyond a limit are put on it before the next solution.
+pub type Pace = all_at_once | worst_first
+
 pub data Station {
   target_voltage: F64 = 0.0,
   min_mvar: F64 = 0.0,
@@ -44,16 +47,58 @@ pub fn Station.fixed_mvar(self) -> F64 {
   }
 }
 
-// A station gives up its voltage when holding it takes too much, and takes it up again when the
-// voltage has gone past its target.
-pub fn Station.next_mode(self, voltage: F64, mvar: F64) -> Mode {
-  match @mode {
-    :holding if mvar > @max_mvar + mvar_margin => :at_max
-    :holding if mvar < @min_mvar - mvar_margin => :at_min
-    :at_max if voltage > @target_voltage + voltage_margin => :holding
-    :at_min if voltage < @target_voltage - voltage_margin => :holding
-    else => @mode
+// Changes the modes that don't fit the buses' voltages and MVAr. Returns false if they all fit.
+//
+// Stations whose targets differ push against each other, so one that's over its maximum often
+// drives another under its minimum. Limiting both at once could leave nothing to hold the voltage.
+// So each call makes only one kind of change, and the next solution shows what else is needed.
+pub fn adjust(edit by_bus: Map<Int, Station>, voltages: [F64], mvars: [F64], pace: Pace) -> Bool {
+  if by_bus.any((bus, station) => station.is_past_target(voltages[bus])) {
+    for bus, edit station in by_bus {
+      if station.is_past_target(voltages[bus]) { station.mode = :holding }
+    }
+
+    return true
   }
+
+  var over = 0.0, under = 0.0
+  for bus, station in by_bus {
+    over += station.excess(:at_max, mvars[bus])
+    under += station.excess(:at_min, mvars[bus])
+  }
+
+  if over == 0.0 and under == 0.0 { return false }
+  limit = if over >= under { Mode.at_max } else { Mode.at_min }
+  var worst = 0.0
+  for bus, station in by_bus { worst = max(worst, station.excess(limit, mvars[bus])) }
+  for bus, edit station in by_bus {
+    excess = station.excess(limit, mvars[bus])
+    if excess == worst or (excess > 0.0 and pace is :all_at_once) { station.mode = limit }
+  }
+
+  // With nothing to hold it, the voltage would drift until it reached the other side's targets.
+  if by_bus.all((_, station) => station.mode is not :holding) {
+    for _, edit station in by_bus {
+      if station.mode != limit { station.mode = :holding }
+    }
+  }
+
+  true
+}
+
+// A station that's at a limit can hold its voltage again once that has gone past its target.
+fn Station.is_past_target(self, voltage: F64) -> Bool {
+  match @mode {
+    :holding => false
+    :at_max => voltage > @target_voltage + voltage_margin
+    :at_min => voltage < @target_voltage - voltage_margin
+  }
+}
+
+// How far beyond a limit the station has to go to hold its voltage, or 0.
+fn Station.excess(self, limit: Mode, mvar: F64) -> F64 {
+  beyond = if limit is :at_max { mvar - @max_mvar } else { @min_mvar - mvar }
+  if @mode is :holding and beyond > mvar_margin { beyond } else { 0.0 }
 }
 
 // A generator's part of the station's `mvar`. They're all at the same fraction of their ranges.
