@@ -1,9 +1,9 @@
 // A power flow solver for a training simulator. C calls each `export fn` here.
 
 import ./src/actions { Action, applied }
-import ./src/flow
 import ./src/network { Invalid, Network }
 import ./src/solution { NoSolution, Solution }
+import ./src/taps
 
 // The live grid: the network, with its switches and taps as they now stand.
 pub type Grid { network: Network }
@@ -24,5 +24,17 @@ export fn Grid.apply(edit self, actions: [Action]) fails Invalid {
   @network = applied(@network, actions)
 }
 
-// Works out the voltages and flows.
-export fn Grid.solve(self) -> Solution fails NoSolution { flow.solve(@network) }
+// Steps the automatic taps until they rest, and returns the voltages and flows. If there's no
+// solution the grid is left as it was, so the trainee can undo the cause and solve again.
+export fn Grid.solve(edit self) -> Solution fails NoSolution {
+  claim if fails { identical(self, old self) }
+
+  settled = taps.settle(@network)
+  @network = settled.network
+  settled.solution
+}
+
+// Returns what `apply` and then `solve` would, and leaves the grid untouched.
+export fn Grid.preview(self, actions: [Action]) -> Solution fails Invalid | NoSolution {
+  taps.settle(applied(@network, actions)).solution
+}

@@ -1,5 +1,5 @@
 import ./src/actions { Demand }
-import ./src/samples { feeder, ieee_14 }
+import ./src/samples { feeder, ieee_14, substation }
 
 test "an invalid network gives no grid" {
   expect Grid.new(feeder(-1.0, 0.0)) fails Invalid { flaw: :bad_demand, .. }
@@ -29,4 +29,19 @@ test "a grid with no solution says so, and recovers when the cause is undone" {
   expect grid.solve() fails NoSolution { reason: :diverged, .. }
   grid.apply([:set_demand(Demand { load: 0, mw: 50.0, mvar: 10.0 })])
   expect grid.solve() == before
+}
+
+test "solving moves the live taps, and a preview doesn't" {
+  var grid = Grid.new(substation(50.0, 30.0))
+  before = grid.solve()
+  standing = grid.snapshot()
+  expect standing.branches[0].transformer?.position == 5
+
+  heat = Action.set_demand(Demand { load: 0, mw: 90.0, mvar: 60.0 })
+  previewed = grid.preview([heat])
+  expect previewed.branches[0].tap_position > 5
+  expect grid.snapshot() == standing and grid.solve() == before
+
+  grid.apply([heat])
+  expect grid.solve() == previewed
 }

@@ -9,6 +9,7 @@ import ./island_flow
 import ./islands
 import ./network { Branch, Network }
 import ./solution { BranchResult, BusResult, GeneratorResult, NoSolution, Power, Solution }
+import ./tap_changer
 
 // The network has to be valid.
 pub fn solve(network: Network) -> Solution fails NoSolution {
@@ -62,9 +63,9 @@ fn solve_islands(network: Network) -> Solution fails NoSolution {
 // Works from the voltages as they're reported, and not from the solver's matrix, so that a mistake
 // in either shows as power that doesn't add up.
 fn branch_result(branch: Branch, buses: [BusResult], base_mva: F64) -> BranchResult {
-  if branch.is_open { return BranchResult {} }
+  tap_position = branch.transformer?.position else 0
   (from, to) = (buses[branch.from], buses[branch.to])
-  if not from.is_live { return BranchResult {} }
+  if branch.is_open or not from.is_live { return BranchResult { tap_position } }
 
   // The ideal transformer is at the `from` end, and the impedance comes after it.
   sending = Complex.polar(from.voltage * branch.boost(), from.angle_degrees.to_radians())
@@ -75,7 +76,8 @@ fn branch_result(branch: Branch, buses: [BusResult], base_mva: F64) -> BranchRes
   at_from = power_of(sending, current + sending * half_charging) * base_mva
   at_to = power_of(receiving, receiving * half_charging - current) * base_mva
   busier = max(mva(at_from) / from.voltage, mva(at_to) / to.voltage)
-  BranchResult { at_from, at_to, loading: busier / branch.rating_mva }
+  tap_state = tap_changer.state(branch, buses)
+  BranchResult { at_from, at_to, loading: busier / branch.rating_mva, tap_position, tap_state }
 }
 
 fn power_of(voltage: Complex, current: Complex) -> Power {

@@ -33,6 +33,11 @@ pub fn feeder(mw: F64, mvar: F64) -> Network {
   }
 }
 
+// The same, with a transformer in place of the line.
+pub fn substation(mw: F64, mvar: F64, transformer: Transformer = regulator()) -> Network {
+  Network { ..feeder(mw, mvar), branches: [Branch { ..line(0, 1), transformer }] }
+}
+
 // The IEEE 14-bus test case, numbered from 0. As in its published solution, the generator at bus 0
 // takes up the losses and has no MVAr limits. The ratings are made up.
 pub fn ieee_14() -> Network {

@@ -13,12 +13,23 @@ pub data BusResult {
   angle_degrees: F64 = 0.0,
 }
 
+pub type TapState =
+  // It's a line, or the tap is manual, or the transformer is open or dark.
+  | idle
+  | in_band
+  // Its voltage is out of the band, and it has no more steps in that direction.
+  | at_limit
+  // Its voltage is out of the band, but stepping on would hunt, or would leave no solution.
+  | held
+
 pub data BranchResult {
   // What flows into the branch at each end. Their sum is what it loses.
   at_from: Power = Power {},
   at_to: Power = Power {},
   // The current at its busier end, where 1.0 is its rating.
   loading: F64 = 0.0,
+  tap_position: i8 = 0,
+  tap_state: TapState = :idle,
 }
 
 pub type GeneratorState =

@@ -1,0 +1,64 @@
+import ./network { Branch, Bus, Transformer }
+import ./samples { line, regulator, substation }
+import ./solution { TapState }
+
+fn taps_of(network: Network) -> List<(Int, TapState)> {
+  settle(network).solution.branches.map(branch => (Int(branch.tap_position), branch.tap_state))
+}
+
+test "a tap steps just far enough to bring its voltage into the band" {
+  // The drop is about 0.005 + 0.03 + 0.002, and each step is 0.00625.
+  settled = settle(substation(50.0, 30.0))
+  expect settled.network.branches[0].transformer == Transformer { ..regulator(), position: 5 }
+  expect 0.99 <= settled.solution.buses[1].voltage < 0.9965
+  expect taps_of(substation(50.0, 30.0)) == [(5, :in_band)]
+  expect taps_of(substation(0.0, 0.0, Transformer { ..regulator(), position: 9 }))
+    == [(1, :in_band)]
+}
+
+test "a tap stops at the end of its range" {
+  expect taps_of(substation(50.0, 150.0)) == [(16, :at_limit)]
+  expect taps_of(substation(0.0, -150.0)) == [(-16, :at_limit)]
+}
+
+test "a tap stays where it is if it's manual, open or dark" {
+  var network = substation(50.0, 30.0, Transformer { ..regulator(), position: -2 })
+  match each(0..3) {
+    0 => network.branches[0].transformer = Transformer {
+      ..regulator(),
+      position: -2,
+      is_automatic: false,
+    }
+    1 => network.branches[0].is_open = true
+    else => network.generators[0].is_off = true
+  }
+
+  expect taps_of(network) == [(-2, :idle)]
+}
+
+test "a tap whose band is narrower than its step rests at the nearer position, from any start" {
+  tap = Transformer { ..regulator(), position: i8(each(-16..=16)), deadband: 0.0001 }
+  expect taps_of(substation(0.0, 0.0, Transformer { ..tap, target_voltage: 1.02 })) == [(3, :held)]
+  expect taps_of(substation(0.0, 0.0, Transformer { ..tap, target_voltage: 1.024 })) == [(4, :held)]
+}
+
+test "transformers in parallel step together" {
+  var network = substation(100.0, 60.0)
+  network.branches.push(network.branches[0])
+  expect taps_of(network) == [(5, :in_band), (5, :in_band)]
+}
+
+test "a tap steps back down once the one that feeds it has caught up" {
+  var network = substation(50.0, 0.0, Transformer { ..regulator(), position: -12 })
+  network.buses.push(Bus {})
+  network.branches.push(Branch { ..line(1, 2), transformer: regulator() })
+  [(upstream, :in_band), (downstream, :in_band)] = taps_of(network) else panic("both are in band")
+  expect upstream == 0 and downstream == 2
+}
+
+test "a tap is held back from a step that would leave no solution" {
+  // A lower voltage takes more MVAr from the generator, which has almost none to spare.
+  var network = substation(100.0, 0.0, Transformer { ..regulator(), target_voltage: 0.9 })
+  network.generators[0].max_mvar = 10.8
+  expect taps_of(network) == [(-3, :held)]
+}
