@@ -2,6 +2,7 @@
 
 import ./src/actions { Action, applied }
 import ./src/network { Invalid, Network }
+import ./src/outages { Outage }
 import ./src/solution { NoSolution, Solution }
 import ./src/taps
 
@@ -38,3 +39,7 @@ export fn Grid.solve(edit self) -> Solution fails NoSolution {
 export fn Grid.preview(self, actions: [Action]) -> Solution fails Invalid | NoSolution {
   taps.settle(applied(@network, actions)).solution
 }
+
+// Previews the loss of each closed line and transformer, and returns them with the worst first. It
+// leaves the grid untouched, and only fails if that has no solution as it stands.
+export fn Grid.rank_outages(self) -> List<Outage> fails NoSolution { outages.rank(@network) }

@@ -1,0 +1,132 @@
+// Tries losing each closed branch in turn, and ranks the consequences.
+
+import ./network { Network }
+import ./solution { NoSolution, Solution }
+import ./taps
+
+// An outage has the first of these that applies, and they're ranked in this order.
+pub type Severity =
+  | unsolved
+  // A town goes dark, or gets less than it does now.
+  | loses_demand
+  // Afterward some branch is overloaded, or some voltage is outside its bus's limits.
+  | beyond_limits
+  // Part of the grid is separated or goes dark, though no demand is lost.
+  | isolates
+  | harmless
+
+// The grid after an outage, once its taps have come to rest.
+pub data Impact {
+  // Demand that's served now, and wouldn't be.
+  lost_mw: F64,
+  // The overloads and bad voltages, weighed together. It's 0 if there are none.
+  stress: F64,
+  // It's none if no branch carries anything.
+  highest_loading: Reading?,
+  // It's none if every bus is dark.
+  lowest_voltage: Reading?,
+}
+
+// A value, and the position of the branch or the bus that has it.
+pub data Reading { index: Int, value: F64 }
+
+// An unsolved outage has no impact, since zeros would make it look harmless.
+pub data Outage { branch: Int, severity: Severity, impact: Impact? }
+
+// Each of these adds 1 to the stress. Twice as much adds 4, so one bad problem outweighs a few
+// slight ones.
+const overload_unit = 0.1
+const voltage_unit = 0.02
+
+// Returns the worst first: by severity, then by lost demand, stress and highest loading.
+pub fn rank(network: Network) -> List<Outage> fails NoSolution {
+  before = taps.settle(network).solution
+  var outages = List<Outage>()
+  for index, branch in network.branches {
+    if not branch.is_open { outages.push(try_outage(network, before, index)) }
+  }
+
+  // Sorts are stable, so the second keeps the order of the first within each severity.
+  outages.sort_by(outage => {
+    impact = outage.impact else return (0.0, 0.0, 0.0)
+    (-impact.lost_mw, -impact.stress, -(impact.highest_loading?.value else 0.0))
+  })
+
+  outages.sort_by(outage => Int(outage.severity))
+  outages
+}
+
+fn try_outage(network: Network, before: Solution, branch: Int) -> Outage {
+  settled = taps.settle(without(network, branch)) catch _ {
+    return Outage { branch, severity: :unsolved, impact: none }
+  }
+
+  severity = severity_of(network, branch, before, settled.solution)
+  Outage { branch, severity, impact: impact_of(network, before, settled.solution) }
+}
+
+fn without(network: Network, branch: Int) -> Network {
+  var reduced = copy network
+  reduced.branches[branch].is_open = true
+  reduced
+}
+
+fn severity_of(network: Network, branch: Int, before: Solution, after: Solution) -> Severity {
+  for i, load in network.loads {
+    if after.served[i].mw < before.served[i].mw { return :loses_demand }
+
+    // A town that wants nothing just now is still cut off.
+    if not load.is_off and goes_dark(load.bus, before, after) { return :loses_demand }
+  }
+
+  if is_beyond_limits(network, after) { return :beyond_limits }
+  for bus in 0..network.buses.size {
+    if goes_dark(bus, before, after) { return :isolates }
+  }
+
+  (from, to) = (network.branches[branch].from, network.branches[branch].to)
+  is_split = after.buses[from].island != after.buses[to].island
+  if is_split and before.buses[from].is_live { :isolates } else { :harmless }
+}
+
+fn goes_dark(bus: Int, before: Solution, after: Solution) -> Bool {
+  before.buses[bus].is_live and not after.buses[bus].is_live
+}
+
+fn is_beyond_limits(network: Network, solution: Solution) -> Bool {
+  for i, bus in solution.buses {
+    limits = network.buses[i]
+    if bus.is_live and not limits.min_voltage <= bus.voltage <= limits.max_voltage { return true }
+  }
+
+  not solution.branches.all(branch => branch.loading <= 1.0)
+}
+
+fn impact_of(network: Network, before: Solution, after: Solution) -> Impact {
+  var lost_mw = 0.0, stress = 0.0
+  for i, served in after.served { lost_mw += max(before.served[i].mw - served.mw, 0.0) }
+
+  var loadings = List<Reading>(), voltages = List<Reading>()
+  for index, branch in after.branches {
+    if branch.loading > 0.0 { loadings.push(Reading { index, value: branch.loading }) }
+    stress += penalty(branch.loading - 1.0, overload_unit)
+  }
+
+  for index, bus in after.buses {
+    if not bus.is_live { continue }
+    voltages.push(Reading { index, value: bus.voltage })
+    stress += penalty(network.buses[index].min_voltage - bus.voltage, voltage_unit)
+    stress += penalty(bus.voltage - network.buses[index].max_voltage, voltage_unit)
+  }
+
+  Impact {
+    lost_mw,
+    stress,
+    highest_loading: loadings.max_by(reading => reading.value),
+    lowest_voltage: voltages.min_by(reading => reading.value),
+  }
+}
+
+fn penalty(excess: F64, unit: F64) -> F64 {
+  if excess > 0.0 { (excess / unit).powi(2) } else { 0.0 }
+}

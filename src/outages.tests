@@ -1,0 +1,97 @@
+import ./network { Branch, Bus, Generator, Load }
+import ./samples { feeder, ieee_14, line, plant }
+
+// Adds a town that's fed from bus 0 by these lines, whose ends are filled in.
+fn add_town(edit network: Network, mw: F64, mvar: F64, lines: [Branch]) {
+  bus = network.buses.size
+  network.buses.push(Bus {})
+  network.loads.push(Load { bus, mw, mvar })
+  for branch in lines { network.branches.push(Branch { ..branch, from: 0, to: bus }) }
+}
+
+fn hub() -> Network {
+  Network { buses: [Bus {}], branches: [], generators: [plant(0)], loads: [] }
+}
+
+fn ranking(network: Network) -> List<(Int, Severity)> {
+  rank(network).map(outage => (outage.branch, outage.severity))
+}
+
+test "outages are ranked by severity, and an open line isn't tried" {
+  strong = Branch { ..line(0, 1, 0.0, 0.01), rating_mva: 1000.0 }
+  var network = hub()
+  add_town(edit network, 20.0, 0.0, [strong, Branch { ..strong, is_open: true }])
+  add_town(edit network, 30.0, 0.0, [strong])
+  add_town(edit network, 120.0, 0.0, [strong, line(0, 1)])
+  add_town(edit network, 200.0, 0.0, [strong, line(0, 1, 0.0, 0.5)])
+  expect ranking(network) == [
+    (5, :unsolved),
+    (2, :loses_demand),
+    (0, :loses_demand),
+    (3, :beyond_limits),
+    (6, :harmless),
+    (4, :harmless),
+  ]
+
+  outages = rank(network)
+  expect outages[0].impact is none and outages[1].impact?.lost_mw == 30.0
+  expect outages[3].impact?.highest_loading?.index == 4
+  expect outages[3].impact?.lowest_voltage?.index == 3
+}
+
+test "cutting off a town that wants nothing just now isn't harmless" {
+  expect ranking(feeder(0.0, 0.0)) == [(0, :loses_demand)]
+}
+
+test "cutting off a town that has its own generator isn't harmless" {
+  var network = feeder(50.0, 10.0)
+  network.generators.push(plant(1))
+  expect ranking(network) == [(0, :isolates)]
+  network.generators[1].max_mw = 30.0
+  expect ranking(network) == [(0, :loses_demand)]
+  expect (rank(network)[0].impact?.lost_mw else 0.0).is_near(20.0, 1e-4)
+}
+
+test "stranding a generator is ranked by what it does to the rest" {
+  var network = feeder(50.0, 10.0)
+  network.generators = [Generator { ..plant(0), min_mw: 20.0, scheduled_mw: 20.0 }, plant(1)]
+  expect ranking(network) == [(0, :isolates)]
+}
+
+test "a town that's already dark doesn't count against other outages" {
+  var network = hub()
+  add_town(edit network, 20.0, 0.0, [Branch { ..line(0, 1), is_open: true }])
+  add_town(edit network, 20.0, 0.0, [line(0, 1), line(0, 1)])
+  expect ranking(network) == [(1, :harmless), (2, :harmless)]
+}
+
+test "an overload of 10% weighs as much as a voltage that's 0.02 out of its limits" {
+  network = feeder(10.0, 0.0)
+  before = taps.settle(network).solution
+  var after = copy before
+  match each(0..3) {
+    0 => after.branches[0].loading = 1.2
+    1 => after.buses[1].voltage = 0.91
+    else => after.buses[1].voltage = 1.09
+  }
+
+  expect impact_of(network, before, before).stress == 0.0
+  expect impact_of(network, before, after).stress.is_near(4.0, 1e-9)
+  expect severity_of(network, 0, before, after) is :beyond_limits
+}
+
+test "a deep sag outranks a slight overload" {
+  var network = hub()
+  add_town(edit network, 104.0, 0.0, [line(0, 1), line(0, 1)])
+  add_town(edit network, 20.0, 40.0, [line(0, 1, 0.0, 0.2), line(0, 1, 0.0, 0.2)])
+  expect ranking(network) == [2, 3, 0, 1].map(branch => (branch, Severity.beyond_limits))
+}
+
+test "in the IEEE 14-bus case, losing the main line from the largest plant is worst" {
+  outages = ranking(ieee_14())
+  expect outages.size == 20 and outages[0].0 == 0 and outages.has((10, :isolates))
+}
+
+test "a grid with no solution has no ranking" {
+  expect rank(feeder(900.0, 0.0)) fails NoSolution { reason: :diverged, .. }
+}
