@@ -3,6 +3,7 @@
 import ./src/actions { Action, applied }
 import ./src/network { Invalid, Network }
 import ./src/outages { Outage }
+import ./src/rules
 import ./src/solution { NoSolution, Solution }
 import ./src/taps
 
@@ -29,6 +30,10 @@ export fn Grid.apply(edit self, actions: [Action]) fails Invalid {
 // solution the grid is left as it was, so the trainee can undo the cause and solve again.
 export fn Grid.solve(edit self) -> Solution fails NoSolution {
   claim if fails { identical(self, old self) }
+  claim rules.only_taps_moved(old @network, @network)
+  claim if succeeds {
+    rules.adds_up(result) and rules.respects_limits(@network.generators, result)
+  }
 
   settled = taps.settle(@network)
   @network = settled.network
@@ -37,6 +42,11 @@ export fn Grid.solve(edit self) -> Solution fails NoSolution {
 
 // Returns what `apply` and then `solve` would, and leaves the grid untouched.
 export fn Grid.preview(self, actions: [Action]) -> Solution fails Invalid | NoSolution {
+  claim if succeeds { rules.adds_up(result) }
+  claim if succeeds {
+    rules.respects_limits(applied(@network, actions).generators, result)
+  }
+
   taps.settle(applied(@network, actions)).solution
 }
 

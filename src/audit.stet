@@ -2,12 +2,19 @@
 // every test is written so that a NaN fails it.
 
 import ./network { Generator, Load, Network }
+import ./rules
 import ./solution { GeneratorResult, Power, Solution }
 
 // How closely power has to add up, in MW or MVAr.
 const tolerance = 0.001
 
 pub fn is_sound(network: Network, solution: Solution) -> Bool {
+  claim if result {
+    rules.adds_up(solution) and rules.respects_limits(network.generators, solution)
+  }
+
+  claim if result { rules.fits(network, solution) }
+
   if solution.buses.size != network.buses.size
       or solution.branches.size != network.branches.size
       or solution.generators.size != network.generators.size

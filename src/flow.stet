@@ -8,12 +8,16 @@ import ./complex { Complex }
 import ./island_flow
 import ./islands
 import ./network { Branch, Network }
+import ./rules
 import ./solution { BranchResult, BusResult, GeneratorResult, NoSolution, Power, Solution }
 import ./tap_changer
 
 // The network has to be valid.
 pub fn solve(network: Network) -> Solution fails NoSolution {
   claim if succeeds { audit.is_sound(network, result) }
+  claim if succeeds {
+    rules.adds_up(result) and rules.respects_limits(network.generators, result)
+  }
 
   solution = solve_islands(network)
   if not audit.is_sound(network, solution) { fail NoSolution { reason: :failed_check } }

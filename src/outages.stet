@@ -1,6 +1,7 @@
 // Tries losing each closed branch in turn, and ranks the consequences.
 
 import ./network { Network }
+import ./rules
 import ./solution { NoSolution, Solution }
 import ./taps
 
@@ -40,9 +41,41 @@ const voltage_unit = 0.02
 
 // Returns the worst first: by severity, then by lost demand, stress and highest loading.
 pub fn rank(network: Network) -> List<Outage> fails NoSolution {
+  // Every closed branch is there once, and nothing else is.
+  claim if succeeds {
+    every index, branch in network.branches {
+      result.count(outage => outage.branch == index) == if branch.is_open { 0 } else { 1 }
+    }
+  }
+
+  claim if succeeds {
+    every outage in result { 0 <= outage.branch < network.branches.size }
+  }
+
+  // None comes before one that's more severe.
+  claim if succeeds {
+    every i in 1..result.size { Int(result[i - 1].severity) <= Int(result[i].severity) }
+  }
+
+  claim if succeeds {
+    now = taps.settle(network).solution
+    every outage in result {
+      is_fair(outage, network, now, solve_without(network, outage.branch))
+    }
+  }
+
   before = taps.settle(network).solution
   var outages = List<Outage>()
   for index, branch in network.branches {
+    invariant every outage in outages { 0 <= outage.branch < index }
+    invariant every i in 0..index {
+      outages.count(outage => outage.branch == i) == if network.branches[i].is_open { 0 } else { 1 }
+    }
+
+    invariant every outage in outages {
+      is_fair(outage, network, before, solve_without(network, outage.branch))
+    }
+
     if not branch.is_open { outages.push(try_outage(network, before, index)) }
   }
 
@@ -56,22 +89,43 @@ pub fn rank(network: Network) -> List<Outage> fails NoSolution {
   outages
 }
 
-fn try_outage(network: Network, before: Solution, branch: Int) -> Outage {
-  settled = taps.settle(without(network, branch)) catch _ {
-    return Outage { branch, severity: :unsolved, impact: none }
-  }
-
-  severity = severity_of(network, branch, before, settled.solution)
-  Outage { branch, severity, impact: impact_of(network, before, settled.solution) }
+// An outage is ranked as unsolved just when it has no solution, and a harmless one cuts nothing
+// off.
+spec fn is_fair(outage: Outage, network: Network, before: Solution, found: Solution?) -> Bool {
+  after = found else return outage.severity is :unsolved
+  if outage.severity is not :harmless { return outage.severity is not :unsolved }
+  network.branches.get(outage.branch) is some(lost) and rules.cuts_nothing_off(lost, before, after)
 }
 
-fn without(network: Network, branch: Int) -> Network {
+fn try_outage(network: Network, before: Solution, branch: Int) -> Outage {
+  proved require rules.fits(network, before)
+
+  claim result.branch == branch
+  claim is_fair(result, network, before, solve_without(network, branch))
+
+  after = solve_without(network, branch)
+    else return Outage { branch, severity: :unsolved, impact: none }
+
+  severity = severity_of(network, branch, before, after)
+  Outage { branch, severity, impact: impact_of(network, before, after) }
+}
+
+fn solve_without(network: Network, branch: Int) -> Solution? {
+  claim if result is some(solution) { rules.fits(network, solution) }
+
   var reduced = copy network
   reduced.branches[branch].is_open = true
-  reduced
+  settled = taps.settle(reduced) catch _ { return none }
+  settled.solution
 }
 
 fn severity_of(network: Network, branch: Int, before: Solution, after: Solution) -> Severity {
+  proved require rules.fits(network, before), rules.fits(network, after)
+
+  claim if result is :harmless {
+    rules.cuts_nothing_off(network.branches[branch], before, after)
+  }
+
   for i, load in network.loads {
     if after.served[i].mw < before.served[i].mw { return :loses_demand }
 

@@ -5,8 +5,10 @@
 // that cycle forever. They're then left at the best point of the cycle. Solving again from there
 // goes around the same cycle to the same point, so they stay still until something else changes.
 
+import ./audit
 import ./flow
 import ./network { Network }
+import ./rules
 import ./solution { NoSolution, Solution }
 import ./tap_changer
 
@@ -21,8 +23,15 @@ data Visit { positions: List<i8>, error: F64 }
 
 // It only fails if there's no solution with the taps where they start.
 pub fn settle(network: Network) -> Settled fails NoSolution {
+  claim if succeeds { rules.fits(network, result.solution) }
+  claim if succeeds { audit.is_sound(result.network, result.solution) }
+  claim if succeeds { rules.only_taps_moved(network, result.network) }
+
   var current = solve_at(network, positions_of(network)), visits = List<Visit>()
   for _ in 0..max_rounds {
+    invariant rules.only_taps_moved(network, current.network)
+    invariant every visit in visits { are_allowed(network, visit.positions) }
+
     positions = positions_of(current.network)
     next = next_positions(current)
     if next == positions { break }
@@ -40,6 +49,11 @@ pub fn settle(network: Network) -> Settled fails NoSolution {
   }
 
   current
+}
+
+spec fn are_allowed(network: Network, positions: [i8]) -> Bool {
+  positions.size == network.branches.size
+    and every i, branch in network.branches { rules.may_move_to(branch, positions[i]) }
 }
 
 // A line counts as being at 0.
@@ -64,6 +78,11 @@ fn total_error(current: Settled) -> F64 {
 }
 
 fn solve_at(network: Network, positions: [i8]) -> Settled fails NoSolution {
+  proved require are_allowed(network, positions)
+
+  claim if succeeds { audit.is_sound(result.network, result.solution) }
+  claim if succeeds { rules.only_taps_moved(network, result.network) }
+
   var moved = copy network
   for i, edit branch in moved.branches {
     if edit branch.transformer is some(tap) { tap.position = positions[i] }

@@ -1,0 +1,66 @@
+// The terms that the claims are written in. They come from NOTES.md's rules, and call nothing of
+// the code that they judge.
+
+import ./network { Branch, Generator, Network, Transformer }
+import ./solution { Solution }
+
+// Generation matches the demand served plus the losses, to within a kilowatt.
+pub spec fn adds_up(solution: Solution) -> Bool {
+  (solution.generation_mw - solution.served_mw - solution.loss_mw).abs() <= 0.001
+}
+
+// Each generator either makes nothing, or is switched on and within its limits.
+pub spec fn respects_limits(generators: [Generator], solution: Solution) -> Bool {
+  solution.generators.size == generators.size and every i, unit in generators {
+    found = solution.generators[i]
+    if found.state is :off | :tripped {
+      found.output.mw == 0.0 and found.output.mvar == 0.0
+    } else {
+      not unit.is_off
+        and unit.min_mw <= found.output.mw <= unit.max_mw
+        and unit.min_mvar <= found.output.mvar <= unit.max_mvar
+    }
+  }
+}
+
+pub spec fn fits(network: Network, solution: Solution) -> Bool {
+  solution.buses.size == network.buses.size and solution.served.size == network.loads.size
+}
+
+// After losing the branch, no bus that was live is dark, no load gets less than it did, and if the
+// branch was live, its ends are still connected some other way.
+pub spec fn cuts_nothing_off(lost: Branch, before: Solution, after: Solution) -> Bool {
+  before.buses.size == after.buses.size
+    and before.served.size == after.served.size
+    and (every i, bus in before.buses {
+      if bus.is_live { after.buses[i].is_live }
+    })
+    and (every i, served in before.served { not (after.served[i].mw < served.mw) })
+    and 0 <= lost.from < after.buses.size
+    and 0 <= lost.to < after.buses.size
+    and (not before.buses[lost.from].is_live
+      or after.buses[lost.from].island == after.buses[lost.to].island)
+}
+
+// Nothing differs but the positions of automatic taps, and none of those has left its range.
+pub spec fn only_taps_moved(before: Network, after: Network) -> Bool {
+  identical(after, Network { ..before, branches: after.branches })
+    and after.branches.size == before.branches.size
+    and every i, branch in before.branches { only_tap_moved(branch, after.branches[i]) }
+}
+
+pub spec fn only_tap_moved(before: Branch, after: Branch) -> Bool {
+  tap = before.transformer else return identical(after, before)
+  moved = after.transformer else return false
+  may_move_to(before, moved.position) and identical(after, Branch {
+    ..before,
+    transformer: Transformer { ..tap, position: moved.position },
+  })
+}
+
+pub spec fn may_move_to(branch: Branch, position: i8) -> Bool {
+  tap = branch.transformer else return true
+  is_allowed = tap.min_position <= position <= tap.max_position
+  was_allowed = tap.min_position <= tap.position <= tap.max_position
+  position == tap.position or (tap.is_automatic and (is_allowed or not was_allowed))
+}
