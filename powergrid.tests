@@ -1,5 +1,7 @@
 import ./src/actions { Demand }
-import ./src/samples { feeder, ieee_14, substation }
+import ./src/network { Transformer }
+import ./src/planted { plant_network }
+import ./src/samples { feeder, ieee_14, regulator, substation }
 
 test "an invalid network gives no grid" {
   expect Grid.new(feeder(-1.0, 0.0)) fails Invalid { flaw: :bad_demand, .. }
@@ -44,4 +46,175 @@ test "solving moves the live taps, and a preview doesn't" {
 
   grid.apply([heat])
   expect grid.solve() == previewed
+}
+
+type Pick = Int where 0 <= it < 16
+type Move = flip_branch(Pick) | flip_generator(Pick) | flip_load(Pick) | scale_load(Pick, u8)
+type Moves = List<Move> where it.size <= 8
+
+// Every third branch has an automatic tap, and half of those have a band that's too narrow to hit.
+fn lesson(seed: Int) -> Network {
+  var network = plant_network(seed, 8).network
+  for i, edit branch in network.branches {
+    if i % 3 != 0 { continue }
+    branch.transformer = Transformer {
+      ..regulator(),
+      deadband: if i % 2 == 0 { 0.001 } else { 0.01 },
+    }
+  }
+
+  for i, edit generator in network.generators {
+    generator.min_mw = generator.scheduled_mw * F64(i % 2) / 2.0
+    generator.min_mvar -= 50.0
+    generator.max_mvar += 50.0
+  }
+
+  network
+}
+
+fn action_for(move: Move, network: Network) -> Action {
+  match move {
+    :flip_branch(pick) => {
+      i = pick % network.branches.size
+      if network.branches[i].is_open { :close_branch(i) } else { :open_branch(i) }
+    }
+    :flip_generator(pick) => {
+      i = pick % network.generators.size
+      if network.generators[i].is_off { :start_generator(i) } else { :stop_generator(i) }
+    }
+    :flip_load(pick) => {
+      i = pick % network.loads.size
+      if network.loads[i].is_off { :connect_load(i) } else { :disconnect_load(i) }
+    }
+    :scale_load(pick, size) => {
+      load = pick % network.loads.size
+      :set_demand(Demand { load, mw: F64(size), mvar: F64(size) / 3.0 })
+    }
+  }
+}
+
+// The buses that closed branches connect to `start`, by a plain search.
+fn reached_from(start: Int, network: Network) -> Set<Int> {
+  var reached = Set.of([start])
+  for _ in network.buses {
+    for branch in network.branches {
+      ends = [branch.from, branch.to]
+      if not branch.is_open and ends.any(bus => reached.has(bus)) { reached.extend(ends) }
+    }
+  }
+
+  reached
+}
+
+// Adds up the lists, and works out the losses from each branch's current and resistance.
+fn expect_power_to_add_up(network: Network, solution: Solution) {
+  var loss_mw = 0.0
+  for i, branch in network.branches {
+    (voltage, arriving) = (solution.buses[branch.to].voltage, solution.branches[i].at_to)
+    if branch.is_open or voltage == 0.0 { continue }
+    mvar = arriving.mvar + 50.0 * branch.charging * voltage * voltage
+    loss_mw += branch.resistance * (arriving.mw.hypot(mvar) / voltage).powi(2) / 100.0
+  }
+
+  generation_mw = solution.generators.sum(generator => generator.output.mw)
+  served_mw = solution.served.sum(power => power.mw)
+  demand_mw = network.loads.filter(load => not load.is_off).sum(load => load.mw)
+  expect generation_mw.is_near(served_mw + loss_mw, 0.001)
+  expect solution.generation_mw == generation_mw and solution.served_mw == served_mw
+  expect solution.loss_mw.is_near(loss_mw, 1e-6)
+  expect solution.unserved_mw.is_near(demand_mw - served_mw, 1e-6)
+}
+
+test "the rules hold throughout a lesson" (seed: Int, moves: Moves) {
+  var grid = Grid.new(lesson(seed))
+  for move in moves {
+    standing = grid.snapshot()
+    action = action_for(move, standing)
+    previewed: Solution? = grid.preview([action]) catch _ { none }
+    expect grid.snapshot() == standing
+
+    grid.apply([action])
+    solved: Solution? = grid.solve() catch _ { none }
+    expect solved == previewed
+    solution = solved else continue
+    network = grid.snapshot()
+    expect_power_to_add_up(network, solution)
+    expect grid.solve() == solution and grid.snapshot() == network
+
+    for bus, found in solution.buses {
+      reached = reached_from(bus, network)
+      var is_fed = false
+      for i, generator in network.generators {
+        is_running = solution.generators[i].state is not :off | :tripped
+        if is_running and reached.has(generator.bus) { is_fed = true }
+      }
+
+      expect found.is_live == is_fed
+    }
+  }
+}
+
+test "each ranked outage agrees with really opening the line" (seed: Int, moves: Moves) {
+  var grid = Grid.new(lesson(seed))
+  for move in moves { grid.apply([action_for(move, grid.snapshot())]) }
+  before = grid.solve() catch _ { return }
+  standing = grid.snapshot()
+  ranked = grid.rank_outages()
+  expect grid.snapshot() == standing
+
+  for outage in ranked {
+    var trial = copy grid
+    trial.apply([:open_branch(outage.branch)])
+    after = trial.solve() catch _ {
+      expect outage.severity is :unsolved
+      continue
+    }
+
+    expect (outage.impact?.lost_mw else -1.0) >= before.served_mw - after.served_mw - 1e-9
+    if after.served_mw < before.served_mw - 1e-9 { expect outage.severity is :loses_demand }
+    lost = standing.branches[outage.branch]
+    if before.buses[lost.from].is_live
+        and not reached_from(lost.from, trial.snapshot()).has(lost.to) {
+      expect outage.severity is not :harmless
+    }
+  }
+}
+
+test "an extreme number is refused, solved or said to have no solution, and never panics" {
+  extreme = each(0.0, 5e-324, 1e-300, 1e-12, 1e12, 1e150, F64.max_value()) * each(1.0, -1.0)
+  var network = substation(50.0, 10.0)
+  edit tap = network.branches[0].transformer else panic("a substation has a transformer")
+  match each(0..14) {
+    0 => tap.ratio = extreme
+    1 => tap.step = extreme
+    2 => tap.target_voltage = extreme
+    3 => network.base_mva = extreme
+    4 => network.buses[1].shunt_mvar = extreme
+    5 => network.branches[0].resistance = extreme
+    6 => network.branches[0].reactance = extreme
+    7 => network.branches[0].charging = extreme
+    8 => network.branches[0].rating_mva = extreme
+    9 => network.generators[0].max_mw = extreme
+    10 => network.generators[0].max_mvar = extreme
+    11 => network.generators[0].target_voltage = extreme
+    12 => network.loads[0].mw = extreme
+    else => network.loads[0].mvar = extreme
+  }
+
+  var grid = Grid.new(network) catch _ { return }
+  solution = grid.solve() catch _ { return }
+  expect solution.buses.all(bus => bus.voltage.is_finite() and bus.angle_degrees.is_finite())
+  expect grid.rank_outages().size == 1
+}
+
+test "a huge number can stand for a generator with no limits" {
+  var network = feeder(50.0, 10.0)
+  edit generator = network.generators[0]
+  (generator.min_mvar, generator.max_mvar, generator.max_mw) = (-1e150, 1e150, 1e150)
+  expect Grid.new(network).preview([]) == Grid.new(feeder(50.0, 10.0)).preview([])
+}
+
+test "an empty network has an empty solution" {
+  var grid = Grid.new(Network { buses: [], branches: [], generators: [], loads: [] })
+  expect grid.solve().generation_mw == 0.0 and grid.rank_outages().is_empty()
 }

@@ -47,5 +47,5 @@ test "an action that would make the network invalid is refused" {
   too_much = Schedule { generator: 0, mw: 1e6, target_voltage: 1.0 }
   expect try_action(:set_schedule(too_much)) fails Invalid { flaw: :bad_mw, .. }
   not_a_number = Demand { load: 0, mw: F64.nan(), mvar: 0.0 }
-  expect try_action(:set_demand(not_a_number)) fails Invalid { flaw: :not_finite, .. }
+  expect try_action(:set_demand(not_a_number)) fails Invalid { flaw: :bad_number, .. }
 }

@@ -79,7 +79,7 @@ pub table Flaw   | explanation: Str {
   no_tap         | "it's a line, so it has no tap"
   unknown_bus    | "it's connected to a bus that doesn't exist"
   same_bus       | "both of its ends are on the same bus"
-  not_finite     | "one of its numbers is infinite or NaN"
+  bad_number     | "one of its numbers is NaN, infinite or too large to square"
   bad_base       | "base_mva must be above 0"
   bad_voltage    | "voltages must be above 0, with the minimum no higher than the maximum"
   bad_impedance  | "reactance must be above 0, and resistance and charging can't be negative"
@@ -107,7 +107,7 @@ export fn Invalid.message(self) -> Text { "{self}" }
 
 // Fails with the first flaw that it finds.
 pub fn Network.validate(self) fails Invalid {
-  if not @base_mva.is_finite() { fail Invalid { part: :network, index: 0, flaw: :not_finite } }
+  if not are_usable([@base_mva]) { fail Invalid { part: :network, index: 0, flaw: :bad_number } }
   if @base_mva <= 0.0 { fail Invalid { part: :network, index: 0, flaw: :bad_base } }
   validate_each(:bus, @buses, bus => bus.flaw())
   validate_each(:branch, @branches, branch => branch.flaw(@buses.size))
@@ -121,10 +121,11 @@ fn validate_each<T>(part: Part, items: [T], flaw_of: fn(T) -> Flaw?) fails Inval
   }
 }
 
-fn are_finite(numbers: [F64]) -> Bool { numbers.all(number => number.is_finite()) }
+// Numbers are added and multiplied, so one that's near the largest float is as bad as infinity.
+fn are_usable(numbers: [F64]) -> Bool { numbers.all(number => (number * number).is_finite()) }
 
 fn Bus.flaw(self) -> Flaw? {
-  if not are_finite([@min_voltage, @max_voltage, @shunt_mvar]) { return :not_finite }
+  if not are_usable([@min_voltage, @max_voltage, @shunt_mvar]) { return :bad_number }
   if not 0.0 < @min_voltage <= @max_voltage { return :bad_voltage }
   none
 }
@@ -132,14 +133,14 @@ fn Bus.flaw(self) -> Flaw? {
 fn Branch.flaw(self, bus_count: Size) -> Flaw? {
   if not (0 <= @from < bus_count and 0 <= @to < bus_count) { return :unknown_bus }
   if @from == @to { return :same_bus }
-  if not are_finite([@resistance, @reactance, @charging, @rating_mva]) { return :not_finite }
+  if not are_usable([@resistance, @reactance, @charging, @rating_mva]) { return :bad_number }
   if @reactance <= 0.0 or @resistance < 0.0 or @charging < 0.0 { return :bad_impedance }
   if @rating_mva <= 0.0 { return :bad_rating }
   (try @transformer).flaw()
 }
 
 fn Transformer.flaw(self) -> Flaw? {
-  if not are_finite([@ratio, @step, @target_voltage, @deadband]) { return :not_finite }
+  if not are_usable([@ratio, @step, @target_voltage, @deadband]) { return :bad_number }
   if not @min_position <= @position <= @max_position { return :bad_position }
   if @ratio <= 0.0 or @step < 0.0 or 1.0 + @step * F64(@min_position) <= 0.0 { return :bad_ratio }
   can_regulate = @step > 0.0 and @target_voltage > 0.0 and @deadband >= 0.0
@@ -150,7 +151,7 @@ fn Transformer.flaw(self) -> Flaw? {
 fn Generator.flaw(self, bus_count: Size) -> Flaw? {
   if not 0 <= @bus < bus_count { return :unknown_bus }
   numbers = [@scheduled_mw, @min_mw, @max_mw, @min_mvar, @max_mvar, @target_voltage]
-  if not are_finite(numbers) { return :not_finite }
+  if not are_usable(numbers) { return :bad_number }
   if not 0.0 <= @min_mw <= @scheduled_mw <= @max_mw { return :bad_mw }
   if @min_mvar > @max_mvar { return :bad_mvar }
   if @target_voltage <= 0.0 { return :bad_voltage }
@@ -159,7 +160,7 @@ fn Generator.flaw(self, bus_count: Size) -> Flaw? {
 
 fn Load.flaw(self, bus_count: Size) -> Flaw? {
   if not 0 <= @bus < bus_count { return :unknown_bus }
-  if not are_finite([@mw, @mvar]) { return :not_finite }
+  if not are_usable([@mw, @mvar]) { return :bad_number }
   if @mw < 0.0 { return :bad_demand }
   none
 }

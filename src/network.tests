@@ -28,8 +28,8 @@ test "a bus that doesn't exist is refused" {
   expect validate_after((edit n) => n.loads[0].bus = bus) fails Invalid { part: :load, .. }
 }
 
-test "NaN and infinity are refused" {
-  bad = each(F64.nan(), F64.infinity(), -F64.infinity())
+test "NaN, infinity and the largest float are refused" {
+  bad = each(F64.nan(), F64.infinity(), -F64.infinity(), F64.max_value())
   expect validate_after((edit n) => match each(0..6) {
     0 => n.base_mva = bad
     1 => n.buses[1].shunt_mvar = bad
@@ -37,7 +37,7 @@ test "NaN and infinity are refused" {
     3 => n.branches[0].transformer = Transformer { ratio: bad }
     4 => n.generators[0].max_mvar = bad
     else => n.loads[0].mvar = bad
-  }) fails Invalid { flaw: :not_finite, .. }
+  }) fails Invalid { flaw: :bad_number, .. }
 }
 
 fn flaw_after(change: fn(edit Network)) -> Flaw? {
