@@ -10,3 +10,9 @@ compile() {
 compile lesson
 dist/lesson > dist/lesson.txt
 diff hosts/c/lesson.txt dist/lesson.txt
+
+compile tests
+dist/tests
+
+compile large
+dist/large 15

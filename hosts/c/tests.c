@@ -1,0 +1,125 @@
+// Tests the library as C sees it.
+
+#include "valley.h"
+#include <assert.h>
+#include <math.h>
+#include <pthread.h>
+#include <string.h>
+
+#define ACTIONS(array) ((powergrid_ActionSlice){(array), COUNT(array)})
+
+static powergrid_Grid new_valley(void) {
+  powergrid_Network network = valley();
+  powergrid_GridOrInvalid made = powergrid_Grid_new(&network);
+  assert(made.kind == powergrid_GridOrInvalid_ok);
+  return made.ok;
+}
+
+static void apply(powergrid_Grid *grid, powergrid_ActionSlice actions) {
+  assert(powergrid_Grid_apply(grid, actions).kind == powergrid_NothingOrInvalid_ok);
+}
+
+static powergrid_Solution solve(powergrid_Grid *grid) {
+  powergrid_SolutionOrNoSolution solved = powergrid_Grid_solve(grid);
+  assert(solved.kind == powergrid_SolutionOrNoSolution_ok);
+  assert(fabs(solved.ok.generation_mw - solved.ok.served_mw - solved.ok.loss_mw) <= 0.001);
+  return solved.ok;
+}
+
+static powergrid_Branch live_branch(const powergrid_Grid *grid, int index) {
+  powergrid_Network network = powergrid_Grid_snapshot(grid);
+  powergrid_Branch branch = network.branches.data[index];
+  powergrid_drop_Network(&network);
+  return branch;
+}
+
+static int live_tap(const powergrid_Grid *grid) {
+  return live_branch(grid, TRANSFORMER_A).transformer.value.position;
+}
+
+static void expect_text(powergrid_Text text, const char *expected) {
+  assert(text.size == strlen(expected) && memcmp(text.data, expected, text.size) == 0);
+  powergrid_drop_Text(&text);
+}
+
+static void a_bad_network_is_refused(void) {
+  powergrid_Network network = valley();
+  network.base_mva = 0;
+  powergrid_GridOrInvalid made = powergrid_Grid_new(&network);
+  assert(made.kind == powergrid_GridOrInvalid_failed);
+  expect_text(powergrid_Invalid_message(&made.failed), "The network is invalid: base_mva must be above 0.");
+}
+
+static void a_bad_action_changes_nothing(void) {
+  powergrid_Grid grid = new_valley();
+  powergrid_Action actions[] = {open_branch(SPUR), open_branch(99)};
+  powergrid_NothingOrInvalid applied = powergrid_Grid_apply(&grid, ACTIONS(actions));
+  assert(applied.kind == powergrid_NothingOrInvalid_failed && !live_branch(&grid, SPUR).is_open);
+  expect_text(powergrid_Invalid_message(&applied.failed), "Invalid branch 99: there's no such part.");
+  powergrid_drop_Grid(&grid);
+}
+
+static void the_callers_arrays_are_left_alone(void) {
+  powergrid_Grid grid = new_valley();
+  powergrid_Action actions[] = {open_branch(SPUR)};
+  apply(&grid, ACTIONS(actions));
+  powergrid_Solution solution = solve(&grid);
+  assert(!solution.buses.data[VILLAGE].is_live && solution.unserved_mw == 15 && live_tap(&grid) != 0);
+
+  powergrid_Branch *mine = valley().branches.data;
+  assert(!mine[SPUR].is_open && mine[TRANSFORMER_A].transformer.value.position == 0);
+  powergrid_drop_Solution(&solution);
+  powergrid_drop_Grid(&grid);
+}
+
+static void no_solution_is_said_plainly(void) {
+  powergrid_Grid grid = new_valley();
+  powergrid_Action actions[] = {city_demand(400, 300), open_branch(CITY_A), open_branch(CITY_B), open_branch(GAS_LINE)};
+  apply(&grid, ACTIONS(actions));
+  powergrid_SolutionOrNoSolution solved = powergrid_Grid_solve(&grid);
+  assert(solved.kind == powergrid_SolutionOrNoSolution_failed && live_tap(&grid) == 0);
+  expect_text(powergrid_NoSolution_message(&solved.failed),
+              "No solution was found for the part of the grid with bus 0: the voltages don't settle, "
+              "which usually means more demand than the lines can carry.");
+  assert(powergrid_Grid_rank_outages(&grid).kind == powergrid_OutageListOrNoSolution_failed);
+  powergrid_drop_Grid(&grid);
+}
+
+static void *ask_questions(void *grid) {
+  for (int round = 0; round < 20; round++) {
+    powergrid_Action heat[] = {city_demand(250, 70)};
+    powergrid_SolutionOrInvalidOrNoSolution answer = powergrid_Grid_preview(grid, ACTIONS(heat));
+    assert(answer.kind == powergrid_SolutionOrInvalidOrNoSolution_ok);
+    assert(answer.ok.branches.data[TRANSFORMER_A].tap_position == 9);
+    powergrid_drop_Solution(&answer.ok);
+
+    powergrid_OutageListOrNoSolution ranked = powergrid_Grid_rank_outages(grid);
+    assert(ranked.kind == powergrid_OutageListOrNoSolution_ok && ranked.ok.size == 9);
+    assert(ranked.ok.data[0].branch == SPUR && ranked.ok.data[0].severity == powergrid_Severity_loses_demand);
+    powergrid_drop_OutageList(&ranked.ok);
+  }
+  return NULL;
+}
+
+static void questions_from_several_threads_leave_the_grid_untouched(void) {
+  powergrid_Grid grid = new_valley();
+  powergrid_Solution before = solve(&grid);
+  pthread_t threads[4];
+  for (size_t i = 0; i < COUNT(threads); i++) assert(pthread_create(&threads[i], NULL, ask_questions, &grid) == 0);
+  for (size_t i = 0; i < COUNT(threads); i++) assert(pthread_join(threads[i], NULL) == 0);
+
+  assert(live_tap(&grid) == 3);
+  powergrid_Solution after = solve(&grid);
+  for (size_t i = 0; i < before.buses.size; i++) assert(after.buses.data[i].voltage == before.buses.data[i].voltage);
+  powergrid_drop_Solution(&before);
+  powergrid_drop_Solution(&after);
+  powergrid_drop_Grid(&grid);
+}
+
+int main(void) {
+  a_bad_network_is_refused();
+  a_bad_action_changes_nothing();
+  the_callers_arrays_are_left_alone();
+  no_solution_is_said_plainly();
+  questions_from_several_threads_leave_the_grid_untouched();
+}
