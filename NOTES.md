@@ -14,3 +14,19 @@ SPEC.md leaves these open. Each has the answer that the library gives today.
 5. Asking what would happen leaves the live grid untouched, down to its tap positions.
 6. Taps stay within their range and don't hunt: if I change nothing, they don't move again.
 7. A network or an action that makes no sense is refused with a reason, and changes nothing.
+
+## Other rules
+- A branch's reactance must be above 0, so series capacitors are refused. So is a negative demand in MW.
+- Demand doesn't depend on voltage. When it's cut, its MVAr are cut by the same fraction as its MW.
+- An island is dark unless a running generator on it can make MW. A condenser can't keep one live.
+- If an island's generators can't turn down to its demand, they trip one at a time: the smallest whose minimum covers the surplus, or else the largest.
+- Trips and cuts in demand aren't remembered. They're worked out again at each solve, so they end when their cause does.
+- Generators at one bus hold the highest of their target voltages, and run at the same fraction of their MVAr ranges.
+- A branch's loading goes by current, so the same MVA loads it more at a lower voltage. Nothing trips on overload.
+- A tap regulates its `to` bus, whichever way power flows. If it can't move that voltage, it runs to the end of its range.
+- Setting a tap by hand makes it manual until it's released.
+- If the taps' next steps would leave no solution, all of them stay where they are, and those that wanted to move are `held`. They also stop after 1,024 rounds in one solve.
+- An outage is judged after the taps have come to rest.
+- Lost demand is measured against the live grid, so a town that's already dark doesn't count against an outage. An overload or a bad voltage does count, even if it was there before.
+- Cutting off a connected town is `loses_demand` even if its demand is 0. If its own generator keeps it fully supplied, it's at least `isolates`.
+- There's no ranking while the live grid has no solution.
