@@ -68,6 +68,8 @@ pub fn rank(network: Network) -> List<Outage> fails NoSolution {
   var outages = List<Outage>()
   for index, branch in network.branches {
     invariant every outage in outages { 0 <= outage.branch < index }
+
+    // Each closed branch so far has been tried once.
     invariant every i in 0..index {
       outages.count(outage => outage.branch == i) == if network.branches[i].is_open { 0 } else { 1 }
     }
