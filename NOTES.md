@@ -19,7 +19,7 @@ SPEC.md leaves these open. Each has the answer that the library gives today.
 - A branch's reactance must be above 0, so series capacitors are refused. So is a negative demand in MW.
 - Demand doesn't depend on voltage. When it's cut, its MVAr are cut by the same fraction as its MW.
 - An island is dark unless a running generator on it can make MW. A condenser can't keep one live.
-- If an island's generators can't turn down to its demand, they trip one at a time: the smallest whose minimum covers the surplus, or else the largest.
+- If an island's generators can't turn down to its demand, they trip one at a time: the smallest whose minimum covers the surplus, or else the largest. On an island with no load, all that have a minimum above 0 trip.
 - Trips and cuts in demand aren't remembered. They're worked out again at each solve, so they end when their cause does.
 - Generators at one bus hold the highest of their target voltages, and run at the same fraction of their MVAr ranges.
 - A branch's loading goes by current, so the same MVA loads it more at a lower voltage. Nothing trips on overload.

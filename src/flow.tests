@@ -221,3 +221,19 @@ test "as demand grows the voltage falls until there's no solution, and none come
 
   expect is_collapsed and lowest < 1.0
 }
+
+test "a stranded plant trips, even if it couldn't have absorbed its line's charging" {
+  var network = feeder(50.0, 10.0)
+  network.buses.extend([Bus {}, Bus {}])
+  network.branches.push(Branch { ..line(2, 3), charging: 0.4 })
+  network.generators.push(Generator {
+    ..plant(2),
+    min_mw: 20.0,
+    scheduled_mw: 20.0,
+    min_mvar: -10.0,
+  })
+
+  solution = solve(network)
+  expect solution.generators[1].state is :tripped and not solution.buses[3].is_live
+  expect solution.unserved_mw == 0.0
+}

@@ -18,6 +18,14 @@ pub data IslandFlow {
 // Removes generators from the island until the rest can turn down far enough. Returns none if the
 // island is dark, because none that can make MW is left.
 pub fn solve(edit island: Island) -> IslandFlow? fails Reason {
+  // With no load, a plant that can't idle has to trip. That's settled first, since its island may
+  // have no solution while it runs, which would hide the solution of the rest of the grid.
+  if island.loads.is_empty() {
+    while dispatch.generator_to_trip(island.network.generators, 0.0) is some(i) {
+      trip(edit island, i)
+    }
+  }
+
   while dispatch.capacity_mw(island.network.generators) > 0.0 {
     // The slower pace finds a few solutions that the quick one overshoots.
     flow = settle_stations(island.network, :all_at_once) catch :mvar_limits {
@@ -25,8 +33,7 @@ pub fn solve(edit island: Island) -> IslandFlow? fails Reason {
     }
 
     if dispatch.generator_to_trip(island.network.generators, flow.state.supply_mw) is some(i) {
-      island.generators.remove(i)
-      island.network.generators.remove(i)
+      trip(edit island, i)
       continue
     }
 
@@ -36,6 +43,11 @@ pub fn solve(edit island: Island) -> IslandFlow? fails Reason {
   }
 
   none
+}
+
+fn trip(edit island: Island, generator: Int) {
+  island.generators.remove(generator)
+  island.network.generators.remove(generator)
 }
 
 // Solves the island again and again, until no station changes its mode or the modes repeat.
