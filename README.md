@@ -70,7 +70,7 @@ Those times are from hosts/c/large.c, on one core.
 - A refused `apply`, or a `solve` that finds no solution, changes nothing.
 - `solve` changes nothing but the positions of automatic taps, and moves none out of its range.
 - The ranking has every closed branch exactly once, in order of severity.
-- An outage is ranked `unsolved` exactly when the solver finds no solution for it. In the solution for a `harmless` one, no bus has gone dark, no load gets less, and a live branch's ends are still on one island. Finding the islands is only tested.
+- An outage is ranked `unsolved` exactly when the solver finds no solution for it. In the solution for a `harmless` one, no bus has gone dark, no load gets fewer MW, and a live branch's ends are still on one island. Opening the branch for the trial and finding the islands are only tested.
 
 `preview` and `rank_outages` can't change the grid, because the compiler gives them only read access to it.
 
@@ -81,4 +81,4 @@ Those times are from hosts/c/large.c, on one core.
 - Outages get the right severity among the three in the middle, overloads and bad voltages aren't called harmless, and the order within a severity is right.
 - Bad input is refused, and extreme numbers cause no panic. A panic would abort the caller, unless it uses `powergrid_TRY`.
 
-"No solution" means that none was found. The search can miss one when generators with narrow MVAr ranges push against each other. On random networks that were known to have one, it missed at most 0.2% at ordinary loadings, and 3% of large ones under extreme stress.
+"No solution" means that none was found. The search can miss one when generators with narrow MVAr ranges push against each other. On random networks that were known to have one, it missed at most 0.2% at ordinary loadings, and 3% of large ones that were heavily loaded.
