@@ -1,4 +1,4 @@
-import ./network { Branch, Bus, Generator, Load }
+import ./network { Branch, Bus, Generator, Load, Transformer }
 import ./samples { feeder, ieee_14, line, plant }
 
 // Adds a town that's fed from bus 0 by these lines, whose ends are filled in.
@@ -94,4 +94,77 @@ test "in the IEEE 14-bus case, losing the main line from the largest plant is wo
 
 test "a grid with no solution has no ranking" {
   expect rank(feeder(900.0, 0.0)) fails NoSolution { reason: :diverged, .. }
+}
+
+// A plant at bus 0 that can make 100 MW, with nothing connected to it yet.
+fn small_hub() -> Network {
+  generator = Generator {
+    bus: 0,
+    scheduled_mw: 100.0,
+    max_mw: 100.0,
+    min_mvar: -200.0,
+    max_mvar: 200.0,
+  }
+
+  Network { ..hub(), generators: [generator] }
+}
+
+fn two_lines(resistance: F64 = 0.0, rating_mva: F64 = 200.0) -> List<Branch> {
+  List.filled(2, Branch { ..line(0, 1, resistance, 0.05), rating_mva })
+}
+
+// Two towns that each want `mw`. Branches 0 and 1 feed one, and the weaker 2 and 3 feed the other.
+fn two_towns(mw: F64, weak_rating_mva: F64) -> Network {
+  var network = small_hub()
+  add_town(edit network, mw, 0.0, two_lines())
+  add_town(edit network, mw, 0.0, two_lines(rating_mva: weak_rating_mva))
+  network
+}
+
+fn impact(outage: Outage) -> Impact { outage.impact else panic("the outage should be solved") }
+
+test "in a shortage, losing a stopped plant's transformer loses no demand" {
+  mw = each(101..=200)
+  var network = small_hub()
+  add_town(edit network, F64(mw), 20.0, two_lines(0.01))
+  network.buses.push(Bus {})
+  network.generators.push(Generator { ..network.generators[0], bus: 2, is_off: true })
+  network.branches.push(Branch {
+    ..line(2, 1, 0.001, 0.1),
+    rating_mva: 200.0,
+    transformer: Transformer {},
+  })
+
+  expect ranking(network) == [(0, :loses_demand), (1, :loses_demand), (2, :isolates)]
+  lost_mw = rank(network).map(outage => impact(outage).lost_mw)
+  expect lost_mw[2] == 0.0
+  if mw == 118 { expect lost_mw[..2].all(lost => lost.is_near(0.53, 0.005)) }
+}
+
+test "in a shortage, losing a line with no resistance doesn't outrank an overload" {
+  network = two_towns(F64(each(51..=100)), 40.0)
+  expect ranking(network)
+    == [(2, :beyond_limits), (3, :beyond_limits), (0, :harmless), (1, :harmless)]
+
+  impacts = rank(network).map(impact)
+  expect impacts[..2].all(found => found.stress.is_near(6.27, 0.005))
+  expect impacts.all(found => found.lost_mw == 0.0)
+}
+
+test "losing five kilowatts is lost demand, and losing half of one isn't" {
+  var network = small_hub()
+  add_town(edit network, 120.0, 0.0, two_lines(0.0001))
+  expect ranking(network) == [(0, :loses_demand), (1, :loses_demand)]
+  expect rank(network).all(outage => impact(outage).lost_mw.is_near(0.005, 0.00005))
+
+  network.branches = two_lines(0.00001)
+  expect ranking(network) == [(0, :harmless), (1, :harmless)]
+  expect rank(network).all(outage => impact(outage).lost_mw == 0.0)
+}
+
+test "cutting off a town that wants less than a kilowatt loses its demand" {
+  var network = small_hub()
+  add_town(edit network, 0.0001, 0.0, two_lines()[..1])
+  expect ranking(network) == [(0, :loses_demand)]
+  expect impact(rank(network)[0]).lost_mw == 0.0001
 }
