@@ -91,12 +91,22 @@ pub fn rank(network: Network) -> List<Outage> fails NoSolution {
   outages
 }
 
-// An outage is ranked as unsolved just when it has no solution, and a harmless one cuts nothing
+// An outage is blamed for the harm that it does and for no other, and a harmless one cuts nothing
 // off.
 spec fn is_fair(outage: Outage, network: Network, before: Solution, found: Solution?) -> Bool {
   after = found else return outage.severity is :unsolved
-  if outage.severity is not :harmless { return outage.severity is not :unsolved }
-  network.branches.get(outage.branch) is some(lost) and rules.cuts_nothing_off(lost, before, after)
+  impact = outage.impact else return false
+  lost = network.branches.get(outage.branch) else return false
+  if rules.loses_demand(network, before, after) {
+    return outage.severity is :loses_demand
+      and identical(impact.lost_mw, rules.lost_mw(before, after))
+  }
+
+  impact.lost_mw == 0.0 and match outage.severity {
+    :unsolved | :loses_demand => false
+    :beyond_limits | :isolates => true
+    :harmless => rules.cuts_nothing_off(lost, before, after)
+  }
 }
 
 fn try_outage(network: Network, before: Solution, branch: Int) -> Outage {

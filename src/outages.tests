@@ -1,4 +1,5 @@
 import ./network { Branch, Bus, Generator, Load, Transformer }
+import ./planted { plant_network }
 import ./samples { feeder, ieee_14, line, plant }
 
 // Adds a town that's fed from bus 0 by these lines, whose ends are filled in.
@@ -167,4 +168,24 @@ test "cutting off a town that wants less than a kilowatt loses its demand" {
   add_town(edit network, 0.0001, 0.0, two_lines()[..1])
   expect ranking(network) == [(0, :loses_demand)]
   expect impact(rank(network)[0]).lost_mw == 0.0001
+}
+
+// With no resistance there are no losses, so what's served doesn't depend on the path that it
+// takes.
+test "with no resistance, an outage that splits nothing loses no demand" (seed: Int, extra: u8) {
+  var network = plant_network(seed, 8).network
+  for edit branch in network.branches { branch.resistance = 0.0 }
+
+  // The plants can make no more than they're scheduled to, and the towns want more than that.
+  for edit generator in network.generators {
+    generator = Generator { ..plant(generator.bus), max_mw: generator.scheduled_mw }
+  }
+
+  for edit load in network.loads { load.mw *= 1.2 + F64(extra) / 255.0 }
+  for outage in rank(network) {
+    after = solve_without(network, outage.branch) else continue
+    if after.buses.any(bus => bus.island != 0) { continue }
+    expect after.unserved_mw > 0.0
+    expect outage.severity is not :loses_demand and impact(outage).lost_mw == 0.0
+  }
 }

@@ -27,6 +27,24 @@ pub spec fn fits(network: Network, solution: Solution) -> Bool {
   solution.buses.size == network.buses.size and solution.served.size == network.loads.size
 }
 
+// What the loads lose in all. One load's gain doesn't offset another's loss.
+pub spec fn lost_mw(before: Solution, after: Solution) -> F64 {
+  range_list(0, before.served.size).sum(i => {
+    max(before.served[i].mw - (after.served.get(i)?.mw else 0.0), 0.0)
+  })
+}
+
+// A connected town goes dark, whatever it wants, or the loads lose more than a kilowatt in all.
+pub spec fn loses_demand(network: Network, before: Solution, after: Solution) -> Bool {
+  lost_mw(before, after) > 0.001 or any load in network.loads {
+    not load.is_off and is_live(before, load.bus) and not is_live(after, load.bus)
+  }
+}
+
+spec fn is_live(solution: Solution, bus: Int) -> Bool {
+  solution.buses.get(bus)?.is_live else false
+}
+
 // After losing the branch, no bus that was live is dark, no load gets less than it did, and if the
 // branch was live, its ends are still connected some other way.
 pub spec fn cuts_nothing_off(lost: Branch, before: Solution, after: Solution) -> Bool {
