@@ -10,10 +10,11 @@ SPEC.md leaves these open. Each has the answer that the library gives today.
 1. Power adds up: what's generated is the demand served plus the losses, at every bus and in total.
 2. No running generator is outside its MW or MVAr limits.
 3. When no solution is found I'm told so, and I'm never shown old or half-finished numbers.
-4. An outage that cuts off a town or can't be solved is never ranked as harmless, and no line is left out of the ranking.
+4. An outage that cuts off a town, however small, or that can't be solved is never ranked as harmless, and no line is left out of the ranking.
 5. Asking what would happen leaves the live grid untouched, down to its tap positions.
 6. Taps stay within their range and don't hunt: if I change nothing, they don't move again.
 7. A network or an action that makes no sense is refused with a reason, and changes nothing.
+8. An outage is only said to lose demand when it does so by the margin in README.md.
 
 ## Other rules
 - A branch's reactance must be above 0, so series capacitors are refused. So is a negative demand in MW.
@@ -28,5 +29,5 @@ SPEC.md leaves these open. Each has the answer that the library gives today.
 - If the taps' next steps would leave no solution, all of them stay where they are, and those that wanted to move are `held`. They also stop after 1,024 rounds in one solve.
 - An outage is judged after the taps have come to rest.
 - Lost demand is measured against the live grid, so a town that's already dark doesn't count against an outage. An overload or a bad voltage does count, even if it was there before.
-- Cutting off a connected town is `loses_demand` even if its demand is 0. If its own generator keeps it fully supplied, it's at least `isolates`.
+- Cutting off a town whose own generator keeps it supplied is at least `isolates`.
 - There's no ranking while the live grid has no solution.

@@ -53,6 +53,7 @@ Power is in MW and MVAr, and voltages and impedances are per unit. Parts are nam
 - **The method** is Newton-Raphson with sparse LU, one island at a time. There's no slack bus: generators share any imbalance in proportion to the room that each has left. One that reaches an MVAr limit lets its voltage go.
 - **Taps** all take one step at a time, while their voltage is out of its band. If their positions ever repeat, they're left at the point of that cycle that's nearest their targets, and any that's out of its band is reported as `held`.
 - **Outages** are ranked `unsolved`, `loses_demand`, `beyond_limits`, `isolates`, `harmless`. Within each, they go by lost MW, then stress, then highest loading. A 10% overload adds 1 to the stress, as does a voltage that's 0.02 outside its limits, and twice as much adds 4.
+- **Lost demand.** An outage is `loses_demand` if a connected town goes dark, even one that wants nothing, or if the loads lose more than 0.001 MW in all. What one load gains doesn't offset what another loses. Any other solved outage reports exactly 0 MW lost.
 
 | Buses | Branches | `solve` | `rank_outages` |
 |-:|-:|-:|-:|
@@ -70,7 +71,9 @@ Those times are from hosts/c/large.c, on one core.
 - A refused `apply`, or a `solve` that finds no solution, changes nothing.
 - `solve` changes nothing but the positions of automatic taps, and moves none out of its range.
 - The ranking has every closed branch exactly once, in order of severity.
-- An outage is ranked `unsolved` exactly when the solver finds no solution for it. In the solution for a `harmless` one, no bus has gone dark, no load gets fewer MW, and a live branch's ends are still on one island. Opening the branch for the trial and finding the islands are only tested.
+- An outage is ranked `unsolved` exactly when the solver finds no solution for it.
+- A solved outage is `loses_demand` exactly when the rule above says so, and then reports what the loads lose. Any other reports 0 MW lost.
+- In the solution for a `harmless` outage, no bus has gone dark, the loads lose no more than 0.001 MW in all, and a live branch's ends are still on one island.
 
 `preview` and `rank_outages` can't change the grid, because the compiler gives them only read access to it.
 
@@ -78,7 +81,8 @@ Those times are from hosts/c/large.c, on one core.
 - The voltages and flows are right. They're compared with the published IEEE 14-bus solution, the two-bus formula, and random networks that are built from a known answer.
 - Taps come to rest, and stay there if nothing changes.
 - A preview matches really taking the action.
-- Outages get the right severity among the three in the middle, overloads and bad voltages aren't called harmless, and the order within a severity is right.
+- An outage's trial opens the right branch, and finds the right islands.
+- Outages are rightly told apart as `beyond_limits` or `isolates`, overloads and bad voltages aren't called harmless, and the order within a severity is right.
 - Bad input is refused, and extreme numbers cause no panic. A panic would abort the caller, unless it uses `powergrid_TRY`.
 
 "No solution" means that none was found. The search can miss one when generators with narrow MVAr ranges push against each other. On random networks that were known to have one, it missed at most 0.2% at ordinary loadings, and 3% of large ones that were heavily loaded.

@@ -170,8 +170,20 @@ test "each ranked outage agrees with really opening the line" (seed: Int, moves:
       continue
     }
 
-    expect (outage.impact?.lost_mw else -1.0) >= before.served_mw - after.served_mw - 1e-9
-    if after.served_mw < before.served_mw - 1e-9 { expect outage.severity is :loses_demand }
+    var lost_mw = 0.0, is_cut_off = false
+    for i, load in standing.loads {
+      if load.is_off { continue }
+      if after.served[i].mw < before.served[i].mw {
+        lost_mw += before.served[i].mw - after.served[i].mw
+      }
+
+      if before.buses[load.bus].is_live and not after.buses[load.bus].is_live { is_cut_off = true }
+    }
+
+    loses_demand = is_cut_off or lost_mw > 0.001
+    expect (outage.severity is :loses_demand) == loses_demand
+    expect outage.impact?.lost_mw == if loses_demand { lost_mw } else { 0.0 }
+
     lost = standing.branches[outage.branch]
     if before.buses[lost.from].is_live
         and not reached_from(lost.from, trial.snapshot()).has(lost.to) {

@@ -8,7 +8,7 @@ import ./taps
 // An outage has the first of these that applies, and they're ranked in this order.
 pub type Severity =
   | unsolved
-  // A town goes dark, or gets less than it does now.
+  // A connected town goes dark, or the loads lose more than 0.001 MW in all.
   | loses_demand
   // Afterward some branch is overloaded, or some voltage is outside its bus's limits.
   | beyond_limits
@@ -18,7 +18,7 @@ pub type Severity =
 
 // The grid after an outage, once its taps have come to rest.
 pub data Impact {
-  // Demand that's served now, and wouldn't be.
+  // Demand that's served now, and wouldn't be. It's 0 unless the severity is `loses_demand`.
   lost_mw: F64,
   // The overloads and bad voltages, weighed together. It's 0 if there are none.
   stress: F64,
@@ -33,6 +33,9 @@ pub data Reading { index: Int, value: F64 }
 
 // An unsolved outage has no impact, since zeros would make it look harmless.
 pub data Outage { branch: Int, severity: Severity, impact: Impact? }
+
+// Two solutions of the same demand differ by rounding, so harm only counts beyond this margin.
+const demand_margin_mw = 0.001
 
 // Each of these adds 1 to the stress. Twice as much adds 4, so one bad problem outweighs a few
 // slight ones.
@@ -138,13 +141,7 @@ fn severity_of(network: Network, branch: Int, before: Solution, after: Solution)
     rules.cuts_nothing_off(network.branches[branch], before, after)
   }
 
-  for i, load in network.loads {
-    if after.served[i].mw < before.served[i].mw { return :loses_demand }
-
-    // A town that wants nothing just now is still cut off.
-    if not load.is_off and goes_dark(load.bus, before, after) { return :loses_demand }
-  }
-
+  if lost_demand_mw(network, before, after) is not none { return :loses_demand }
   if is_beyond_limits(network, after) { return :beyond_limits }
   for bus in 0..network.buses.size {
     if goes_dark(bus, before, after) { return :isolates }
@@ -153,6 +150,21 @@ fn severity_of(network: Network, branch: Int, before: Solution, after: Solution)
   (from, to) = (network.branches[branch].from, network.branches[branch].to)
   is_split = after.buses[from].island != after.buses[to].island
   if is_split and before.buses[from].is_live { :isolates } else { :harmless }
+}
+
+// It's none if the outage doesn't count as losing demand.
+fn lost_demand_mw(network: Network, before: Solution, after: Solution) -> F64? {
+  proved require rules.fits(network, before), rules.fits(network, after)
+
+  claim (result is not none) == rules.loses_demand(network, before, after)
+  claim if result is some(mw) { identical(mw, rules.lost_mw(before, after)) }
+
+  var lost_mw = 0.0
+  for i, served in after.served { lost_mw += max(before.served[i].mw - served.mw, 0.0) }
+
+  // A town that wants nothing just now is still cut off.
+  is_cut_off = network.loads.any(load => not load.is_off and goes_dark(load.bus, before, after))
+  if is_cut_off or lost_mw > demand_margin_mw { lost_mw } else { none }
 }
 
 fn goes_dark(bus: Int, before: Solution, after: Solution) -> Bool {
@@ -169,10 +181,9 @@ fn is_beyond_limits(network: Network, solution: Solution) -> Bool {
 }
 
 fn impact_of(network: Network, before: Solution, after: Solution) -> Impact {
-  var lost_mw = 0.0, stress = 0.0
-  for i, served in after.served { lost_mw += max(before.served[i].mw - served.mw, 0.0) }
+  proved require rules.fits(network, before), rules.fits(network, after)
 
-  var loadings = List<Reading>(), voltages = List<Reading>()
+  var stress = 0.0, loadings = List<Reading>(), voltages = List<Reading>()
   for index, branch in after.branches {
     if branch.loading > 0.0 { loadings.push(Reading { index, value: branch.loading }) }
     stress += penalty(branch.loading - 1.0, overload_unit)
@@ -186,7 +197,7 @@ fn impact_of(network: Network, before: Solution, after: Solution) -> Impact {
   }
 
   Impact {
-    lost_mw,
+    lost_mw: lost_demand_mw(network, before, after) else 0.0,
     stress,
     highest_loading: loadings.max_by(reading => reading.value),
     lowest_voltage: voltages.min_by(reading => reading.value),

@@ -189,3 +189,17 @@ test "with no resistance, an outage that splits nothing loses no demand" (seed: 
     expect outage.severity is not :loses_demand and impact(outage).lost_mw == 0.0
   }
 }
+
+test "small losses add up over the loads, and one load's gain doesn't offset them" {
+  var network = hub()
+  for _ in 0..3 { add_town(edit network, 10.0, 0.0, two_lines()) }
+  before = taps.settle(network).solution
+  var after = copy before
+  after.served[0].mw -= 0.0006
+  expect severity_of(network, 0, before, after) is :harmless
+
+  after.served[1].mw -= 0.0006
+  after.served[2].mw += 1.0
+  expect severity_of(network, 0, before, after) is :loses_demand
+  expect impact_of(network, before, after).lost_mw.is_near(0.0012, 1e-9)
+}

@@ -45,15 +45,13 @@ spec fn is_live(solution: Solution, bus: Int) -> Bool {
   solution.buses.get(bus)?.is_live else false
 }
 
-// After losing the branch, no bus that was live is dark, no load gets less than it did, and if the
-// branch was live, its ends are still connected some other way.
+// After losing the branch, no bus that was live is dark, and if the branch was live, its ends are
+// still connected some other way.
 pub spec fn cuts_nothing_off(lost: Branch, before: Solution, after: Solution) -> Bool {
   before.buses.size == after.buses.size
-    and before.served.size == after.served.size
     and (every i, bus in before.buses {
       if bus.is_live { after.buses[i].is_live }
     })
-    and (every i, served in before.served { not (after.served[i].mw < served.mw) })
     and 0 <= lost.from < after.buses.size
     and 0 <= lost.to < after.buses.size
     and (not before.buses[lost.from].is_live
