@@ -203,3 +203,41 @@ test "small losses add up over the loads, and one load's gain doesn't offset the
   expect severity_of(network, 0, before, after) is :loses_demand
   expect impact_of(network, before, after).lost_mw.is_near(0.0012, 1e-9)
 }
+
+// The plant holds the highest voltage that's allowed. Bus 2 has nothing on it, so it's at that too.
+fn spare_bus(max_voltage: F64) -> Network {
+  var network = small_hub()
+  network.generators[0].max_mw = 200.0
+  network.generators[0].target_voltage = 1.05
+  add_town(edit network, 100.0, 0.0, two_lines(0.01))
+  network.buses.push(Bus { max_voltage })
+  network.branches.extend(two_lines(0.01).map(branch => Branch { ..branch, to: 2 }))
+  network
+}
+
+test "a voltage that's just at its limit is harmless" {
+  outages = rank(spare_bus(1.05))
+  expect outages.map(outage => outage.severity) == List.filled(4, Severity.harmless)
+  expect outages.all(outage => impact(outage).stress == 0.0)
+}
+
+test "a voltage that's 0.0001 over its limit is beyond it, and is weighed from the limit" {
+  outages = rank(spare_bus(1.0499))
+  expect outages.map(outage => outage.severity) == List.filled(4, Severity.beyond_limits)
+  expect outages.all(outage => impact(outage).stress.is_near(0.000025, 1e-9))
+}
+
+test "a loading of 1.000003 is harmless, and one of 1.000113 is an overload" {
+  (rating_mva, loading, severity, stress) = each(
+    (50.0155, 1.000003, Severity.harmless, 0.0),
+    (50.01, 1.000113, Severity.beyond_limits, 1.27e-6),
+  )
+
+  outages = rank(two_towns(50.0, rating_mva))
+  expect outages.map(outage => outage.branch) == [2, 3, 0, 1]
+  for outage in outages[..2] {
+    expect (impact(outage).highest_loading?.value else 0.0).is_near(loading, 5e-7)
+    expect outage.severity == severity
+    expect impact(outage).stress.is_near(stress, stress / 100.0)
+  }
+}
