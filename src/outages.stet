@@ -100,6 +100,8 @@ spec fn is_fair(outage: Outage, network: Network, before: Solution, found: Solut
   after = found else return outage.severity is :unsolved
   impact = outage.impact else return false
   lost = network.branches.get(outage.branch) else return false
+  is_within_limits = rules.keeps_within_limits(network, after)
+  if is_within_limits and impact.stress != 0.0 { return false }
   if rules.loses_demand(network, before, after) {
     return outage.severity is :loses_demand
       and identical(impact.lost_mw, rules.lost_mw(before, after))
@@ -107,8 +109,9 @@ spec fn is_fair(outage: Outage, network: Network, before: Solution, found: Solut
 
   impact.lost_mw == 0.0 and match outage.severity {
     :unsolved | :loses_demand => false
-    :beyond_limits | :isolates => true
-    :harmless => rules.cuts_nothing_off(lost, before, after)
+    :beyond_limits => not is_within_limits
+    :isolates => is_within_limits
+    :harmless => is_within_limits and rules.cuts_nothing_off(lost, before, after)
   }
 }
 

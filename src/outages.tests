@@ -241,3 +241,47 @@ test "a loading of 1.000003 is harmless, and one of 1.000113 is an overload" {
     expect impact(outage).stress.is_near(stress, stress / 100.0)
   }
 }
+
+// How far a number is past its limit, in millionths. The margin is 10.
+table Excess | millionths: F64 {
+  inside     | -5.0
+  at_limit   | 0.0
+  near       | 9.0
+  past       | 11.0
+  far_past   | 5000.0
+}
+
+type Limit = min_voltage | max_voltage | rating
+type Squeezes = List<(Limit, Excess)> where it.size <= 6
+
+// Limits don't change a solution, so they can be set from it afterward, a known distance away.
+test "only what's past a limit by more than the margin counts" (seed: Int, squeezes: Squeezes) {
+  var network = plant_network(seed, 8).network
+  for edit bus in network.buses { bus = Bus { min_voltage: 0.1, max_voltage: 2.0 } }
+  for edit branch in network.branches { branch.rating_mva = 10_000.0 }
+  for edit generator in network.generators {
+    generator = Generator { ..plant(generator.bus), target_voltage: generator.target_voltage }
+  }
+
+  // The branch that's lost is a spare, so nothing else comes of losing it.
+  spare = network.branches.size
+  network.branches.push(network.branches[0])
+  after = solve_without(network, spare) else panic("a planted network has a solution")
+
+  var stress = 0.0
+  for i, (limit, excess) in squeezes {
+    distance = excess.millionths / 1e6
+    match limit {
+      :min_voltage => network.buses[i].min_voltage = after.buses[i].voltage + distance
+      :max_voltage => network.buses[i].max_voltage = after.buses[i].voltage - distance
+      :rating => network.branches[i].rating_mva *= after.branches[i].loading / (1.0 + distance)
+    }
+
+    unit = if limit is :rating { 0.1 } else { 0.02 }
+    if excess is :past | :far_past { stress += (distance / unit).powi(2) }
+  }
+
+  outage = try_outage(network, taps.settle(network).solution, spare)
+  expect outage.severity == if stress == 0.0 { Severity.harmless } else { :beyond_limits }
+  expect impact(outage).stress.is_near(stress, stress * 1e-6)
+}

@@ -45,6 +45,16 @@ spec fn is_live(solution: Solution, bus: Int) -> Bool {
   solution.buses.get(bus)?.is_live else false
 }
 
+// No live bus is more than 0.00001 per unit beyond a limit, and no loading is above 1.00001.
+pub spec fn keeps_within_limits(network: Network, solution: Solution) -> Bool {
+  solution.buses.size == network.buses.size
+    and (every i, bus in solution.buses {
+      limits = network.buses[i]
+      if bus.is_live { limits.min_voltage - 0.00001 <= bus.voltage <= limits.max_voltage + 0.00001 }
+    })
+    and every branch in solution.branches { branch.loading <= 1.00001 }
+}
+
 // After losing the branch, no bus that was live is dark, and if the branch was live, its ends are
 // still connected some other way.
 pub spec fn cuts_nothing_off(lost: Branch, before: Solution, after: Solution) -> Bool {
