@@ -14,7 +14,7 @@ SPEC.md leaves these open. Each has the answer that the library gives today.
 5. Asking what would happen leaves the live grid untouched, down to its tap positions.
 6. Taps stay within their range and don't hunt: if I change nothing, they don't move again.
 7. A network or an action that makes no sense is refused with a reason, and changes nothing.
-8. An outage is only said to lose demand when it does so by the margin in README.md.
+8. An outage is only said to lose demand, or to go beyond limits, when it does so by the margins in README.md.
 
 ## Other rules
 - A branch's reactance must be above 0, so series capacitors are refused. So is a negative demand in MW.

@@ -54,6 +54,7 @@ Power is in MW and MVAr, and voltages and impedances are per unit. Parts are nam
 - **Taps** all take one step at a time, while their voltage is out of its band. If their positions ever repeat, they're left at the point of that cycle that's nearest their targets, and any that's out of its band is reported as `held`.
 - **Outages** are ranked `unsolved`, `loses_demand`, `beyond_limits`, `isolates`, `harmless`. Within each, they go by lost MW, then stress, then highest loading. A 10% overload adds 1 to the stress, as does a voltage that's 0.02 outside its limits, and twice as much adds 4.
 - **Lost demand.** An outage is `loses_demand` if a connected town goes dark, even one that wants nothing, or if the loads lose more than 0.001 MW in all. What one load gains doesn't offset what another loses. Any other solved outage reports exactly 0 MW lost.
+- **Limits.** A voltage is outside its limits when it's more than 0.00001 per unit beyond one, and a branch is overloaded when its loading is above 1.00001. Anything nearer adds nothing to the stress. Anything further is measured from the limit itself.
 
 | Buses | Branches | `solve` | `rank_outages` |
 |-:|-:|-:|-:|
@@ -73,7 +74,8 @@ Those times are from hosts/c/large.c, on one core.
 - The ranking has every closed branch exactly once, in order of severity.
 - An outage is ranked `unsolved` exactly when the solver finds no solution for it.
 - A solved outage is `loses_demand` exactly when the rule above says so, and then reports what the loads lose. Any other reports 0 MW lost.
-- In the solution for a `harmless` outage, no bus has gone dark, the loads lose no more than 0.001 MW in all, and a live branch's ends are still on one island.
+- A solved outage that isn't `loses_demand` is `beyond_limits` exactly when a live bus's voltage or a branch's loading is past its limit by more than the margin. If none is, the stress is exactly 0.
+- In the solution for a `harmless` outage, no bus has gone dark, a live branch's ends are still on one island, and the loads lose no more than 0.001 MW in all. No live bus is more than 0.00001 per unit beyond its limits, and no loading is above 1.00001.
 
 `preview` and `rank_outages` can't change the grid, because the compiler gives them only read access to it.
 
@@ -82,7 +84,8 @@ Those times are from hosts/c/large.c, on one core.
 - Taps come to rest, and stay there if nothing changes.
 - A preview matches really taking the action.
 - An outage's trial opens the right branch, and finds the right islands.
-- Outages are rightly told apart as `beyond_limits` or `isolates`, overloads and bad voltages aren't called harmless, and the order within a severity is right.
+- An outage is only ranked `isolates` if it separates something or leaves a bus dark.
+- The size of a stress that isn't 0 is right, and so is the order within a severity.
 - Bad input is refused, and extreme numbers cause no panic. A panic would abort the caller, unless it uses `powergrid_TRY`.
 
 "No solution" means that none was found. The search can miss one when generators with narrow MVAr ranges push against each other. On random networks that were known to have one, it missed at most 0.2% at ordinary loadings, and 3% of large ones that were heavily loaded.

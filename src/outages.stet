@@ -1,8 +1,8 @@
 // Tries losing each closed branch in turn, and ranks the consequences.
 
-import ./network { Network }
+import ./network { Bus, Network }
 import ./rules
-import ./solution { NoSolution, Solution }
+import ./solution { BranchResult, BusResult, NoSolution, Solution }
 import ./taps
 
 // An outage has the first of these that applies, and they're ranked in this order.
@@ -10,7 +10,7 @@ pub type Severity =
   | unsolved
   // A connected town goes dark, or the loads lose more than 0.001 MW in all.
   | loses_demand
-  // Afterward some branch is overloaded, or some voltage is outside its bus's limits.
+  // Afterward some loading is above 1.00001, or some voltage is more than 0.00001 beyond a limit.
   | beyond_limits
   // Part of the grid is separated or goes dark, though no demand is lost.
   | isolates
@@ -34,8 +34,10 @@ pub data Reading { index: Int, value: F64 }
 // An unsolved outage has no impact, since zeros would make it look harmless.
 pub data Outage { branch: Int, severity: Severity, impact: Impact? }
 
-// Two solutions of the same demand differ by rounding, so harm only counts beyond this margin.
+// A solution's numbers are only nearly exact, so harm counts once it's beyond these margins.
 const demand_margin_mw = 0.001
+const voltage_margin = 0.00001
+const loading_margin = 0.00001
 
 // Each of these adds 1 to the stress. Twice as much adds 4, so one bad problem outweighs a few
 // slight ones.
@@ -175,28 +177,43 @@ fn goes_dark(bus: Int, before: Solution, after: Solution) -> Bool {
 }
 
 fn is_beyond_limits(network: Network, solution: Solution) -> Bool {
+  proved require rules.fits(network, solution)
+
+  claim result == not rules.keeps_within_limits(network, solution)
+
   for i, bus in solution.buses {
-    limits = network.buses[i]
-    if bus.is_live and not limits.min_voltage <= bus.voltage <= limits.max_voltage { return true }
+    if is_outside(network.buses[i], bus) { return true }
   }
 
-  not solution.branches.all(branch => branch.loading <= 1.0)
+  solution.branches.any(is_overloaded)
 }
+
+fn is_outside(limits: Bus, bus: BusResult) -> Bool {
+  (lowest, highest) = (limits.min_voltage - voltage_margin, limits.max_voltage + voltage_margin)
+  bus.is_live and not lowest <= bus.voltage <= highest
+}
+
+// It's written so that a NaN can't pass for a safe loading.
+fn is_overloaded(branch: BranchResult) -> Bool { not branch.loading <= 1.0 + loading_margin }
 
 fn impact_of(network: Network, before: Solution, after: Solution) -> Impact {
   proved require rules.fits(network, before), rules.fits(network, after)
 
+  claim if rules.keeps_within_limits(network, after) { result.stress == 0.0 }
+
   var stress = 0.0, loadings = List<Reading>(), voltages = List<Reading>()
   for index, branch in after.branches {
     if branch.loading > 0.0 { loadings.push(Reading { index, value: branch.loading }) }
-    stress += penalty(branch.loading - 1.0, overload_unit)
+    if is_overloaded(branch) { stress += penalty(branch.loading - 1.0, overload_unit) }
   }
 
   for index, bus in after.buses {
     if not bus.is_live { continue }
     voltages.push(Reading { index, value: bus.voltage })
-    stress += penalty(network.buses[index].min_voltage - bus.voltage, voltage_unit)
-    stress += penalty(bus.voltage - network.buses[index].max_voltage, voltage_unit)
+    limits = network.buses[index]
+    if not is_outside(limits, bus) { continue }
+    stress += penalty(limits.min_voltage - bus.voltage, voltage_unit)
+    stress += penalty(bus.voltage - limits.max_voltage, voltage_unit)
   }
 
   Impact {

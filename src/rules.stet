@@ -50,7 +50,9 @@ pub spec fn keeps_within_limits(network: Network, solution: Solution) -> Bool {
   solution.buses.size == network.buses.size
     and (every i, bus in solution.buses {
       limits = network.buses[i]
-      if bus.is_live { limits.min_voltage - 0.00001 <= bus.voltage <= limits.max_voltage + 0.00001 }
+      if bus.is_live {
+        limits.min_voltage - 0.00001 <= bus.voltage <= limits.max_voltage + 0.00001
+      }
     })
     and every branch in solution.branches { branch.loading <= 1.00001 }
 }

@@ -35,7 +35,7 @@ static void show(powergrid_Solution *solution) {
     powergrid_BranchResult branch = solution->branches.data[i];
     printf("  %-14s %4.0f%%", branch_names[i], 100 * branch.loading);
     if (branch.tap_state != powergrid_TapState_idle) printf("  tap %+d", branch.tap_position);
-    puts(branch.loading > 1 ? "  OVERLOADED" : "");
+    puts(branch.loading > 1.00001 ? "  OVERLOADED" : "");
   }
   for (size_t i = 0; i < solution->buses.size; i++) {
     printf("%s%s %.3f", i == 0 ? "  " : ", ", bus_names[i], solution->buses.data[i].voltage);
