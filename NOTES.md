@@ -1,10 +1,7 @@
 # Notes
 
 ## Open questions
-SPEC.md leaves these open. Each has the answer that the library gives today.
-- **Is a transformer a "line" when failures are ranked?** Yes. Losing one can cut off a town, so every closed branch is tried.
-- **What if the generators can't cover the demand?** They stay within their limits, and every load on that island is cut by the same fraction. The solution says how much demand wasn't served.
-- **What if one island can be solved and another can't?** The whole grid has no solution, and the failure names a bus on the island at fault. A partial answer could be mistaken for a healthy grid.
+None.
 
 ## Rules that must always hold
 1. Power adds up: what's generated is the demand served plus the losses, at every bus and in total.
@@ -18,7 +15,9 @@ SPEC.md leaves these open. Each has the answer that the library gives today.
 
 ## Other rules
 - A branch's reactance must be above 0, so series capacitors are refused. So is a negative demand in MW.
+- If the generators can't cover an island's demand, they stay within their limits, and every load on it is cut by the same fraction. The solution says how much demand wasn't served.
 - Demand doesn't depend on voltage. When it's cut, its MVAr are cut by the same fraction as its MW.
+- If one island can't be solved, the whole grid has no solution, and the failure names a bus on that island.
 - An island is dark unless a running generator on it can make MW. A condenser can't keep one live.
 - If an island's generators can't turn down to its demand, they trip one at a time: the smallest whose minimum covers the surplus, or else the largest. On an island with no load, all that have a minimum above 0 trip.
 - Trips and cuts in demand aren't remembered. They're worked out again at each solve, so they end when their cause does.
@@ -27,6 +26,7 @@ SPEC.md leaves these open. Each has the answer that the library gives today.
 - A tap regulates its `to` bus, whichever way power flows. If it can't move that voltage, it runs to the end of its range.
 - Setting a tap by hand makes it manual until it's released.
 - If the taps' next steps would leave no solution, all of them stay where they are, and those that wanted to move are `held`. They also stop after 1,024 rounds in one solve.
+- Transformers are ranked along with lines, so every closed branch is tried.
 - An outage is judged after the taps have come to rest.
 - Lost demand is measured against the live grid, so a town that's already dark doesn't count against an outage. An overload or a bad voltage does count, even if it was there before.
 - Cutting off a town whose own generator keeps it supplied is at least `isolates`.
