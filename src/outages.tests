@@ -256,16 +256,18 @@ type Squeezes = List<(Limit, Excess)> where it.size <= 6
 
 // Limits don't change a solution, so they can be set from it afterward, a known distance away.
 test "only what's past a limit by more than the margin counts" (seed: Int, squeezes: Squeezes) {
-  var network = plant_network(seed, 8).network
+  planted = plant_network(seed, 8)
+  var network = copy planted.network
   for edit bus in network.buses { bus = Bus { min_voltage: 0.1, max_voltage: 2.0 } }
   for edit branch in network.branches { branch.rating_mva = 10_000.0 }
   for edit generator in network.generators {
-    generator = Generator { ..plant(generator.bus), target_voltage: generator.target_voltage }
+    target_voltage = planted.voltages[generator.bus]
+    generator = Generator { ..generator, min_mvar: -1e9, max_mvar: 1e9, target_voltage }
   }
 
-  // The branch that's lost is a spare, so nothing else comes of losing it.
+  // The branch that's lost carries next to nothing, so the planted answer holds with or without it.
   spare = network.branches.size
-  network.branches.push(network.branches[0])
+  network.branches.push(line(0, 1, 0.0, 1000.0))
   after = solve_without(network, spare) else panic("a planted network has a solution")
 
   var stress = 0.0
