@@ -19,7 +19,7 @@ pub type TapState =
   | in_band
   // Its voltage is out of the band, and it has no more steps in that direction.
   | at_limit
-  // Its voltage is out of the band, but stepping on would hunt, or would leave no solution.
+  // Its voltage is out of the band, but stepping on would hunt, take too long or leave no solution.
   | held
 
 pub data BranchResult {

@@ -15,7 +15,8 @@ import ./tap_changer
 // A network with its taps moved, and its solution.
 pub data Settled { network: Network, solution: Solution }
 
-// It's enough for a tap to cross the widest possible range four times.
+// It's enough for a tap to cross the widest possible range four times. Taps that set each other
+// off can need more.
 const max_rounds = 4 * 256
 
 // `error` is how far the regulated voltages were from their targets, in all.
@@ -34,7 +35,7 @@ pub fn settle(network: Network) -> Settled fails NoSolution {
 
     positions = positions_of(current.network)
     next = next_positions(current)
-    if next == positions { break }
+    if next == positions { return current }
 
     visits.push(Visit { positions, error: total_error(current) })
     if visits.find_where(visit => visit.positions == next) is some(start) {
@@ -45,10 +46,11 @@ pub fn settle(network: Network) -> Settled fails NoSolution {
     }
 
     // Taps are blocked from a step that would leave no solution, and are reported as held.
-    current = solve_at(network, next) catch _ { break }
+    current = solve_at(network, next) catch _ { return current }
   }
 
-  current
+  // Taps that were left partway would go on at the next solve, so they're put back and held.
+  solve_at(network, positions_of(network))
 }
 
 spec fn are_allowed(network: Network, positions: [i8]) -> Bool {

@@ -1,5 +1,5 @@
 import ./network { Branch, Bus, Transformer }
-import ./samples { line, regulator, substation }
+import ./samples { line, plant, regulator, substation }
 import ./solution { TapState }
 
 fn taps_of(network: Network) -> List<(Int, TapState)> {
@@ -61,4 +61,32 @@ test "a tap is held back from a step that would leave no solution" {
   var network = substation(100.0, 0.0, Transformer { ..regulator(), target_voltage: 0.9 })
   network.generators[0].max_mvar = 10.8
   expect taps_of(network) == [(-3, :held)]
+}
+
+// A row of taps that each regulate the bus behind them, which they can't move. So each runs to the
+// end of its range, and its last steps push the next one's voltage out of its band.
+fn dominoes(count: Size) -> Network {
+  branches = List.filled_by(count, bus => {
+    tap = Transformer {
+      step: 0.0001,
+      max_position: 127,
+      is_automatic: true,
+      target_voltage: 1.0127.powi(-bus) + 0.2002,
+      deadband: 0.2,
+    }
+
+    Branch { ..line(bus + 1, bus), transformer: tap }
+  })
+
+  Network { buses: List.filled(count + 1, Bus {}), branches, generators: [plant(0)], loads: [] }
+}
+
+test "taps that need 1,000 rounds come to rest" {
+  expect taps_of(dominoes(8)) == List.filled(8, (127, TapState.at_limit))
+}
+
+test "taps that need more than 1,024 rounds don't move again in the next solve" {
+  settled = settle(dominoes(9))
+  expect positions_of(settle(settled.network).network) == positions_of(settled.network)
+  expect taps_of(dominoes(9))[..2] == [(0, :held), (0, :in_band)]
 }
