@@ -32,7 +32,7 @@ export fn Grid.solve(edit self) -> Solution fails NoSolution {
   claim if fails { identical(self, old self) }
   claim rules.only_taps_moved(old @network, @network)
   claim if succeeds {
-    rules.adds_up(result) and rules.respects_limits(@network.generators, result)
+    rules.adds_up(@network, result) and rules.respects_limits(@network.generators, result)
   }
 
   settled = taps.settle(@network)
@@ -42,7 +42,7 @@ export fn Grid.solve(edit self) -> Solution fails NoSolution {
 
 // Returns what `apply` and then `solve` would, and leaves the grid untouched.
 export fn Grid.preview(self, actions: [Action]) -> Solution fails Invalid | NoSolution {
-  claim if succeeds { rules.adds_up(result) }
+  claim if succeeds { rules.adds_up(applied(@network, actions), result) }
   claim if succeeds {
     rules.respects_limits(applied(@network, actions).generators, result)
   }

@@ -10,8 +10,10 @@ const tolerance = 0.001
 
 pub fn is_sound(network: Network, solution: Solution) -> Bool {
   claim if result {
-    rules.adds_up(solution) and rules.respects_limits(network.generators, solution)
+    rules.balances_in_total(solution) and rules.balances_at_every_bus(network, solution)
   }
+
+  claim if result { rules.respects_limits(network.generators, solution) }
 
   claim if result { rules.fits(network, solution) }
 
@@ -49,19 +51,48 @@ fn adds_up_in_total(solution: Solution) -> Bool {
 }
 
 fn adds_up_at_every_bus(network: Network, solution: Solution) -> Bool {
-  var surpluses = List.filled_by(network.buses.size, i => {
-    Power { mvar: network.buses[i].shunt_mvar * solution.buses[i].voltage.powi(2) }
-  })
+  proved require rules.fits(network, solution)
 
-  for i, generator in network.generators {
-    surpluses[generator.bus] += solution.generators[i].output
+  claim if result { rules.balances_at_every_bus(network, solution) }
+
+  size = network.buses.size
+  made = totals_by_bus(
+    size,
+    network.generators.map(unit => unit.bus),
+    solution.generators.map(unit => unit.output),
+  )
+  used = totals_by_bus(size, network.loads.map(load => load.bus), solution.served)
+  at_from = totals_by_bus(
+    size,
+    network.branches.map(line => line.from),
+    solution.branches.map(flow => flow.at_from),
+  )
+  at_to = totals_by_bus(
+    size,
+    network.branches.map(line => line.to),
+    solution.branches.map(flow => flow.at_to),
+  )
+  for i, bus in solution.buses {
+    var surplus = made[i] - used[i] - at_from[i] - at_to[i]
+    surplus.mvar += network.buses[i].shunt_mvar * (bus.voltage * bus.voltage)
+    if not (surplus.mw.abs() <= tolerance and surplus.mvar.abs() <= tolerance) { return false }
   }
 
-  for i, load in network.loads { surpluses[load.bus] -= solution.served[i] }
-  for i, branch in network.branches {
-    surpluses[branch.from] -= solution.branches[i].at_from
-    surpluses[branch.to] -= solution.branches[i].at_to
+  true
+}
+
+fn totals_by_bus(bus_count: Size, buses: [Int], powers: [Power]) -> List<Power> {
+  claim result.size == bus_count
+  claim every bus, total in result { identical(total, rules.total_at(bus, buses, powers)) }
+
+  var totals = List.filled(bus_count, Power {})
+  for i, at in buses {
+    invariant every bus, total in totals {
+      identical(total, rules.total_at(bus, buses[..i], powers))
+    }
+
+    totals[at] += powers[i]
   }
 
-  surpluses.all(surplus => surplus.mw.abs() <= tolerance and surplus.mvar.abs() <= tolerance)
+  totals
 }

@@ -16,7 +16,7 @@ import ./tap_changer
 pub fn solve(network: Network) -> Solution fails NoSolution {
   claim if succeeds { audit.is_sound(network, result) }
   claim if succeeds {
-    rules.adds_up(result) and rules.respects_limits(network.generators, result)
+    rules.adds_up(network, result) and rules.respects_limits(network.generators, result)
   }
 
   solution = solve_islands(network)
@@ -25,6 +25,8 @@ pub fn solve(network: Network) -> Solution fails NoSolution {
 }
 
 fn solve_islands(network: Network) -> Solution fails NoSolution {
+  claim if succeeds { rules.has_true_totals(network, result) }
+
   var buses = List.filled(network.buses.size, BusResult {})
   var served = List.filled(network.loads.size, Power {})
   var generators = network.generators.map(generator => {

@@ -2,11 +2,62 @@
 // the code that they judge.
 
 import ./network { Branch, Generator, Network, Transformer }
-import ./solution { Solution }
+import ./solution { Power, Solution }
 
-// Generation matches the demand served plus the losses, to within a kilowatt.
-pub spec fn adds_up(solution: Solution) -> Bool {
+// Power adds up to within a kilowatt, in total and at every bus, and the totals are what the lists
+// add up to.
+pub spec fn adds_up(network: Network, solution: Solution) -> Bool {
+  opaque
+
+  balances_in_total(solution)
+    and has_true_totals(network, solution)
+    and balances_at_every_bus(network, solution)
+}
+
+pub spec fn balances_in_total(solution: Solution) -> Bool {
   (solution.generation_mw - solution.served_mw - solution.loss_mw).abs() <= 0.001
+}
+
+pub spec fn has_true_totals(network: Network, solution: Solution) -> Bool {
+  demand_mw = network.loads.sum(load => if load.is_off { 0.0 } else { load.mw })
+  identical(solution.generation_mw, solution.generators.sum(unit => unit.output.mw))
+    and identical(solution.served_mw, solution.served.sum(power => power.mw))
+    and identical(solution.loss_mw, solution.branches.sum(flow => flow.at_from.mw + flow.at_to.mw))
+    and identical(solution.unserved_mw, demand_mw - solution.served_mw)
+}
+
+// What a bus's generators and capacitors supply is what its loads and branches take.
+pub spec fn balances_at_every_bus(network: Network, solution: Solution) -> Bool {
+  fits(network, solution) and every bus, found in solution.buses {
+    made = total_at(
+      bus,
+      network.generators.map(unit => unit.bus),
+      solution.generators.map(unit => unit.output),
+    )
+    used = total_at(bus, network.loads.map(load => load.bus), solution.served)
+    at_from = total_at(
+      bus,
+      network.branches.map(line => line.from),
+      solution.branches.map(flow => flow.at_from),
+    )
+    at_to = total_at(
+      bus,
+      network.branches.map(line => line.to),
+      solution.branches.map(flow => flow.at_to),
+    )
+    shunt_mvar = network.buses[bus].shunt_mvar * (found.voltage * found.voltage)
+    (made.mw - used.mw - at_from.mw - at_to.mw).abs() <= 0.001
+      and (made.mvar - used.mvar - at_from.mvar - at_to.mvar + shunt_mvar).abs() <= 0.001
+  }
+}
+
+// Adds up the powers that are at `bus`, where `powers[i]` is at `buses[i]`.
+pub spec fn total_at(bus: Int, buses: [Int], powers: [Power]) -> Power {
+  last = buses.size - 1
+  if last < 0 or last >= powers.size { return Power {} }
+  rest = total_at(bus, buses[..last], powers)
+  if buses[last] != bus { return rest }
+  Power { mw: rest.mw + powers[last].mw, mvar: rest.mvar + powers[last].mvar }
 }
 
 // Each generator either makes nothing, or is switched on and within its limits.
@@ -24,7 +75,10 @@ pub spec fn respects_limits(generators: [Generator], solution: Solution) -> Bool
 }
 
 pub spec fn fits(network: Network, solution: Solution) -> Bool {
-  solution.buses.size == network.buses.size and solution.served.size == network.loads.size
+  solution.buses.size == network.buses.size
+    and solution.branches.size == network.branches.size
+    and solution.generators.size == network.generators.size
+    and solution.served.size == network.loads.size
 }
 
 // What the loads lose in all. One load's gain doesn't offset another's loss.

@@ -5,7 +5,6 @@
 // that cycle forever. They're then left at the best point of the cycle. Solving again from there
 // goes around the same cycle to the same point, so they stay still until something else changes.
 
-import ./audit
 import ./flow
 import ./network { Network }
 import ./rules
@@ -25,12 +24,19 @@ data Visit { positions: List<i8>, error: F64 }
 // It only fails if there's no solution with the taps where they start.
 pub fn settle(network: Network) -> Settled fails NoSolution {
   claim if succeeds { rules.fits(network, result.solution) }
-  claim if succeeds { audit.is_sound(result.network, result.solution) }
+  claim if succeeds { identical(result.solution, flow.solve(result.network)) }
   claim if succeeds { rules.only_taps_moved(network, result.network) }
+  claim if succeeds {
+    rules.adds_up(network, result.solution)
+      and rules.respects_limits(network.generators, result.solution)
+  }
 
   var current = solve_at(network, positions_of(network)), visits = List<Visit>()
   for _ in 0..max_rounds {
     invariant rules.only_taps_moved(network, current.network)
+    invariant identical(current.solution, flow.solve(current.network))
+    invariant rules.adds_up(network, current.solution)
+      and rules.respects_limits(network.generators, current.solution)
     invariant every visit in visits { are_allowed(network, visit.positions) }
 
     positions = positions_of(current.network)
@@ -82,13 +88,19 @@ fn total_error(current: Settled) -> F64 {
 fn solve_at(network: Network, positions: [i8]) -> Settled fails NoSolution {
   proved require are_allowed(network, positions)
 
-  claim if succeeds { audit.is_sound(result.network, result.solution) }
+  claim if succeeds { identical(result.solution, flow.solve(result.network)) }
   claim if succeeds { rules.only_taps_moved(network, result.network) }
+  claim if succeeds {
+    rules.adds_up(network, result.solution)
+      and rules.respects_limits(network.generators, result.solution)
+  }
 
   var moved = copy network
   for i, edit branch in moved.branches {
     if edit branch.transformer is some(tap) { tap.position = positions[i] }
   }
 
+  prove network.branches.map(line => line.from) == moved.branches.map(line => line.from)
+  prove network.branches.map(line => line.to) == moved.branches.map(line => line.to)
   Settled { solution: flow.solve(moved), network: moved }
 }
