@@ -9,15 +9,23 @@ import ./src/taps
 
 // The live grid: the network, with its switches and taps as they now stand.
 pub type Grid { network: Network }
+  claim rules.is_valid(@network)
 
 // Makes a grid from its own copy of the network.
 export fn Grid.new(network: Network) -> Grid fails Invalid {
+  claim succeeds == rules.is_valid(network)
+  claim if succeeds { identical(result.network, network) }
+
   network.validate()
   Grid { network }
 }
 
 // Returns a copy of the network as it now stands, which `Grid.new` can restore.
-export fn Grid.snapshot(self) -> Network { @network }
+export fn Grid.snapshot(self) -> Network {
+  claim identical(result, @network) and rules.is_valid(result)
+
+  @network
+}
 
 // Takes the actions in order, or none of them if it fails. Call `solve` to see what they did.
 export fn Grid.apply(edit self, actions: [Action]) fails Invalid {

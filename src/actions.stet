@@ -1,6 +1,7 @@
 // What the trainee or the scenario can do to the network.
 
 import ./network { Invalid, Network, Part, Transformer }
+import ./rules
 
 pub data Demand { load: Int, mw: F64, mvar: F64 }
 pub data Schedule { generator: Int, mw: F64, target_voltage: F64 }
@@ -23,6 +24,8 @@ pub type Action =
 
 // Returns the network as it would be after the actions, which are taken in order.
 pub fn applied(network: Network, actions: [Action]) -> Network fails Invalid {
+  claim if succeeds { rules.is_valid(result) }
+
   var draft = copy network
   for action in actions { apply(edit draft, action) }
   draft.validate()

@@ -3,6 +3,8 @@
 // Its parts refer to each other by position, counting from 0. The types have no `where`, since C's
 // process would be aborted for breaking one. `validate` gives it a reason instead.
 
+import ./rules
+
 // Voltages are per unit, so 1.0 is a bus's nominal voltage.
 pub data Bus {
   // The voltages that are acceptable here.
@@ -107,6 +109,8 @@ export fn Invalid.message(self) -> Text { "{self}" }
 
 // Fails with the first flaw that it finds.
 pub fn Network.validate(self) fails Invalid {
+  claim succeeds == rules.is_valid(self)
+
   if not are_usable([@base_mva]) { fail Invalid { part: :network, index: 0, flaw: :bad_number } }
   if @base_mva <= 0.0 { fail Invalid { part: :network, index: 0, flaw: :bad_base } }
   validate_each(:bus, @buses, bus => bus.flaw())
@@ -125,12 +129,16 @@ fn validate_each<T>(part: Part, items: [T], flaw_of: fn(T) -> Flaw?) fails Inval
 fn are_usable(numbers: [F64]) -> Bool { numbers.all(number => (number * number).is_finite()) }
 
 fn Bus.flaw(self) -> Flaw? {
+  claim (result is none) == rules.is_valid_bus(self)
+
   if not are_usable([@min_voltage, @max_voltage, @shunt_mvar]) { return :bad_number }
   if not 0.0 < @min_voltage <= @max_voltage { return :bad_voltage }
   none
 }
 
 fn Branch.flaw(self, bus_count: Size) -> Flaw? {
+  claim (result is none) == rules.is_valid_branch(self, bus_count)
+
   if not (0 <= @from < bus_count and 0 <= @to < bus_count) { return :unknown_bus }
   if @from == @to { return :same_bus }
   if not are_usable([@resistance, @reactance, @charging, @rating_mva]) { return :bad_number }
@@ -140,6 +148,8 @@ fn Branch.flaw(self, bus_count: Size) -> Flaw? {
 }
 
 fn Transformer.flaw(self) -> Flaw? {
+  claim (result is none) == rules.is_valid_transformer(self)
+
   if not are_usable([@ratio, @step, @target_voltage, @deadband]) { return :bad_number }
   if not @min_position <= @position <= @max_position { return :bad_position }
   if @ratio <= 0.0 or @step < 0.0 or 1.0 + @step * F64(@min_position) <= 0.0 { return :bad_ratio }
@@ -149,6 +159,8 @@ fn Transformer.flaw(self) -> Flaw? {
 }
 
 fn Generator.flaw(self, bus_count: Size) -> Flaw? {
+  claim (result is none) == rules.is_valid_generator(self, bus_count)
+
   if not 0 <= @bus < bus_count { return :unknown_bus }
   numbers = [@scheduled_mw, @min_mw, @max_mw, @min_mvar, @max_mvar, @target_voltage]
   if not are_usable(numbers) { return :bad_number }
@@ -159,6 +171,8 @@ fn Generator.flaw(self, bus_count: Size) -> Flaw? {
 }
 
 fn Load.flaw(self, bus_count: Size) -> Flaw? {
+  claim (result is none) == rules.is_valid_load(self, bus_count)
+
   if not 0 <= @bus < bus_count { return :unknown_bus }
   if not are_usable([@mw, @mvar]) { return :bad_number }
   if @mw < 0.0 { return :bad_demand }

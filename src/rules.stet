@@ -1,7 +1,9 @@
 // The terms that the claims are written in. They come from NOTES.md's rules, and call nothing of
 // the code that they judge.
 
-import ./network { Branch, Generator, Network, Transformer }
+part rules/validity
+
+import ./network { Branch, Bus, Generator, Load, Network, Transformer }
 import ./solution { Power, Solution }
 
 // Power adds up to within a kilowatt, in total and at every bus, and the totals are what the lists
