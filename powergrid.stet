@@ -29,6 +29,8 @@ export fn Grid.snapshot(self) -> Network {
 
 // Takes the actions in order, or none of them if it fails. Call `solve` to see what they did.
 export fn Grid.apply(edit self, actions: [Action]) fails Invalid {
+  claim succeeds == rules.can_take(old @network, actions)
+  claim if succeeds { identical(rules.after_all(old @network, actions), @network) }
   claim if fails { identical(self, old self) }
 
   @network = applied(@network, actions)

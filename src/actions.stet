@@ -24,15 +24,27 @@ pub type Action =
 
 // Returns the network as it would be after the actions, which are taken in order.
 pub fn applied(network: Network, actions: [Action]) -> Network fails Invalid {
-  claim if succeeds { rules.is_valid(result) }
+  claim succeeds == rules.can_take(network, actions)
+  claim if succeeds {
+    rules.is_valid(result) and identical(rules.after_all(network, actions), result)
+  }
 
   var draft = copy network
-  for action in actions { apply(edit draft, action) }
+  for i, action in actions {
+    invariant identical(rules.after_all(network, actions[..i]), draft)
+
+    proof rules.refusal_is_final(network, actions, i + 1)
+    apply(edit draft, action)
+  }
+
   draft.validate()
   draft
 }
 
 fn apply(edit network: Network, action: Action) fails Invalid {
+  claim fails == (rules.after_one(old network, action) is none)
+  claim if succeeds { identical(rules.after_one(old network, action), network) }
+
   match action {
     :open_branch(index) => find(edit network.branches, :branch, index).is_open = true
     :close_branch(index) => find(edit network.branches, :branch, index).is_open = false

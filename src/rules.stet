@@ -1,8 +1,9 @@
 // The terms that the claims are written in. They come from NOTES.md's rules, and call nothing of
 // the code that they judge.
 
-part rules/validity
+part rules/switching, rules/validity
 
+import ./actions { Action, Demand, Schedule, TapSetting }
 import ./network { Branch, Bus, Generator, Load, Network, Transformer }
 import ./solution { Power, Solution }
 
