@@ -1,6 +1,7 @@
 // A power flow solver for a training simulator. C calls each `export fn` here.
 
 import ./src/actions { Action, applied }
+import ./src/flow
 import ./src/network { Invalid, Network }
 import ./src/outages { Outage }
 import ./src/rules
@@ -44,6 +45,9 @@ export fn Grid.solve(edit self) -> Solution fails NoSolution {
   claim if succeeds {
     rules.adds_up(@network, result) and rules.respects_limits(@network.generators, result)
   }
+
+  // The numbers are those of the grid as it now stands, with its taps where they were left.
+  claim if succeeds { identical(result, flow.solve(@network)) }
 
   settled = taps.settle(@network)
   @network = settled.network

@@ -1,0 +1,28 @@
+// Rules about several calls. Each function makes the calls that the simulator would, and is only
+// here for its proof.
+
+import ./powergrid { Grid }
+import ./src/actions { Action }
+import ./src/network { Invalid }
+import ./src/solution { NoSolution, Solution }
+
+type Answer = solved(Solution) | refused(Invalid) | unsolved(NoSolution)
+
+// A preview gives the solution or the failure that taking the actions and solving does.
+pub fn preview_comes_true(edit grid: Grid, actions: [Action]) -> ProofOnly<Bool> {
+  claim result
+
+  previewed = (Answer.solved(grid.preview(actions))) catch failure {
+    match failure {
+      Invalid(why) => Answer.refused(why)
+      NoSolution(why) => Answer.unsolved(why)
+    }
+  }
+
+  grid.apply(actions) catch why { return proof_only(identical(previewed, Answer.refused(why))) }
+  solution = grid.solve() catch why {
+    return proof_only(identical(previewed, Answer.unsolved(why)))
+  }
+
+  proof_only(identical(previewed, Answer.solved(solution)))
+}
