@@ -12,8 +12,10 @@ import ./rules
 import ./solution { BranchResult, BusResult, GeneratorResult, NoSolution, Power, Solution }
 import ./tap_changer
 
-// The network has to be valid.
 pub fn solve(network: Network) -> Solution fails NoSolution {
+  proved require rules.is_valid(network)
+
+  claim if succeeds { rules.has_true_islands(network, result) }
   claim if succeeds { audit.is_sound(network, result) }
   claim if succeeds {
     rules.adds_up(network, result) and rules.respects_limits(network.generators, result)
@@ -25,17 +27,20 @@ pub fn solve(network: Network) -> Solution fails NoSolution {
 }
 
 fn solve_islands(network: Network) -> Solution fails NoSolution {
-  claim if succeeds { rules.has_true_totals(network, result) }
+  proved require rules.is_valid(network)
 
-  var buses = List.filled(network.buses.size, BusResult {})
+  claim if succeeds { rules.has_true_totals(network, result) }
+  claim if succeeds { rules.has_true_islands(network, result) }
+
+  numbers = islands.number_buses(network)
+  var buses = numbers.map(island => BusResult { island })
   var served = List.filled(network.loads.size, Power {})
   var generators = network.generators.map(generator => {
     GeneratorResult { state: if generator.is_off { :off } else { :tripped } }
   })
 
-  var parts = islands.split(network)
-  for number, edit island in parts {
-    for bus in island.buses { buses[bus].island = number }
+  var parts = islands.split(network, numbers)
+  for edit island in parts {
     found = island_flow.solve(edit island) catch reason {
       fail NoSolution { reason, bus: island.buses[0] }
     }
@@ -43,7 +48,7 @@ fn solve_islands(network: Network) -> Solution fails NoSolution {
     flow = found else continue
     for i, bus in island.buses {
       (voltage, angle_degrees) = (flow.state.magnitudes[i], flow.state.angles[i].to_degrees())
-      buses[bus] = BusResult { island: number, is_live: true, voltage, angle_degrees }
+      buses[bus] = BusResult { ..buses[bus], is_live: true, voltage, angle_degrees }
     }
 
     for i, generator in island.generators { generators[generator] = flow.generators[i] }

@@ -10,7 +10,10 @@ test "an open branch splits the network, and what's switched off is left out" {
     loads: [Load { ..load, is_off: true }, load],
   }
 
-  [first, second, third] = split(network) else panic("there are three islands")
+  numbers = number_buses(network)
+  expect numbers == [0, 1, 0, 1, 2]
+
+  [first, second, third] = split(network, numbers) else panic("there are three islands")
   expect first.buses == [0, 2] and second.buses == [1, 3] and third.buses == [4]
   expect first.generators == [1] and first.network.generators == [plant(1)]
   expect second.loads == [1] and second.network.loads == [Load { ..load, bus: 1 }]

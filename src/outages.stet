@@ -46,6 +46,8 @@ const voltage_unit = 0.02
 
 // Returns the worst first: by severity, then by lost demand, stress and highest loading.
 pub fn rank(network: Network) -> List<Outage> fails NoSolution {
+  proved require rules.is_valid(network)
+
   // Every closed branch is there once, and nothing else is.
   claim if succeeds {
     every index, branch in network.branches {
@@ -118,7 +120,7 @@ spec fn is_fair(outage: Outage, network: Network, before: Solution, found: Solut
 }
 
 fn try_outage(network: Network, before: Solution, branch: Int) -> Outage {
-  proved require rules.fits(network, before)
+  proved require rules.is_valid(network), rules.fits(network, before)
 
   claim result.branch == branch
   claim is_fair(result, network, before, solve_without(network, branch))
@@ -131,6 +133,8 @@ fn try_outage(network: Network, before: Solution, branch: Int) -> Outage {
 }
 
 fn solve_without(network: Network, branch: Int) -> Solution? {
+  proved require rules.is_valid(network)
+
   claim if result is some(solution) { rules.fits(network, solution) }
 
   var reduced = copy network

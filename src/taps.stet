@@ -23,6 +23,8 @@ data Visit { positions: List<i8>, error: F64 }
 
 // It only fails if there's no solution with the taps where they start.
 pub fn settle(network: Network) -> Settled fails NoSolution {
+  proved require rules.is_valid(network)
+
   claim if succeeds { rules.fits(network, result.solution) }
   claim if succeeds { identical(result.solution, flow.solve(result.network)) }
   claim if succeeds { rules.only_taps_moved(network, result.network) }
@@ -86,7 +88,7 @@ fn total_error(current: Settled) -> F64 {
 }
 
 fn solve_at(network: Network, positions: [i8]) -> Settled fails NoSolution {
-  proved require are_allowed(network, positions)
+  proved require rules.is_valid(network), are_allowed(network, positions)
 
   claim if succeeds { identical(result.solution, flow.solve(result.network)) }
   claim if succeeds { rules.only_taps_moved(network, result.network) }
