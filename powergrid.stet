@@ -42,9 +42,7 @@ export fn Grid.apply(edit self, actions: [Action]) fails Invalid {
 export fn Grid.solve(edit self) -> Solution fails NoSolution {
   claim if fails { identical(self, old self) }
   claim rules.only_taps_moved(old @network, @network)
-  claim if succeeds {
-    rules.adds_up(@network, result) and rules.respects_limits(@network.generators, result)
-  }
+  claim if succeeds { rules.is_solution(@network, result) }
 
   // The numbers are those of the grid as it now stands, with its taps where they were left.
   claim if succeeds { identical(result, flow.solve(@network)) }
@@ -56,9 +54,10 @@ export fn Grid.solve(edit self) -> Solution fails NoSolution {
 
 // Returns what `apply` and then `solve` would, and leaves the grid untouched.
 export fn Grid.preview(self, actions: [Action]) -> Solution fails Invalid | NoSolution {
-  claim if succeeds { rules.adds_up(applied(@network, actions), result) }
   claim if succeeds {
-    rules.respects_limits(applied(@network, actions).generators, result)
+    settled = taps.settle(applied(@network, actions)).network
+    rules.only_taps_moved(applied(@network, actions), settled)
+      and rules.is_solution(settled, result)
   }
 
   taps.settle(applied(@network, actions)).solution

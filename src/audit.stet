@@ -3,7 +3,7 @@
 
 import ./network { Generator, Load, Network }
 import ./rules
-import ./solution { GeneratorResult, Power, Solution }
+import ./solution { BusResult, GeneratorResult, Power, Solution }
 
 // How closely power has to add up, in MW or MVAr.
 const tolerance = 0.001
@@ -15,7 +15,13 @@ pub fn is_sound(network: Network, solution: Solution) -> Bool {
 
   claim if result { rules.respects_limits(network.generators, solution) }
 
-  claim if result { rules.fits(network, solution) }
+  claim if result {
+    rules.fits(network, solution) and rules.respects_demand(network, solution)
+  }
+
+  claim if result and rules.is_valid(network) and rules.has_true_islands(network, solution) {
+    rules.has_true_live_buses(network, solution)
+  }
 
   if solution.buses.size != network.buses.size
       or solution.branches.size != network.branches.size
@@ -29,10 +35,12 @@ pub fn is_sound(network: Network, solution: Solution) -> Bool {
   }
 
   for i, load in network.loads {
-    if not is_within_demand(load, solution.served[i]) { return false }
+    if not is_within_demand(load, solution.buses[load.bus], solution.served[i]) { return false }
   }
 
-  adds_up_in_total(solution) and adds_up_at_every_bus(network, solution)
+  is_live_where_fed(network, solution)
+    and adds_up_in_total(solution)
+    and adds_up_at_every_bus(network, solution)
 }
 
 fn is_within_limits(generator: Generator, found: GeneratorResult) -> Bool {
@@ -42,8 +50,33 @@ fn is_within_limits(generator: Generator, found: GeneratorResult) -> Bool {
     and generator.min_mvar <= found.output.mvar <= generator.max_mvar
 }
 
-fn is_within_demand(load: Load, served: Power) -> Bool {
-  0.0 <= served.mw <= if load.is_off { 0.0 } else { load.mw }
+fn is_within_demand(load: Load, bus: BusResult, served: Power) -> Bool {
+  0.0 <= served.mw <= if load.is_off or not bus.is_live { 0.0 } else { load.mw }
+}
+
+fn is_live_where_fed(network: Network, solution: Solution) -> Bool {
+  proved require rules.fits(network, solution)
+
+  claim if result and rules.is_valid(network) and rules.has_true_islands(network, solution) {
+    rules.has_true_live_buses(network, solution)
+  }
+
+  var fed_islands = Set<Int>()
+  for i, generator in network.generators {
+    invariant every island: Int {
+      fed_islands.has(island) == any j in 0..i {
+        rules.is_source(network.generators[j], solution.generators[j])
+          and solution.buses.get(network.generators[j].bus)?.island == island
+      }
+    }
+
+    is_running = not generator.is_off and solution.generators[i].state is not :off | :tripped
+    if is_running and generator.max_mw > 0.0 {
+      fed_islands.add(solution.buses[generator.bus].island)
+    }
+  }
+
+  solution.buses.all(bus => bus.is_live == fed_islands.has(bus.island))
 }
 
 fn adds_up_in_total(solution: Solution) -> Bool {

@@ -1,5 +1,5 @@
 import ./flow
-import ./samples { ieee_14 }
+import ./samples { feeder, ieee_14 }
 
 test "a solution with one wrong number is refused" {
   var solution = flow.solve(ieee_14())
@@ -30,6 +30,24 @@ test "a solution that adds up is still refused if it breaks a limit" {
     5 => network.loads[0].mw = 21.0
     6 => network.loads[0].is_off = true
     else => _ = network.loads.pop()
+  }
+
+  expect not is_sound(network, solution)
+}
+
+test "a solution that adds up is still refused if it's wrong about which buses are live" {
+  var network = feeder(0.0, 0.0)
+  network.branches[0].is_open = true
+  var solution = flow.solve(network)
+  expect is_sound(network, solution)
+
+  match each(0..5) {
+    0 => solution.buses[0].is_live = false
+    1 => solution.buses[1].is_live = true
+    2 => solution.generators[0].state = :tripped
+    3 => network.generators[0].max_mw = 0.0
+    // This is too little to upset the balance.
+    else => (network.loads[0].mw, solution.served[0].mw) = (0.0001, 0.0001)
   }
 
   expect not is_sound(network, solution)

@@ -15,11 +15,7 @@ import ./tap_changer
 pub fn solve(network: Network) -> Solution fails NoSolution {
   proved require rules.is_valid(network)
 
-  claim if succeeds { rules.has_true_islands(network, result) }
-  claim if succeeds { audit.is_sound(network, result) }
-  claim if succeeds {
-    rules.adds_up(network, result) and rules.respects_limits(network.generators, result)
-  }
+  claim if succeeds { rules.is_solution(network, result) }
 
   solution = solve_islands(network)
   if not audit.is_sound(network, solution) { fail NoSolution { reason: :failed_check } }
@@ -31,6 +27,7 @@ fn solve_islands(network: Network) -> Solution fails NoSolution {
 
   claim if succeeds { rules.has_true_totals(network, result) }
   claim if succeeds { rules.has_true_islands(network, result) }
+  claim if succeeds { rules.shows_switches(network, result) }
 
   numbers = islands.number_buses(network)
   var buses = numbers.map(island => BusResult { island })

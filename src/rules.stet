@@ -5,7 +5,18 @@ part rules/connections, rules/switching, rules/validity
 
 import ./actions { Action, Demand, Schedule, TapSetting }
 import ./network { Branch, Bus, Generator, Load, Network, Transformer }
-import ./solution { Power, Solution }
+import ./solution { GeneratorResult, Power, Solution }
+
+// All that a solution promises about its network.
+pub spec fn is_solution(network: Network, solution: Solution) -> Bool {
+  fits(network, solution)
+    and adds_up(network, solution)
+    and respects_limits(network.generators, solution)
+    and respects_demand(network, solution)
+    and has_true_islands(network, solution)
+    and has_true_live_buses(network, solution)
+    and shows_switches(network, solution)
+}
 
 // Power adds up to within a kilowatt, in total and at every bus, and the totals are what the lists
 // add up to.

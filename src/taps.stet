@@ -28,17 +28,13 @@ pub fn settle(network: Network) -> Settled fails NoSolution {
   claim if succeeds { rules.fits(network, result.solution) }
   claim if succeeds { identical(result.solution, flow.solve(result.network)) }
   claim if succeeds { rules.only_taps_moved(network, result.network) }
-  claim if succeeds {
-    rules.adds_up(network, result.solution)
-      and rules.respects_limits(network.generators, result.solution)
-  }
+  claim if succeeds { rules.is_solution(result.network, result.solution) }
 
   var current = solve_at(network, positions_of(network)), visits = List<Visit>()
   for _ in 0..max_rounds {
     invariant rules.only_taps_moved(network, current.network)
     invariant identical(current.solution, flow.solve(current.network))
-    invariant rules.adds_up(network, current.solution)
-      and rules.respects_limits(network.generators, current.solution)
+    invariant rules.is_solution(current.network, current.solution)
     invariant every visit in visits { are_allowed(network, visit.positions) }
 
     positions = positions_of(current.network)
@@ -92,17 +88,12 @@ fn solve_at(network: Network, positions: [i8]) -> Settled fails NoSolution {
 
   claim if succeeds { identical(result.solution, flow.solve(result.network)) }
   claim if succeeds { rules.only_taps_moved(network, result.network) }
-  claim if succeeds {
-    rules.adds_up(network, result.solution)
-      and rules.respects_limits(network.generators, result.solution)
-  }
+  claim if succeeds { rules.is_solution(result.network, result.solution) }
 
   var moved = copy network
   for i, edit branch in moved.branches {
     if edit branch.transformer is some(tap) { tap.position = positions[i] }
   }
 
-  prove network.branches.map(line => line.from) == moved.branches.map(line => line.from)
-  prove network.branches.map(line => line.to) == moved.branches.map(line => line.to)
   Settled { solution: flow.solve(moved), network: moved }
 }

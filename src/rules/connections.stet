@@ -27,3 +27,35 @@ pub spec fn has_true_islands(network: Network, solution: Solution) -> Bool {
     }
   }
 }
+
+// A bus is live exactly when it's connected to a running generator that can make MW.
+pub spec fn has_true_live_buses(network: Network, solution: Solution) -> Bool {
+  fits(network, solution) and every bus, found in solution.buses {
+    found.is_live == any i, unit in network.generators {
+      is_source(unit, solution.generators[i]) and are_connected(network, unit.bus, bus)
+    }
+  }
+}
+
+pub spec fn is_source(unit: Generator, found: GeneratorResult) -> Bool {
+  not unit.is_off and unit.max_mw > 0.0 and found.state is not :off | :tripped
+}
+
+// No load gets more MW than it wants, and one that's off or dark gets none.
+pub spec fn respects_demand(network: Network, solution: Solution) -> Bool {
+  fits(network, solution) and every i, load in network.loads {
+    is_supplied = not load.is_off and is_live(solution, load.bus)
+    0.0 <= solution.served[i].mw <= if is_supplied { load.mw } else { 0.0 }
+  }
+}
+
+// Each tap is shown where it is, and an open branch carries nothing.
+pub spec fn shows_switches(network: Network, solution: Solution) -> Bool {
+  solution.branches.size == network.branches.size and every i, branch in network.branches {
+    found = solution.branches[i]
+    found.tap_position == (branch.transformer?.position else 0)
+      and if branch.is_open {
+        found.at_from == Power {} and found.at_to == Power {} and found.loading == 0.0
+      }
+  }
+}
