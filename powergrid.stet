@@ -60,9 +60,45 @@ export fn Grid.preview(self, actions: [Action]) -> Solution fails Invalid | NoSo
       and rules.is_solution(settled, result)
   }
 
+  claim if applied(@network, actions) returns changed {
+    if succeeds {
+      identical(result, taps.settle(changed).solution)
+    } else {
+      taps.settle(changed) fails _
+    }
+  }
+
+  claim if applied(@network, actions) fails _ { fails }
+
   taps.settle(applied(@network, actions)).solution
 }
 
 // Previews the loss of each closed line and transformer, and returns them with the worst first. It
 // leaves the grid untouched, and only fails if that has no solution as it stands.
-export fn Grid.rank_outages(self) -> List<Outage> fails NoSolution { outages.rank(@network) }
+export fn Grid.rank_outages(self) -> List<Outage> fails NoSolution {
+  claim succeeds == (@preview([]) succeeds)
+  claim if succeeds { rules.is_complete(@network, result) }
+  claim if succeeds {
+    every i in 1..result.size { Int(result[i - 1].severity) <= Int(result[i].severity) }
+  }
+
+  // Each is judged by what a preview of opening its branch gives.
+  claim if succeeds {
+    now = @preview([])
+    every outage in result {
+      opening = [Action.open_branch(outage.branch)]
+      (if @preview(opening) returns after { rules.is_fair(outage, @network, now, after) })
+        and if @preview(opening) fails _ { rules.is_fair(outage, @network, now, none) }
+    }
+  } by {
+    prove every branch in 0..@network.branches.size {
+      rules.can_take(@network, [Action.open_branch(branch)])
+        and identical(
+          rules.after_all(@network, [Action.open_branch(branch)]),
+          rules.without(@network, branch),
+        )
+    }
+  }
+
+  outages.rank(@network)
+}

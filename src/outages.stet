@@ -48,16 +48,7 @@ const voltage_unit = 0.02
 pub fn rank(network: Network) -> List<Outage> fails NoSolution {
   proved require rules.is_valid(network)
 
-  // Every closed branch is there once, and nothing else is.
-  claim if succeeds {
-    every index, branch in network.branches {
-      result.count(outage => outage.branch == index) == if branch.is_open { 0 } else { 1 }
-    }
-  }
-
-  claim if succeeds {
-    every outage in result { 0 <= outage.branch < network.branches.size }
-  }
+  claim if succeeds { rules.is_complete(network, result) }
 
   // None comes before one that's more severe.
   claim if succeeds {
@@ -66,9 +57,7 @@ pub fn rank(network: Network) -> List<Outage> fails NoSolution {
 
   claim if succeeds {
     now = taps.settle(network).solution
-    every outage in result {
-      is_fair(outage, network, now, solve_without(network, outage.branch))
-    }
+    every outage in result { is_judged_by_trial(outage, network, now) }
   }
 
   before = taps.settle(network).solution
@@ -81,9 +70,7 @@ pub fn rank(network: Network) -> List<Outage> fails NoSolution {
       outages.count(outage => outage.branch == i) == if network.branches[i].is_open { 0 } else { 1 }
     }
 
-    invariant every outage in outages {
-      is_fair(outage, network, before, solve_without(network, outage.branch))
-    }
+    invariant every outage in outages { is_judged_by_trial(outage, network, before) }
 
     if not branch.is_open { outages.push(try_outage(network, before, index)) }
   }
@@ -98,24 +85,16 @@ pub fn rank(network: Network) -> List<Outage> fails NoSolution {
   outages
 }
 
-// An outage is blamed for the harm that it does and for no other, and a harmless one cuts nothing
-// off.
-spec fn is_fair(outage: Outage, network: Network, before: Solution, found: Solution?) -> Bool {
-  after = found else return outage.severity is :unsolved
-  impact = outage.impact else return false
-  lost = network.branches.get(outage.branch) else return false
-  is_within_limits = rules.keeps_within_limits(network, after)
-  if is_within_limits and impact.stress != 0.0 { return false }
-  if rules.loses_demand(network, before, after) {
-    return outage.severity is :loses_demand
-      and identical(impact.lost_mw, rules.lost_mw(before, after))
-  }
+// The outage is judged by the network with its branch open, once the taps have come to rest.
+pub spec fn is_judged_by_trial(outage: Outage, network: Network, before: Solution) -> Bool {
+  opaque
 
-  impact.lost_mw == 0.0 and match outage.severity {
-    :unsolved | :loses_demand => false
-    :beyond_limits => not is_within_limits
-    :isolates => is_within_limits
-    :harmless => is_within_limits and rules.cuts_nothing_off(lost, before, after)
+  trial = rules.without(network, outage.branch)
+  if not rules.is_valid(trial) { return false }
+  if taps.settle(trial) returns settled {
+    rules.is_fair(outage, network, before, settled.solution)
+  } else {
+    taps.settle(trial) fails _ and rules.is_fair(outage, network, before, none)
   }
 }
 
@@ -123,7 +102,7 @@ fn try_outage(network: Network, before: Solution, branch: Int) -> Outage {
   proved require rules.is_valid(network), rules.fits(network, before)
 
   claim result.branch == branch
-  claim is_fair(result, network, before, solve_without(network, branch))
+  claim is_judged_by_trial(result, network, before)
 
   after = solve_without(network, branch)
     else return Outage { branch, severity: :unsolved, impact: none }
@@ -136,19 +115,30 @@ fn solve_without(network: Network, branch: Int) -> Solution? {
   proved require rules.is_valid(network)
 
   claim if result is some(solution) { rules.fits(network, solution) }
+  claim if result is some(solution) {
+    rules.has_true_connections(rules.without(network, branch), solution)
+  }
+
+  claim if result is some(solution) {
+    identical(solution, taps.settle(rules.without(network, branch)).solution)
+  }
+
+  claim if result is none { taps.settle(rules.without(network, branch)) fails _ }
 
   var reduced = copy network
   reduced.branches[branch].is_open = true
+  prove identical(reduced, rules.without(network, branch))
   settled = taps.settle(reduced) catch _ { return none }
   settled.solution
 }
 
 fn severity_of(network: Network, branch: Int, before: Solution, after: Solution) -> Severity {
   proved require rules.fits(network, before), rules.fits(network, after)
+  proved require rules.is_valid(network),
+    rules.has_true_connections(rules.without(network, branch), after)
 
-  claim if result is :harmless {
-    rules.cuts_nothing_off(network.branches[branch], before, after)
-  }
+  claim if result is :harmless { rules.cuts_nothing_off(network, branch, before, after) }
+  claim if result is :isolates { not rules.cuts_nothing_off(network, branch, before, after) }
 
   if lost_demand_mw(network, before, after) is not none { return :loses_demand }
   if is_beyond_limits(network, after) { return :beyond_limits }

@@ -1,10 +1,11 @@
 // The terms that the claims are written in. They come from NOTES.md's rules, and call nothing of
 // the code that they judge.
 
-part rules/connections, rules/switching, rules/validity
+part rules/connections, rules/ranking, rules/switching, rules/validity
 
 import ./actions { Action, Demand, Schedule, TapSetting }
 import ./network { Branch, Bus, Generator, Load, Network, Transformer }
+import ./outages { Outage }
 import ./solution { GeneratorResult, Power, Solution }
 
 // All that a solution promises about its network.
@@ -13,8 +14,7 @@ pub spec fn is_solution(network: Network, solution: Solution) -> Bool {
     and adds_up(network, solution)
     and respects_limits(network.generators, solution)
     and respects_demand(network, solution)
-    and has_true_islands(network, solution)
-    and has_true_live_buses(network, solution)
+    and has_true_connections(network, solution)
     and shows_switches(network, solution)
 }
 
@@ -93,49 +93,6 @@ pub spec fn fits(network: Network, solution: Solution) -> Bool {
     and solution.branches.size == network.branches.size
     and solution.generators.size == network.generators.size
     and solution.served.size == network.loads.size
-}
-
-// What the loads lose in all. One load's gain doesn't offset another's loss.
-pub spec fn lost_mw(before: Solution, after: Solution) -> F64 {
-  range_list(0, before.served.size).sum(i => {
-    max(before.served[i].mw - (after.served.get(i)?.mw else 0.0), 0.0)
-  })
-}
-
-// A connected town goes dark, whatever it wants, or the loads lose more than a kilowatt in all.
-pub spec fn loses_demand(network: Network, before: Solution, after: Solution) -> Bool {
-  lost_mw(before, after) > 0.001 or any load in network.loads {
-    not load.is_off and is_live(before, load.bus) and not is_live(after, load.bus)
-  }
-}
-
-spec fn is_live(solution: Solution, bus: Int) -> Bool {
-  solution.buses.get(bus)?.is_live else false
-}
-
-// No live bus is more than 0.00001 per unit beyond a limit, and no loading is above 1.00001.
-pub spec fn keeps_within_limits(network: Network, solution: Solution) -> Bool {
-  solution.buses.size == network.buses.size
-    and (every i, bus in solution.buses {
-      limits = network.buses[i]
-      if bus.is_live {
-        limits.min_voltage - 0.00001 <= bus.voltage <= limits.max_voltage + 0.00001
-      }
-    })
-    and every branch in solution.branches { branch.loading <= 1.00001 }
-}
-
-// After losing the branch, no bus that was live is dark, and if the branch was live, its ends are
-// still connected some other way.
-pub spec fn cuts_nothing_off(lost: Branch, before: Solution, after: Solution) -> Bool {
-  before.buses.size == after.buses.size
-    and (every i, bus in before.buses {
-      if bus.is_live { after.buses[i].is_live }
-    })
-    and 0 <= lost.from < after.buses.size
-    and 0 <= lost.to < after.buses.size
-    and (not before.buses[lost.from].is_live
-      or after.buses[lost.from].island == after.buses[lost.to].island)
 }
 
 // Nothing differs but the positions of automatic taps, and none of those has left its range.

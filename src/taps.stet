@@ -29,6 +29,9 @@ pub fn settle(network: Network) -> Settled fails NoSolution {
   claim if succeeds { identical(result.solution, flow.solve(result.network)) }
   claim if succeeds { rules.only_taps_moved(network, result.network) }
   claim if succeeds { rules.is_solution(result.network, result.solution) }
+  claim if succeeds { rules.has_true_connections(network, result.solution) } by {
+    rules.taps_change_no_connection(network, result.network, result.solution)
+  }
 
   var current = solve_at(network, positions_of(network)), visits = List<Visit>()
   for _ in 0..max_rounds {

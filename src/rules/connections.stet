@@ -37,6 +37,10 @@ pub spec fn has_true_live_buses(network: Network, solution: Solution) -> Bool {
   }
 }
 
+spec fn is_live(solution: Solution, bus: Int) -> Bool {
+  solution.buses.get(bus)?.is_live else false
+}
+
 pub spec fn is_source(unit: Generator, found: GeneratorResult) -> Bool {
   not unit.is_off and unit.max_mw > 0.0 and found.state is not :off | :tripped
 }
@@ -57,5 +61,23 @@ pub spec fn shows_switches(network: Network, solution: Solution) -> Bool {
       and if branch.is_open {
         found.at_from == Power {} and found.at_to == Power {} and found.loading == 0.0
       }
+  }
+}
+
+// The solution is right about which buses share an island, and which are live.
+pub spec fn has_true_connections(network: Network, solution: Solution) -> Bool {
+  opaque
+
+  has_true_islands(network, solution) and has_true_live_buses(network, solution)
+}
+
+pub proof fn taps_change_no_connection(before: Network, after: Network, solution: Solution) {
+  require only_taps_moved(before, after), has_true_connections(after, solution)
+
+  claim has_true_connections(before, solution)
+
+  prove every sides: List<Bool> { is_division(before, sides) == is_division(after, sides) }
+  prove every a: Int {
+    every b: Int { are_connected(before, a, b) == are_connected(after, a, b) }
   }
 }
