@@ -82,6 +82,12 @@ export fn Grid.rank_outages(self) -> List<Outage> fails NoSolution {
     every i in 1..result.size { Int(result[i - 1].severity) <= Int(result[i].severity) }
   }
 
+  // One that cuts off a town is never harmless, whatever the solver makes of it.
+  claim if succeeds {
+    now = @preview([])
+    every outage in result { rules.is_taken_seriously(outage, @network, now) }
+  }
+
   // Each is judged by what a preview of opening its branch gives.
   claim if succeeds {
     now = @preview([])

@@ -60,6 +60,11 @@ pub fn rank(network: Network) -> List<Outage> fails NoSolution {
     every outage in result { is_judged_by_trial(outage, network, now) }
   }
 
+  claim if succeeds {
+    now = taps.settle(network).solution
+    every outage in result { rules.is_taken_seriously(outage, network, now) }
+  }
+
   before = taps.settle(network).solution
   var outages = List<Outage>()
   for index, branch in network.branches {
@@ -71,6 +76,7 @@ pub fn rank(network: Network) -> List<Outage> fails NoSolution {
     }
 
     invariant every outage in outages { is_judged_by_trial(outage, network, before) }
+    invariant every outage in outages { rules.is_taken_seriously(outage, network, before) }
 
     if not branch.is_open { outages.push(try_outage(network, before, index)) }
   }
@@ -100,13 +106,17 @@ pub spec fn is_judged_by_trial(outage: Outage, network: Network, before: Solutio
 
 fn try_outage(network: Network, before: Solution, branch: Int) -> Outage {
   proved require rules.is_valid(network), rules.fits(network, before)
+  proved require rules.has_true_connections(network, before), 0 <= branch < network.branches.size
 
   claim result.branch == branch
+  claim rules.is_taken_seriously(result, network, before)
   claim is_judged_by_trial(result, network, before)
 
   after = solve_without(network, branch)
     else return Outage { branch, severity: :unsolved, impact: none }
 
+  proof rules.stranded_town_goes_dark(network, branch, before, after)
+  proof rules.only_a_last_path_separates(network, branch, before)
   severity = severity_of(network, branch, before, after)
   Outage { branch, severity, impact: impact_of(network, before, after) }
 }

@@ -77,3 +77,102 @@ pub spec fn cuts_nothing_off(
       are_connected(without(network, branch), lost.from, lost.to)
     }
 }
+
+// The next two are the harm that must never be played down. They look only at the network's
+// branches and generators, and not at what the solver made of the outage.
+
+// A town that's live now would have no path to any generator that's switched on and can make MW.
+pub spec fn strands_a_town(network: Network, branch: Int, now: Solution) -> Bool {
+  opaque
+
+  any town in network.loads {
+    not town.is_off and is_live(now, town.bus) and every unit in network.generators {
+      unit.is_off
+        or unit.max_mw <= 0.0
+        or not are_connected(without(network, branch), unit.bus, town.bus)
+    }
+  }
+}
+
+// A bus that's live now would lose its last path to some other bus.
+pub spec fn separates_live_buses(network: Network, branch: Int, now: Solution) -> Bool {
+  opaque
+
+  any a in 0..network.buses.size {
+    is_live(now, a) and any b in 0..network.buses.size {
+      are_connected(network, a, b) and not are_connected(without(network, branch), a, b)
+    }
+  }
+}
+
+pub spec fn is_taken_seriously(outage: Outage, network: Network, now: Solution) -> Bool {
+  (if strands_a_town(network, outage.branch, now) { outage.severity is :unsolved | :loses_demand })
+    and if separates_live_buses(network, outage.branch, now) { outage.severity is not :harmless }
+}
+
+pub proof fn stranded_town_goes_dark(
+  network: Network,
+  branch: Int,
+  before: Solution,
+  after: Solution,
+) {
+  require is_valid(network), has_true_connections(without(network, branch), after)
+
+  claim if strands_a_town(network, branch, before) { loses_demand(network, before, after) }
+
+  prove identical(without(network, branch).generators, network.generators)
+}
+
+pub proof fn only_a_last_path_separates(network: Network, branch: Int, now: Solution) {
+  require is_valid(network), has_true_connections(network, now), 0 <= branch < network.branches.size
+
+  spec lost = network.branches[branch]
+  claim if separates_live_buses(network, branch, now) {
+    is_live(now, lost.from) and not are_connected(without(network, branch), lost.from, lost.to)
+  }
+
+  prove every a in 0..network.buses.size {
+    every b in 0..network.buses.size {
+      if are_connected(network, a, b) and not are_connected(without(network, branch), a, b) {
+        are_connected(network, a, lost.from)
+          and not are_connected(without(network, branch), lost.from, lost.to)
+      }
+    }
+  } by {
+    lost_path_went_through(
+      network,
+      branch,
+      a,
+      b,
+      now.buses.map(bus => bus.island == now.buses[a].island),
+    )
+  }
+}
+
+// `reached` marks the buses that `a` is connected to.
+proof fn lost_path_went_through(network: Network, branch: Int, a: Int, b: Int, reached: [Bool]) {
+  require is_valid(network), 0 <= branch < network.branches.size
+  require 0 <= a < network.buses.size,
+    0 <= b < network.buses.size,
+    reached.size == network.buses.size
+  require every bus in 0..reached.size { reached[bus] == are_connected(network, a, bus) }
+  require are_connected(network, a, b)
+
+  spec lost = network.branches[branch]
+  spec reduced = without(network, branch)
+  claim if are_connected(reduced, lost.from, lost.to) { are_connected(reduced, a, b) }
+  claim if not are_connected(network, a, lost.from) { are_connected(reduced, a, b) }
+
+  prove every sides: List<Bool> {
+    if is_division(reduced, sides) and sides.get(lost.from) == sides.get(lost.to) {
+      is_division(network, sides)
+    }
+  }
+
+  prove is_division(network, reached)
+  prove every sides: List<Bool> {
+    if is_division(reduced, sides) and not reached[lost.from] { sides.get(a) == sides.get(b) }
+  } by {
+    prove is_division(network, range_list(0, reached.size).map(bus => reached[bus] and sides[bus]))
+  }
+}
