@@ -204,28 +204,75 @@ fn impact_of(network: Network, before: Solution, after: Solution) -> Impact {
   proved require rules.fits(network, before), rules.fits(network, after)
 
   claim if rules.keeps_within_limits(network, after) { result.stress == 0.0 }
+  claim rules.has_true_readings(result, network, after)
 
-  var stress = 0.0, loadings = List<Reading>(), voltages = List<Reading>()
-  for index, branch in after.branches {
-    if branch.loading > 0.0 { loadings.push(Reading { index, value: branch.loading }) }
+  Impact {
+    lost_mw: lost_demand_mw(network, before, after) else 0.0,
+    stress: stress_of(network, after),
+    highest_loading: highest_loading(after.branches),
+    lowest_voltage: lowest_voltage(after.buses),
+  }
+}
+
+fn highest_loading(branches: [BranchResult]) -> Reading? {
+  claim rules.is_highest_loading(result, branches)
+
+  var highest: Reading? = none
+  for index, branch in branches {
+    invariant rules.is_highest_loading(highest, branches[..index])
+
+    if branch.loading > (highest?.value else 0.0) {
+      highest = Reading { index, value: branch.loading }
+    }
+  }
+
+  highest
+}
+
+fn lowest_voltage(buses: [BusResult]) -> Reading? {
+  claim rules.is_lowest_voltage(result, buses)
+
+  var lowest: Reading? = none
+  for index, bus in buses {
+    invariant rules.is_lowest_voltage(lowest, buses[..index])
+
+    if not bus.is_live { continue }
+    if lowest is some(found) and not bus.voltage < found.value { continue }
+    lowest = Reading { index, value: bus.voltage }
+  }
+
+  lowest
+}
+
+fn stress_of(network: Network, solution: Solution) -> F64 {
+  proved require rules.fits(network, solution)
+
+  claim identical(result, rules.stress(network, solution))
+  claim if rules.keeps_within_limits(network, solution) { result == 0.0 }
+
+  var stress = 0.0
+  for i, branch in solution.branches {
+    invariant identical(stress, rules.overload_stress(solution.branches[..i]))
+    invariant if rules.keeps_within_limits(network, solution) { stress == 0.0 }
+
     if is_overloaded(branch) { stress += penalty(branch.loading - 1.0, overload_unit) }
   }
 
-  for index, bus in after.buses {
-    if not bus.is_live { continue }
-    voltages.push(Reading { index, value: bus.voltage })
-    limits = network.buses[index]
+  spec overloads = stress
+  for i, bus in solution.buses {
+    invariant identical(
+      stress,
+      rules.with_voltage_stress(overloads, network.buses, solution.buses[..i]),
+    )
+    invariant if rules.keeps_within_limits(network, solution) { stress == 0.0 }
+
+    limits = network.buses[i]
     if not is_outside(limits, bus) { continue }
     stress += penalty(limits.min_voltage - bus.voltage, voltage_unit)
     stress += penalty(bus.voltage - limits.max_voltage, voltage_unit)
   }
 
-  Impact {
-    lost_mw: lost_demand_mw(network, before, after) else 0.0,
-    stress,
-    highest_loading: loadings.max_by(reading => reading.value),
-    lowest_voltage: voltages.min_by(reading => reading.value),
-  }
+  stress
 }
 
 fn penalty(excess: F64, unit: F64) -> F64 {

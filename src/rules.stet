@@ -1,12 +1,12 @@
 // The terms that the claims are written in. They come from NOTES.md's rules, and call nothing of
 // the code that they judge.
 
-part rules/connections, rules/ranking, rules/switching, rules/validity
+part rules/connections, rules/impact, rules/ranking, rules/switching, rules/validity
 
 import ./actions { Action, Demand, Schedule, TapSetting }
 import ./network { Branch, Bus, Generator, Load, Network, Transformer }
-import ./outages { Outage }
-import ./solution { GeneratorResult, Power, Solution }
+import ./outages { Impact, Outage, Reading }
+import ./solution { BranchResult, BusResult, GeneratorResult, Power, Solution }
 
 // All that a solution promises about its network.
 pub spec fn is_solution(network: Network, solution: Solution) -> Bool {

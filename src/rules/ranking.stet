@@ -21,6 +21,7 @@ pub spec fn is_fair(outage: Outage, network: Network, before: Solution, found: S
 
   after = found else return outage.severity is :unsolved and outage.impact is none
   impact = outage.impact else return false
+  if not has_true_readings(impact, network, after) { return false }
   is_within_limits = keeps_within_limits(network, after)
   if is_within_limits and impact.stress != 0.0 { return false }
   if loses_demand(network, before, after) {
