@@ -76,11 +76,12 @@ export fn Grid.preview(self, actions: [Action]) -> Solution fails Invalid | NoSo
 // Previews the loss of each closed line and transformer, and returns them with the worst first. It
 // leaves the grid untouched, and only fails if that has no solution as it stands.
 export fn Grid.rank_outages(self) -> List<Outage> fails NoSolution {
-  claim succeeds == (@preview([]) succeeds)
-  claim if succeeds { rules.is_complete(@network, result) }
-  claim if succeeds {
-    every i in 1..result.size { Int(result[i - 1].severity) <= Int(result[i].severity) }
+  claim succeeds == (@preview([]) succeeds) by {
+    prove rules.can_take(@network, []) and identical(rules.after_all(@network, []), @network)
   }
+
+  claim if succeeds { rules.is_complete(@network, result) }
+  claim if succeeds { rules.is_worst_first(result) }
 
   // One that cuts off a town is never harmless, whatever the solver makes of it.
   claim if succeeds {

@@ -44,17 +44,15 @@ const loading_margin = 0.00001
 const overload_unit = 0.1
 const voltage_unit = 0.02
 
-// Returns the worst first: by severity, then by lost demand, stress and highest loading.
+// Returns the worst first: by severity, then by lost demand, stress, highest loading and
+// position.
 pub fn rank(network: Network) -> List<Outage> fails NoSolution {
   proved require rules.is_valid(network)
 
+  claim succeeds == (taps.settle(network) succeeds)
   claim if succeeds { rules.is_complete(network, result) }
 
-  // None comes before one that's more severe.
-  claim if succeeds {
-    every i in 1..result.size { Int(result[i - 1].severity) <= Int(result[i].severity) }
-  }
-
+  claim if succeeds { rules.is_worst_first(result) }
   claim if succeeds {
     now = taps.settle(network).solution
     every outage in result { is_judged_by_trial(outage, network, now) }
@@ -77,18 +75,46 @@ pub fn rank(network: Network) -> List<Outage> fails NoSolution {
 
     invariant every outage in outages { is_judged_by_trial(outage, network, before) }
     invariant every outage in outages { rules.is_taken_seriously(outage, network, before) }
+    invariant every outage in outages { is_comparable(outage) }
+    invariant every j, later in outages {
+      every i in 0..j { outages[i].branch < later.branch }
+    }
 
     if not branch.is_open { outages.push(try_outage(network, before, index)) }
   }
 
-  // Sorts are stable, so the second keeps the order of the first within each severity.
-  outages.sort_by(outage => {
-    impact = outage.impact else return (0.0, 0.0, 0.0)
-    (-impact.lost_mw, -impact.stress, -(impact.highest_loading?.value else 0.0))
-  })
-
-  outages.sort_by(outage => Int(outage.severity))
+  sort_worst_first(edit outages)
   outages
+}
+
+fn sort_worst_first(edit outages: List<Outage>) {
+  proved require every outage in outages { is_comparable(outage) }
+  proved require every j, later in outages {
+    every i in 0..j { outages[i].branch < later.branch }
+  }
+
+  claim is_permutation(outages, old outages)
+  claim rules.is_worst_first(outages)
+
+  outages.sort_by(outage => {
+    severity = Int(outage.severity)
+    impact = outage.impact else return (severity, 0.0, 0.0, 0.0, outage.branch)
+    loading = impact.highest_loading?.value else 0.0
+    (severity, -impact.lost_mw, -impact.stress, -loading, outage.branch)
+  })
+}
+
+// None of the numbers that it's sorted by is NaN.
+spec fn is_comparable(outage: Outage) -> Bool {
+  impact = outage.impact else return outage.severity is :unsolved
+  outage.severity is not :unsolved
+    and impact.lost_mw >= 0.0
+    and impact.stress >= 0.0
+    and (impact.highest_loading?.value else 0.0) >= 0.0
+}
+
+spec fn serves_finite_mw(solution: Solution) -> Bool {
+  every power in solution.served { power.mw.is_finite() }
 }
 
 // The outage is judged by the network with its branch open, once the taps have come to rest.
@@ -107,8 +133,9 @@ pub spec fn is_judged_by_trial(outage: Outage, network: Network, before: Solutio
 fn try_outage(network: Network, before: Solution, branch: Int) -> Outage {
   proved require rules.is_valid(network), rules.fits(network, before)
   proved require rules.has_true_connections(network, before), 0 <= branch < network.branches.size
+  proved require serves_finite_mw(before)
 
-  claim result.branch == branch
+  claim result.branch == branch and is_comparable(result)
   claim rules.is_taken_seriously(result, network, before)
   claim is_judged_by_trial(result, network, before)
 
@@ -124,7 +151,7 @@ fn try_outage(network: Network, before: Solution, branch: Int) -> Outage {
 fn solve_without(network: Network, branch: Int) -> Solution? {
   proved require rules.is_valid(network)
 
-  claim if result is some(solution) { rules.fits(network, solution) }
+  claim if result is some(solution) { rules.fits(network, solution) and serves_finite_mw(solution) }
   claim if result is some(solution) {
     rules.has_true_connections(rules.without(network, branch), solution)
   }
@@ -167,9 +194,14 @@ fn lost_demand_mw(network: Network, before: Solution, after: Solution) -> F64? {
 
   claim (result is not none) == rules.loses_demand(network, before, after)
   claim if result is some(mw) { identical(mw, rules.lost_mw(before, after)) }
+  claim if result is some(mw) and serves_finite_mw(before) and serves_finite_mw(after) { mw >= 0.0 }
 
   var lost_mw = 0.0
-  for i, served in after.served { lost_mw += max(before.served[i].mw - served.mw, 0.0) }
+  for i, served in after.served {
+    invariant if serves_finite_mw(before) and serves_finite_mw(after) { lost_mw >= 0.0 }
+
+    lost_mw += max(before.served[i].mw - served.mw, 0.0)
+  }
 
   // A town that wants nothing just now is still cut off.
   is_cut_off = network.loads.any(load => not load.is_off and goes_dark(load.bus, before, after))

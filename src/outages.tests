@@ -287,3 +287,16 @@ test "only what's past a limit by more than the margin counts" (seed: Int, squee
   expect outage.severity == if stress == 0.0 { Severity.harmless } else { :beyond_limits }
   expect impact(outage).stress.is_near(stress, stress * 1e-6)
 }
+
+test "each key of the order decides only when those before it are tied" {
+  worst_first = [(2.0, 0.0, 0.1), (1.0, 9.0, 0.2), (1.0, 8.0, 0.9), (1.0, 8.0, 0.3)]
+  var outages = List.filled_by(5, branch => {
+    (lost_mw, stress, value) = worst_first[min(4 - branch, 3)]
+    highest_loading = Reading { index: 0, value }
+    impact = Impact { lost_mw, stress, highest_loading, lowest_voltage: none }
+    Outage { branch, severity: :loses_demand, impact }
+  })
+
+  sort_worst_first(edit outages)
+  expect outages.map(outage => outage.branch) == [4, 3, 2, 0, 1]
+}

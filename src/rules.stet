@@ -5,7 +5,7 @@ part rules/connections, rules/impact, rules/ranking, rules/switching, rules/vali
 
 import ./actions { Action, Demand, Schedule, TapSetting }
 import ./network { Branch, Bus, Generator, Load, Network, Transformer }
-import ./outages { Impact, Outage, Reading }
+import ./outages { Impact, Outage, Reading, Severity }
 import ./solution { BranchResult, BusResult, GeneratorResult, Power, Solution }
 
 // All that a solution promises about its network.

@@ -15,6 +15,36 @@ pub spec fn is_complete(network: Network, outages: [Outage]) -> Bool {
     }
 }
 
+// Each outage is worse than all that follow it.
+pub spec fn is_worst_first(outages: [Outage]) -> Bool {
+  every j, later in outages {
+    every i in 0..j { is_worse(outages[i], later) }
+  }
+}
+
+// By severity, then lost demand, stress and highest loading. A tie goes to the earlier branch.
+pub spec fn is_worse(a: Outage, b: Outage) -> Bool {
+  if a.severity != b.severity { return gravity(a.severity) > gravity(b.severity) }
+  first = a.impact else return a.branch < b.branch
+  second = b.impact else return a.branch < b.branch
+  if first.lost_mw != second.lost_mw { return first.lost_mw > second.lost_mw }
+  if first.stress != second.stress { return first.stress > second.stress }
+  loadings = (first.highest_loading?.value else 0.0, second.highest_loading?.value else 0.0)
+  if loadings.0 != loadings.1 { return loadings.0 > loadings.1 }
+  a.branch < b.branch
+}
+
+// It doesn't go by the order in which the severities are declared, as the code does.
+spec fn gravity(severity: Severity) -> Int {
+  match severity {
+    :unsolved => 4
+    :loses_demand => 3
+    :beyond_limits => 2
+    :isolates => 1
+    :harmless => 0
+  }
+}
+
 // An outage is blamed for the harm that it does, and for no other.
 pub spec fn is_fair(outage: Outage, network: Network, before: Solution, found: Solution?) -> Bool {
   opaque
