@@ -42,10 +42,15 @@ export fn Grid.apply(edit self, actions: [Action]) fails Invalid {
 export fn Grid.solve(edit self) -> Solution fails NoSolution {
   claim if fails { identical(self, old self) }
   claim rules.only_taps_moved(old @network, @network)
+  claim succeeds == (flow.solve(old @network) succeeds)
   claim if succeeds { rules.is_solution(@network, result) }
 
   // The numbers are those of the grid as it now stands, with its taps where they were left.
   claim if succeeds { identical(result, flow.solve(@network)) }
+
+  // The taps are left at rest or where they were, and taps at rest don't move.
+  claim taps.is_at_rest(@network) or identical(self, old self)
+  claim if taps.is_at_rest(old @network) { identical(self, old self) }
 
   settled = taps.settle(@network)
   @network = settled.network

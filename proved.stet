@@ -26,3 +26,13 @@ pub fn preview_comes_true(edit grid: Grid, actions: [Action]) -> ProofOnly<Bool>
 
   proof_only(identical(previewed, Answer.solved(solution)))
 }
+
+// If nothing has changed, solving again moves no tap and gives the same solution.
+pub fn taps_stay_still(edit grid: Grid) -> ProofOnly<Bool> {
+  claim result
+
+  first = grid.solve() catch _ { return proof_only(true) }
+  rested = grid.snapshot()
+  second = grid.solve() catch _ { return proof_only(false) }
+  proof_only(identical(grid.snapshot(), rested) and identical(second, first))
+}

@@ -5,8 +5,10 @@
 // that cycle forever. They're then left at the best point of the cycle. Solving again from there
 // goes around the same cycle to the same point, so they stay still until something else changes.
 
+part taps/resting
+
 import ./flow
-import ./network { Network }
+import ./network { Branch, Network, Transformer }
 import ./rules
 import ./solution { NoSolution, Solution }
 import ./tap_changer
@@ -18,8 +20,8 @@ pub data Settled { network: Network, solution: Solution }
 // off can need more.
 const max_rounds = 4 * 256
 
-// `error` is how far the regulated voltages were from their targets, in all.
-data Visit { positions: List<i8>, error: F64 }
+// One round. `error` is how far the regulated voltages were from their targets, in all.
+data Visit { positions: List<i8>, next: List<i8>, error: F64 }
 
 // It only fails if there's no solution with the taps where they start.
 pub fn settle(network: Network) -> Settled fails NoSolution {
@@ -33,36 +35,87 @@ pub fn settle(network: Network) -> Settled fails NoSolution {
     rules.taps_change_no_connection(network, result.network, result.solution)
   }
 
+  // The taps are left at rest or where they were, and taps at rest don't move.
+  claim if succeeds {
+    is_at_rest(result.network) or identical(result.network, network)
+  }
+
+  claim if succeeds and is_at_rest(network) { identical(result.network, network) }
+  claim succeeds == (flow.solve(network) succeeds)
+
+  proof same_positions(network, network)
   var current = solve_at(network, positions_of(network)), visits = List<Visit>()
   for _ in 0..max_rounds {
     invariant rules.only_taps_moved(network, current.network)
     invariant identical(current.solution, flow.solve(current.network))
     invariant rules.is_solution(current.network, current.solution)
     invariant every visit in visits { are_allowed(network, visit.positions) }
+    invariant is_trail(network, visits)
+    invariant positions_of(current.network) == (visits.last()?.next else positions_of(network))
+    invariant every visit in visits { visit.positions != positions_of(current.network) }
 
-    positions = positions_of(current.network)
-    next = next_positions(current)
-    if next == positions { return current }
+    visit = visit_of(current)
+    proof same_positions(network, current.network)
+    prove is_visit(network, visit)
+    visits.push(visit)
+    prove is_trail(network, visits)
+    if visit.next == visit.positions {
+      proof rests_after_cycle(network, visits, visits.size - 1, visit, current.network)
+      return current
+    }
 
-    visits.push(Visit { positions, error: total_error(current) })
-    if visits.find_where(visit => visit.positions == next) is some(start) {
-      // A tie goes by the positions, so that it doesn't matter where the cycle was entered.
-      best = visits[start..].min_by(visit => (visit.error, visit.positions[..]))
-        else panic("a cycle isn't empty")
-      return solve_at(network, best.positions)
+    if visits.find_where(earlier => earlier.positions == visit.next) is some(start) {
+      best = best_of(visits[start..])
+      rested = solve_at(network, best.positions)
+      proof rests_after_cycle(network, visits, start, best, rested.network)
+      proof same_positions(network, rested.network)
+      return rested
     }
 
     // Taps are blocked from a step that would leave no solution, and are reported as held.
-    current = solve_at(network, next) catch _ { return current }
+    current = solve_at(network, visit.next) catch _ {
+      proof rests_when_blocked(network, visits, current.network)
+      return current
+    }
   }
 
   // Taps that were left partway would go on at the next solve, so they're put back and held.
   solve_at(network, positions_of(network))
 }
 
+fn visit_of(current: Settled) -> Visit {
+  Visit {
+    positions: positions_of(current.network),
+    next: next_positions(current),
+    error: total_error(current),
+  }
+}
+
+fn best_of(cycle: [Visit]) -> Visit {
+  require not cycle.is_empty()
+
+  claim is_first_best(result, cycle)
+
+  var best = 0
+  for i in 1..cycle.size {
+    invariant 0 <= best < i and (best == 0 or is_better(cycle[best], cycle[0]))
+    invariant every j in 0..i { not is_better(cycle[j], cycle[best]) }
+
+    if is_better(cycle[i], cycle[best]) { best = i }
+  }
+
+  cycle[best]
+}
+
+// A tie goes by the positions, so that it doesn't matter where the cycle was entered.
+fn is_better(a: Visit, b: Visit) -> Bool {
+  a.error < b.error or (a.error == b.error and a.positions < b.positions)
+}
+
 spec fn are_allowed(network: Network, positions: [i8]) -> Bool {
-  positions.size == network.branches.size
-    and every i, branch in network.branches { rules.may_move_to(branch, positions[i]) }
+  positions.size == network.branches.size and every i, branch in network.branches {
+    rules.may_move_to(branch, positions[i]) and if branch.transformer is none { positions[i] == 0 }
+  }
 }
 
 // A line counts as being at 0.
@@ -92,11 +145,19 @@ fn solve_at(network: Network, positions: [i8]) -> Settled fails NoSolution {
   claim if succeeds { identical(result.solution, flow.solve(result.network)) }
   claim if succeeds { rules.only_taps_moved(network, result.network) }
   claim if succeeds { rules.is_solution(result.network, result.solution) }
+  claim if succeeds {
+    identical(result.network, with_positions(network, positions))
+  }
+
+  claim if succeeds { positions_of(result.network) == positions }
+  claim rules.is_valid(with_positions(network, positions))
+  claim fails == is_unsolvable(network, positions)
 
   var moved = copy network
   for i, edit branch in moved.branches {
     if edit branch.transformer is some(tap) { tap.position = positions[i] }
   }
 
+  prove identical(moved, with_positions(network, positions))
   Settled { solution: flow.solve(moved), network: moved }
 }
