@@ -27,7 +27,7 @@ fn solve_islands(network: Network) -> Solution fails NoSolution {
 
   claim if succeeds { rules.has_true_totals(network, result) }
   claim if succeeds { rules.has_true_islands(network, result) }
-  claim if succeeds { rules.shows_switches(network, result) }
+  claim if succeeds { rules.describes_branches(network, result) }
 
   numbers = islands.number_buses(network)
   var buses = numbers.map(island => BusResult { island })
@@ -71,6 +71,8 @@ fn solve_islands(network: Network) -> Solution fails NoSolution {
 // Works from the voltages as they're reported, and not from the solver's matrix, so that a mistake
 // in either shows as power that doesn't add up.
 fn branch_result(branch: Branch, buses: [BusResult], base_mva: F64) -> BranchResult {
+  claim rules.describes_branch(branch, buses, result)
+
   tap_position = branch.transformer?.position else 0
   (from, to) = (buses[branch.from], buses[branch.to])
   if branch.is_open or not from.is_live { return BranchResult { tap_position } }

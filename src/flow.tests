@@ -32,6 +32,16 @@ test "loading goes by current, so it counts low voltage" {
   expect solution.branches[0].loading.is_near(1.0 / solution.buses[1].voltage, 1e-6)
 }
 
+test "loading goes by the busier end, whichever way the line is drawn" {
+  // The line's charging supplies nearly all of the town's MVAr, so little leaves the plant.
+  var network = feeder(0.0, 40.0)
+  (from, to) = each((0, 1), (1, 0))
+  network.branches = [Branch { ..line(from, to), charging: 0.4, rating_mva: 50.0 }]
+  solution = solve(network)
+  expect solution.generators[0].output.mvar.abs() < 2.0
+  expect solution.branches[0].loading.is_near(0.8 / solution.buses[1].voltage, 1e-6)
+}
+
 test "a town that's cut off is dark, and its demand isn't served" {
   var network = feeder(50.0, 10.0)
   network.branches[0].is_open = true

@@ -1,12 +1,12 @@
 // The terms that the claims are written in. They come from NOTES.md's rules, and call nothing of
 // the code that they judge.
 
-part rules/connections, rules/impact, rules/ranking, rules/switching, rules/validity
+part rules/branches, rules/connections, rules/impact, rules/ranking, rules/switching, rules/validity
 
 import ./actions { Action, Demand, Schedule, TapSetting }
 import ./network { Branch, Bus, Generator, Load, Network, Transformer }
 import ./outages { Impact, Outage, Reading, Severity }
-import ./solution { BranchResult, BusResult, GeneratorResult, Power, Solution }
+import ./solution { BranchResult, BusResult, GeneratorResult, Power, Solution, TapState }
 
 // All that a solution promises about its network.
 pub spec fn is_solution(network: Network, solution: Solution) -> Bool {
@@ -15,7 +15,7 @@ pub spec fn is_solution(network: Network, solution: Solution) -> Bool {
     and respects_limits(network.generators, solution)
     and respects_demand(network, solution)
     and has_true_connections(network, solution)
-    and shows_switches(network, solution)
+    and describes_branches(network, solution)
 }
 
 // Power adds up to within a kilowatt, in total and at every bus, and the totals are what the lists

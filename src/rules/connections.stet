@@ -53,17 +53,6 @@ pub spec fn respects_demand(network: Network, solution: Solution) -> Bool {
   }
 }
 
-// Each tap is shown where it is, and an open branch carries nothing.
-pub spec fn shows_switches(network: Network, solution: Solution) -> Bool {
-  solution.branches.size == network.branches.size and every i, branch in network.branches {
-    found = solution.branches[i]
-    found.tap_position == (branch.transformer?.position else 0)
-      and if branch.is_open {
-        found.at_from == Power {} and found.at_to == Power {} and found.loading == 0.0
-      }
-  }
-}
-
 // The solution is right about which buses share an island, and which are live.
 pub spec fn has_true_connections(network: Network, solution: Solution) -> Bool {
   opaque
