@@ -15,6 +15,7 @@ pub type Grid { network: Network }
 // Makes a grid from its own copy of the network.
 export fn Grid.new(network: Network) -> Grid fails Invalid {
   claim succeeds == rules.is_valid(network)
+  claim if fails why { rules.is_at_fault(network, why) }
   claim if succeeds { identical(result.network, network) }
 
   network.validate()

@@ -110,6 +110,7 @@ export fn Invalid.message(self) -> Text { "{self}" }
 // Fails with the first flaw that it finds.
 pub fn Network.validate(self) fails Invalid {
   claim succeeds == rules.is_valid(self)
+  claim if fails why { rules.is_at_fault(self, why) }
 
   if not are_usable([@base_mva]) { fail Invalid { part: :network, index: 0, flaw: :bad_number } }
   if @base_mva <= 0.0 { fail Invalid { part: :network, index: 0, flaw: :bad_base } }

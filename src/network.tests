@@ -74,6 +74,18 @@ test Transformer.flaw {
 }
 
 test "a refusal says which part is at fault" {
+  expect validate_after((edit n) => n.buses[1].min_voltage = 0.0) fails Invalid {
+    part: :bus,
+    index: 1,
+    ..,
+  }
+
+  expect validate_after((edit n) => n.branches[0].rating_mva = 0.0) fails Invalid {
+    part: :branch,
+    index: 0,
+    ..,
+  }
+
   invalid = Invalid { part: :branch, index: 3, flaw: :bad_rating }
   expect "{invalid}" == "Invalid branch 3: rating_mva must be above 0."
 }

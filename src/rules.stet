@@ -4,7 +4,7 @@
 part rules/branches, rules/connections, rules/impact, rules/ranking, rules/switching, rules/validity
 
 import ./actions { Action, Demand, Schedule, TapSetting }
-import ./network { Branch, Bus, Generator, Load, Network, Transformer }
+import ./network { Branch, Bus, Generator, Invalid, Load, Network, Transformer }
 import ./outages { Impact, Outage, Reading, Severity }
 import ./solution { BranchResult, BusResult, GeneratorResult, Power, Solution, TapState }
 

@@ -14,6 +14,20 @@ pub spec fn is_valid(network: Network) -> Bool {
     and every load in network.loads { is_valid_load(load, bus_count) }
 }
 
+// The part that a refusal names is there, and makes no sense.
+pub spec fn is_at_fault(network: Network, why: Invalid) -> Bool {
+  bus_count = network.buses.size
+  match why.part {
+    :network => not (is_usable(network.base_mva) and network.base_mva > 0.0)
+    :bus => network.buses.get(why.index) is some(bus) and not is_valid_bus(bus)
+    :branch =>
+      network.branches.get(why.index) is some(branch) and not is_valid_branch(branch, bus_count)
+    :generator =>
+      network.generators.get(why.index) is some(unit) and not is_valid_generator(unit, bus_count)
+    :load => network.loads.get(why.index) is some(load) and not is_valid_load(load, bus_count)
+  }
+}
+
 // It isn't NaN, infinite or too large to square.
 pub spec fn is_usable(number: F64) -> Bool { (number * number).is_finite() }
 
