@@ -27,6 +27,24 @@ test "the IEEE 14-bus case gives its published solution" {
   expect solution.loss_mw.is_near(13.393, 0.0005) and solution.unserved_mw == 0.0
 }
 
+test "the same network on another base has the same solution" {
+  var network = ieee_14()
+  network.base_mva = each(1.0, 250.0)
+  scale = network.base_mva / 100.0
+  for edit branch in network.branches {
+    branch.resistance *= scale
+    branch.reactance *= scale
+    branch.charging /= scale
+  }
+
+  (found, expected) = (solve(network), solve(ieee_14()))
+  for i, bus in found.buses { expect bus.voltage.is_near(expected.buses[i].voltage, 1e-9) }
+  for i, branch in found.branches {
+    expect branch.at_from.mw.is_near(expected.branches[i].at_from.mw, 1e-6)
+    expect branch.loading.is_near(expected.branches[i].loading, 1e-9)
+  }
+}
+
 test "loading goes by current, so it counts low voltage" {
   solution = solve(feeder(80.0, 60.0))
   expect solution.branches[0].loading.is_near(1.0 / solution.buses[1].voltage, 1e-6)
@@ -133,6 +151,9 @@ test "generators at one bus hold the higher target, and share MVAr by their rang
   solution = solve(network)
   expect solution.buses[0].voltage == 1.03
   expect solution.generators.map(generator => generator.output.mvar.round_to(4)) == [8.0, 12.0]
+
+  network.generators.reverse()
+  expect solve(network).buses[0].voltage == 1.03
 }
 
 test "there's no solution if the only generator runs out of MVAr" {

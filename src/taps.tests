@@ -36,6 +36,27 @@ test "a tap stays where it is if it's manual, open or dark" {
   expect taps_of(network) == [(-2, :idle)]
 }
 
+test "an open transformer's tap stays where it is, though its bus is fed another way" {
+  var network = substation(50.0, 30.0)
+  network.branches[0].is_open = true
+  network.branches.push(line(0, 1))
+  expect settle(network).solution.buses[1].voltage < 0.99
+  expect taps_of(network) == [(0, :idle), (0, :idle)]
+}
+
+test "a tap steps once its voltage is just outside the band, on either side" {
+  // With no load, the voltage at position 0 is 1.
+  (target_voltage, position) = each((0.9899, -1), (0.9901, 0), (1.0099, 0), (1.0101, 1))
+  tap = Transformer { ..regulator(), target_voltage }
+  expect taps_of(substation(0.0, 0.0, tap)) == [(position, :in_band)]
+}
+
+test "a tie in a cycle is settled the same way wherever the cycle was entered" {
+  low = Visit { positions: [3], next: [4], error: 0.003 }
+  high = Visit { positions: [4], next: [3], error: 0.003 }
+  expect best_of([low, high]) == low and best_of([high, low]) == low
+}
+
 test "a tap whose band is narrower than its step rests at the nearer position, from any start" {
   tap = Transformer { ..regulator(), position: i8(each(-16..=16)), deadband: 0.0001 }
   expect taps_of(substation(0.0, 0.0, Transformer { ..tap, target_voltage: 1.02 })) == [(3, :held)]
