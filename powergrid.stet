@@ -75,6 +75,7 @@ export fn Grid.preview(self, actions: [Action]) -> Solution fails Invalid | NoSo
   }
 
   claim if applied(@network, actions) fails _ { fails }
+  claim if actions.is_empty() { succeeds == (taps.settle(@network) succeeds) }
 
   taps.settle(applied(@network, actions)).solution
 }

@@ -44,6 +44,7 @@ pub fn settle(network: Network) -> Settled fails NoSolution {
   claim succeeds == (flow.solve(network) succeeds)
 
   proof same_positions(network, network)
+  prove is_unsolvable(network, positions_of(network)) == (flow.solve(network) fails _)
   var current = solve_at(network, positions_of(network)), visits = List<Visit>()
   for _ in 0..max_rounds {
     invariant rules.only_taps_moved(network, current.network)
@@ -66,6 +67,9 @@ pub fn settle(network: Network) -> Settled fails NoSolution {
 
     if visits.find_where(earlier => earlier.positions == visit.next) is some(start) {
       best = best_of(visits[start..])
+
+      // The best was solved before, so this can't fail.
+      prove not is_unsolvable(network, best.positions)
       rested = solve_at(network, best.positions)
       proof rests_after_cycle(network, visits, start, best, rested.network)
       proof same_positions(network, rested.network)
