@@ -83,22 +83,18 @@ export fn Grid.preview(self, actions: [Action]) -> Solution fails Invalid | NoSo
 // Previews the loss of each closed line and transformer, and returns them with the worst first. It
 // leaves the grid untouched, and only fails if that has no solution as it stands.
 export fn Grid.rank_outages(self) -> List<Outage> fails NoSolution {
-  claim succeeds == (@preview([]) succeeds) by {
-    prove rules.can_take(@network, []) and identical(rules.after_all(@network, []), @network)
-  }
-
+  claim if @preview([]) returns _ { succeeds }
+  claim if @preview([]) fails _ { fails }
   claim if succeeds { rules.is_complete(@network, result) }
   claim if succeeds { rules.is_worst_first(result) }
 
   // One that cuts off a town is never harmless, whatever the solver makes of it.
-  claim if succeeds {
-    now = @preview([])
+  claim if succeeds and @preview([]) returns now {
     every outage in result { rules.is_taken_seriously(outage, @network, now) }
   }
 
   // Each is judged by what a preview of opening its branch gives.
-  claim if succeeds {
-    now = @preview([])
+  claim if succeeds and @preview([]) returns now {
     every outage in result {
       opening = [Action.open_branch(outage.branch)]
       (if @preview(opening) returns after { rules.is_fair(outage, @network, now, after) })

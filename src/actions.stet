@@ -31,8 +31,6 @@ pub fn applied(network: Network, actions: [Action]) -> Network fails Invalid {
 
   var draft = copy network
   for i, action in actions {
-    invariant identical(rules.after_all(network, actions[..i]), draft)
-
     proof rules.refusal_is_final(network, actions, i + 1)
     apply(edit draft, action)
   }

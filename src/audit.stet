@@ -119,13 +119,7 @@ fn totals_by_bus(bus_count: Size, buses: [Int], powers: [Power]) -> List<Power> 
   claim every bus, total in result { identical(total, rules.total_at(bus, buses, powers)) }
 
   var totals = List.filled(bus_count, Power {})
-  for i, at in buses {
-    invariant every bus, total in totals {
-      identical(total, rules.total_at(bus, buses[..i], powers))
-    }
-
-    totals[at] += powers[i]
-  }
+  for i, at in buses { totals[at] += powers[i] }
 
   totals
 }

@@ -26,9 +26,6 @@ pub fn number_buses(network: Network) -> List<Int> {
   var numbers = List<Int>(), count = 0
   for bus, first in firsts {
     invariant numbers.size == bus and every number in numbers { number < count }
-    invariant every a in 0..bus {
-      every b in 0..bus { (numbers[a] == numbers[b]) == (firsts[a] == firsts[b]) }
-    }
 
     if first < bus {
       numbers.push(numbers[first])
@@ -53,11 +50,6 @@ fn first_buses(network: Network) -> List<Size> {
 
   var groups = graph.UnionFind.new()
   for i, branch in network.branches {
-    invariant every bus in 0..network.buses.size {
-      first = groups.smallest_in_set(bus)
-      0 <= first <= bus and groups.smallest_in_set(first) == first
-    }
-
     // No two buses have been joined that aren't connected.
     invariant every sides: List<Bool> {
       if rules.is_division(network, sides) {

@@ -142,7 +142,6 @@ fn try_outage(network: Network, before: Solution, branch: Int) -> Outage {
   after = solve_without(network, branch)
     else return Outage { branch, severity: :unsolved, impact: none }
 
-  proof rules.stranded_town_goes_dark(network, branch, before, after)
   proof rules.only_a_last_path_separates(network, branch, before)
   severity = severity_of(network, branch, before, after)
   Outage { branch, severity, impact: impact_of(network, before, after) }
@@ -197,11 +196,7 @@ fn lost_demand_mw(network: Network, before: Solution, after: Solution) -> F64? {
   claim if result is some(mw) and serves_finite_mw(before) and serves_finite_mw(after) { mw >= 0.0 }
 
   var lost_mw = 0.0
-  for i, served in after.served {
-    invariant if serves_finite_mw(before) and serves_finite_mw(after) { lost_mw >= 0.0 }
-
-    lost_mw += max(before.served[i].mw - served.mw, 0.0)
-  }
+  for i, served in after.served { lost_mw += max(before.served[i].mw - served.mw, 0.0) }
 
   // A town that wants nothing just now is still cut off.
   is_cut_off = network.loads.any(load => not load.is_off and goes_dark(load.bus, before, after))
@@ -251,8 +246,6 @@ fn highest_loading(branches: [BranchResult]) -> Reading? {
 
   var highest: Reading? = none
   for index, branch in branches {
-    invariant rules.is_highest_loading(highest, branches[..index])
-
     if branch.loading > (highest?.value else 0.0) {
       highest = Reading { index, value: branch.loading }
     }
@@ -266,8 +259,6 @@ fn lowest_voltage(buses: [BusResult]) -> Reading? {
 
   var lowest: Reading? = none
   for index, bus in buses {
-    invariant rules.is_lowest_voltage(lowest, buses[..index])
-
     if not bus.is_live { continue }
     if lowest is some(found) and not bus.voltage < found.value { continue }
     lowest = Reading { index, value: bus.voltage }
@@ -285,7 +276,6 @@ fn stress_of(network: Network, solution: Solution) -> F64 {
   var stress = 0.0
   for i, branch in solution.branches {
     invariant identical(stress, rules.overload_stress(solution.branches[..i]))
-    invariant if rules.keeps_within_limits(network, solution) { stress == 0.0 }
 
     if is_overloaded(branch) { stress += penalty(branch.loading - 1.0, overload_unit) }
   }
@@ -296,7 +286,6 @@ fn stress_of(network: Network, solution: Solution) -> F64 {
       stress,
       rules.with_voltage_stress(overloads, network.buses, solution.buses[..i]),
     )
-    invariant if rules.keeps_within_limits(network, solution) { stress == 0.0 }
 
     limits = network.buses[i]
     if not is_outside(limits, bus) { continue }

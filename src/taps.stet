@@ -44,13 +44,12 @@ pub fn settle(network: Network) -> Settled fails NoSolution {
   claim succeeds == (flow.solve(network) succeeds)
 
   proof same_positions(network, network)
-  prove is_unsolvable(network, positions_of(network)) == (flow.solve(network) fails _)
   var current = solve_at(network, positions_of(network)), visits = List<Visit>()
   for _ in 0..max_rounds {
-    invariant rules.only_taps_moved(network, current.network)
     invariant identical(current.solution, flow.solve(current.network))
-    invariant rules.is_solution(current.network, current.solution)
     invariant every visit in visits { are_allowed(network, visit.positions) }
+
+    // The taps are where the rounds so far have led, and haven't been there before.
     invariant is_trail(network, visits)
     invariant positions_of(current.network) == (visits.last()?.next else positions_of(network))
     invariant every visit in visits { visit.positions != positions_of(current.network) }
@@ -72,7 +71,6 @@ pub fn settle(network: Network) -> Settled fails NoSolution {
       prove not is_unsolvable(network, best.positions)
       rested = solve_at(network, best.positions)
       proof rests_after_cycle(network, visits, start, best, rested.network)
-      proof same_positions(network, rested.network)
       return rested
     }
 
@@ -102,9 +100,6 @@ fn best_of(cycle: [Visit]) -> Visit {
 
   var best = 0
   for i in 1..cycle.size {
-    invariant 0 <= best < i and (best == 0 or is_better(cycle[best], cycle[0]))
-    invariant every j in 0..i { not is_better(cycle[j], cycle[best]) }
-
     if is_better(cycle[i], cycle[best]) { best = i }
   }
 

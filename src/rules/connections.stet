@@ -66,7 +66,4 @@ pub proof fn taps_change_no_connection(before: Network, after: Network, solution
   claim has_true_connections(before, solution)
 
   prove every sides: List<Bool> { is_division(before, sides) == is_division(after, sides) }
-  prove every a: Int {
-    every b: Int { are_connected(before, a, b) == are_connected(after, a, b) }
-  }
 }

@@ -141,19 +141,7 @@ pub spec fn is_taken_seriously(outage: Outage, network: Network, now: Solution) 
     and if separates_live_buses(network, outage.branch, now) { outage.severity is not :harmless }
 }
 
-pub proof fn stranded_town_goes_dark(
-  network: Network,
-  branch: Int,
-  before: Solution,
-  after: Solution,
-) {
-  require is_valid(network), has_true_connections(without(network, branch), after)
-
-  claim if strands_a_town(network, branch, before) { loses_demand(network, before, after) }
-
-  prove identical(without(network, branch).generators, network.generators)
-}
-
+// If losing a branch separates two buses, it separates its own ends.
 pub proof fn only_a_last_path_separates(network: Network, branch: Int, now: Solution) {
   require is_valid(network), has_true_connections(network, now), 0 <= branch < network.branches.size
 
@@ -194,13 +182,6 @@ proof fn lost_path_went_through(network: Network, branch: Int, a: Int, b: Int, r
   claim if are_connected(reduced, lost.from, lost.to) { are_connected(reduced, a, b) }
   claim if not are_connected(network, a, lost.from) { are_connected(reduced, a, b) }
 
-  prove every sides: List<Bool> {
-    if is_division(reduced, sides) and sides.get(lost.from) == sides.get(lost.to) {
-      is_division(network, sides)
-    }
-  }
-
-  prove is_division(network, reached)
   prove every sides: List<Bool> {
     if is_division(reduced, sides) and not reached[lost.from] { sides.get(a) == sides.get(b) }
   } by {

@@ -132,11 +132,9 @@ proof fn rests_after_cycle(
   claim if is_at_rest(network) { best.positions == positions_of(network) }
 
   start_is_forgotten(network, moved)
-  spec cycle = visits[start..]
-  prove every i, visit in cycle {
-    cycle[if i + 1 < cycle.size { i + 1 } else { 0 }].positions == visit.next
-  }
 
+  // The next solve goes around this cycle.
+  spec cycle = visits[start..]
   prove is_cycle(moved, cycle)
   prove is_best_of(moved, cycle)
   prove not is_blocked(network) by { never_blocked(network, visits, start) }
@@ -149,11 +147,12 @@ proof fn rests_after_cycle(
       stays_on_cycle(network, visits, other, i)
     }
 
+    // No two points of a cycle lead to the same one, so the trail can only close at its start.
     prove start == 0
-    prove every visit in visits { not is_better(visit, visits[0]) }
   }
 }
 
+// A trail that closes has taken its first step.
 proof fn never_blocked(network: Network, visits: [Visit], start: Int) {
   require is_trail(network, visits), 0 <= start < visits.size
   require visits[start].positions == visits[visits.size - 1].next
@@ -162,7 +161,6 @@ proof fn never_blocked(network: Network, visits: [Visit], start: Int) {
 
   spec second = visits[if visits.size > 1 { 1 } else { 0 }]
   prove second.positions == visits[0].next and is_visit(network, second)
-  prove not is_unsolvable(network, second.positions)
 }
 
 // The last round leads to positions with no solution, and the taps are left where they are.
@@ -178,30 +176,28 @@ proof fn rests_when_blocked(network: Network, visits: [Visit], moved: Network) {
   claim if is_at_rest(network) { last.positions == positions_of(network) }
 
   start_is_forgotten(network, moved)
-  prove is_visit(moved, last) and is_unsolvable(moved, last.next)
+
+  // The next solve is blocked at its first step.
   prove is_blocked(moved)
   prove every visit: Visit {
     if is_visit(network, visit) { not is_unsolvable(network, visit.positions) }
   }
 
-  prove if visits.size > 1 { not is_blocked(network) } by {
-    prove visits[1].positions == visits[0].next and is_visit(network, visits[1])
-  }
-
   prove every cycle: List<Visit> {
-    if is_best_of(network, cycle) { false }
+    if is_best_of(network, cycle) { last.positions == positions_of(network) }
   } by {
     stays_on_cycle(network, visits, cycle, visits.size - 1)
   }
 }
 
-// None is better than it, and it's the first of them unless some is better than that.
+// None is better than it, and it's either the first of them or better than the first.
 spec fn is_first_best(best: Visit, visits: [Visit]) -> Bool {
   (any visit in visits { identical(visit, best) })
     and (every visit in visits { not is_better(visit, best) })
     and (identical(best, visits[0]) or is_better(best, visits[0]))
 }
 
+// The positions of the taps are all that can differ.
 proof fn same_positions(network: Network, moved: Network) {
   require rules.only_taps_moved(network, moved)
 
