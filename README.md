@@ -52,7 +52,7 @@ Power is in MW and MVAr, and voltages and impedances are per unit. Parts are nam
 ## How it decides
 - **The method** is Newton-Raphson with sparse LU, one island at a time. There's no slack bus: generators share any imbalance in proportion to the room that each has left. One that reaches an MVAr limit lets its voltage go.
 - **Taps** all take one step at a time, while their voltage is out of its band. If their positions ever repeat, they're left at the point of that cycle that's nearest their targets, and any that's out of its band is reported as `held`.
-- **Outages** are ranked `unsolved`, `loses_demand`, `beyond_limits`, `isolates`, `harmless`. Within each, they go by lost MW, then stress, then highest loading. A 10% overload adds 1 to the stress, as does a voltage that's 0.02 outside its limits, and twice as much adds 4.
+- **Outages** are ranked `unsolved`, `loses_demand`, `beyond_limits`, `isolates`, `harmless`. Within each, they go by lost MW, then stress, then highest loading, and a tie goes to the earlier branch. A 10% overload adds 1 to the stress, as does a voltage that's 0.02 outside its limits, and twice as much adds 4.
 - **Lost demand.** An outage is `loses_demand` if a connected town goes dark, even one that wants nothing, or if the loads lose more than 0.001 MW in all. What one load gains doesn't offset what another loses. Any other solved outage reports exactly 0 MW lost.
 - **Limits.** A voltage is outside its limits when it's more than 0.00001 per unit beyond one, and a branch is overloaded when its loading is above 1.00001. Anything nearer adds nothing to the stress. Anything further is measured from the limit itself.
 
@@ -66,26 +66,46 @@ Power is in MW and MVAr, and voltages and impedances are per unit. Parts are nam
 Those times are from hosts/c/large.c, on one core.
 
 ## What's proved, checked and tested
-**Checked on every call.** In each solution, generation matches the demand served plus the losses to within 1 kW, MW and MVAr balance at every bus, and every running generator is within its limits. An answer that fails is reported as no solution. It's proved that `solve` and `preview` return nothing that breaks the total or the limits. That the totals are the sums of the lists is only tested.
+**Checked on every call.** The solver's arithmetic isn't proved. Each answer is checked instead, and one that fails is reported as no solution. It's proved that `solve` and `preview` return nothing that breaks these rules:
+- Generation matches the demand served plus the losses to within 1 kW, and MW and MVAr balance as closely at every bus.
+- Every running generator is switched on and within its limits, and any other makes nothing.
+- No load gets more MW than it wants, and one that's off or dark gets none.
+- A bus is live exactly when closed branches connect it to a running generator that can make MW.
 
-**Proved,** for every call that returns:
+**Proved,** for every call that returns. The claims are in powergrid.stet and proved.stet, and their terms are in src/rules.stet and src/rules/.
+
+The grid:
+- `new` accepts exactly the valid networks, and otherwise names a part that's at fault. A grid stays valid whatever is done to it.
+- Each action changes just what it names. `apply` is refused exactly when an action names a part or a tap that isn't there, or the network would end up invalid.
 - A refused `apply`, or a `solve` that finds no solution, changes nothing.
 - `solve` changes nothing but the positions of automatic taps, and moves none out of its range.
-- The ranking has every closed branch exactly once, in order of severity.
-- An outage is ranked `unsolved` exactly when the solver finds no solution for it.
+- Solving again with nothing changed moves no tap, and gives the same solution.
+- A preview gives the very solution or failure that `apply` and then `solve` would.
+
+A solution:
+- It's the solver's answer for the grid as it now stands, with the taps where they were left.
+- Its totals are the sums of its lists, and `unserved_mw` is the demand that's switched on, less what's served.
+- Two buses have the same island exactly when closed branches connect them.
+- An open or dark branch carries nothing. Any other's loading is the current at its busier end, by the reported flows and voltages, and its tap's state fits the reported voltage.
+
+The ranking that `rank_outages` returns:
+- There's one exactly when the live grid has a solution. It has every closed branch once, in the whole order given above.
+- Each outage is judged by what a preview of opening that branch gives, and is `unsolved` exactly when that finds no solution.
 - A solved outage is `loses_demand` exactly when the rule above says so, and then reports what the loads lose. Any other reports 0 MW lost.
-- A solved outage that isn't `loses_demand` is `beyond_limits` exactly when a live bus's voltage or a branch's loading is past its limit by more than the margin. If none is, the stress is exactly 0.
-- In the solution for a `harmless` outage, no bus has gone dark, a live branch's ends are still on one island, and the loads lose no more than 0.001 MW in all. No live bus is more than 0.00001 per unit beyond its limits, and no loading is above 1.00001.
+- Failing that, it's `beyond_limits` exactly when a live bus's voltage or a branch's loading is past its limit by more than the margin. Failing that, it's `isolates` exactly when a live bus goes dark, or the branch was live and no other path joins its ends. Otherwise it's `harmless`.
+- Its stress, highest loading and lowest voltage are those of that preview. With nothing past a margin, the stress is exactly 0.
+- An outage that takes away a live bus's last path to any other bus is never `harmless`. This goes by the network's own branches.
+- One that leaves a live, connected town with no path to a generator that's on and can make MW is `loses_demand` or `unsolved`. This rests on the check of live buses above.
 
 `preview` and `rank_outages` can't change the grid, because the compiler gives them only read access to it.
 
 **Only tested:**
+- A solution is found when there is one. A solver that always gave up would keep every rule above.
 - The voltages and flows are right. They're compared with the published IEEE 14-bus solution, the two-bus formula, and random networks that are built from a known answer.
-- Taps come to rest, and stay there if nothing changes.
-- A preview matches really taking the action.
-- An outage's trial opens the right branch, and finds the right islands.
-- An outage is only ranked `isolates` if it separates something or leaves a bus dark.
-- The size of a stress that isn't 0 is right, and so is the order within a severity.
-- Bad input is refused, and extreme numbers cause no panic. A panic would abort the caller, unless it uses `powergrid_TRY`.
+- The right generators trip, the rest share MW and MVAr as they should, and demand is only cut in a shortage, and evenly.
+- Taps step toward their bands, and stop at the best point of a cycle. Taps that never moved would keep every rule above.
+- A refusal gives the right flaw, and a refused action names the right part.
+- Every call returns, and extreme numbers cause no panic. A panic would abort the caller, unless it uses `powergrid_TRY`.
+- C sees the same answers, from several threads too.
 
 "No solution" means that none was found. The search can miss one when generators with narrow MVAr ranges push against each other. On random networks that were known to have one, it missed at most 0.2% at ordinary loadings, and 3% of large ones that were heavily loaded.
