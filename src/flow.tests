@@ -268,3 +268,12 @@ test "a stranded plant trips, even if it couldn't have absorbed its line's charg
   expect solution.generators[1].state is :tripped and not solution.buses[3].is_live
   expect solution.unserved_mw == 0.0
 }
+
+test "a line that can't carry the demand has no solution, and isn't shown as a shortage" {
+  // The line can deliver 207 MW at most, which takes 354 MW from the plant.
+  var network = Network { ..feeder(400.0, 0.0), branches: [line(0, 1, 0.1, 0.1)] }
+  network.generators[0].max_mw = 300.0
+  expect solve(network).served_mw.is_near(200.0, 0.001)
+  network.generators[0].max_mw = 490.0
+  expect solve(network) fails NoSolution { reason: :diverged, bus: 0 }
+}
