@@ -277,3 +277,25 @@ test "a line that can't carry the demand has no solution, and isn't shown as a s
   network.generators[0].max_mw = 490.0
   expect solve(network) fails NoSolution { reason: :diverged, bus: 0 }
 }
+
+type Tenths = Int where 0 <= it <= 20
+
+// A town at the end of a line balances at two voltages, and a real grid only stays at the higher.
+test "whatever the plant's size, a town is at the higher of its two voltages" (
+  resistance: Tenths,
+  lag: Tenths,
+  extra_mw: u8,
+) {
+  (r, x, mw) = (0.01 * F64(resistance), 0.1, 100.0 + 3.0 * F64(extra_mw))
+  var network = Network { ..feeder(mw, mw * F64(lag - 5) / 20.0), branches: [line(0, 1, r, x)] }
+  for max_mw in 50..=800 by 10 {
+    network.generators[0].max_mw = F64(max_mw)
+    solution = solve(network) catch _ {
+      expect max_mw > 150  // Each of these lines can take that much.
+      continue
+    }
+
+    // The two voltages multiply to the town's power times the line's impedance.
+    expect solution.buses[1].voltage.powi(2) >= mva(solution.served[0]) / 100.0 * r.hypot(x) - 1e-6
+  }
+}
