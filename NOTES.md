@@ -17,6 +17,7 @@
 - A branch's reactance must be above 0, so series capacitors are refused. So is a negative demand in MW.
 - If the generators can't cover an island's demand, they stay within their limits, and every load on it is cut by the same fraction. The solution says how much demand wasn't served.
 - Demand doesn't depend on voltage. When it's cut, its MVAr are cut by the same fraction as its MW.
+- A state past voltage collapse, where more current would deliver less power, isn't a solution, even though its power adds up.
 - If one island can't be solved, the whole grid has no solution, and the failure names a bus on that island.
 - An island is dark unless a running generator on it can make MW. A condenser can't keep one live.
 - If an island's generators can't turn down to its demand, they trip one at a time: the smallest whose minimum covers the surplus, or else the largest. On an island with no load, all that have a minimum above 0 trip.

@@ -299,3 +299,15 @@ test "whatever the plant's size, a town is at the higher of its two voltages" (
     expect solution.buses[1].voltage.powi(2) >= mva(solution.served[0]) / 100.0 * r.hypot(x) - 1e-6
   }
 }
+
+test "two towns that collapse together have no solution, whichever bus comes first" {
+  (hub, east, west) = each((0, 1, 2), (1, 0, 2))
+  network = Network {
+    buses: List.filled(3, Bus {}),
+    branches: [east, west].map(town => line(hub, town, 0.1, 0.1)),
+    generators: [Generator { ..plant(hub), max_mw: 900.0 }],
+    loads: [east, west].map(bus => Load { bus, mw: 400.0, mvar: 0.0 }),
+  }
+
+  expect solve(network) fails NoSolution { reason: :diverged, bus: 0 }
+}

@@ -32,14 +32,8 @@ pub fn solve(edit island: Island) -> IslandFlow? fails Reason {
       settle_stations(island.network, :worst_first)
     }
 
-    if dispatch.generator_to_trip(island.network.generators, flow.state.supply_mw) is some(i) {
-      trip(edit island, i)
-      continue
-    }
-
-    losses_mw = flow.state.supply_mw - island.network.loads.sum(load => load.mw)
-    if losses_mw > dispatch.capacity_mw(island.network.generators) { fail Reason.mw_limits }
-    return flow
+    i = dispatch.generator_to_trip(island.network.generators, flow.state.supply_mw) else return flow
+    trip(edit island, i)
   }
 
   none
@@ -53,6 +47,7 @@ fn trip(edit island: Island, generator: Int) {
 // Solves the island again and again, until no station changes its mode or the modes repeat.
 fn settle_stations(island: Network, pace: Pace) -> IslandFlow fails Reason {
   demand_mw = island.loads.sum(load => load.mw)
+  capacity_mw = dispatch.capacity_mw(island.generators)
   var circuit = Circuit.new(island), state = State.flat(island.buses.size, demand_mw)
   var by_bus = stations.of(island.generators), tried = Set<List<Mode>>()
   while tried.add(by_bus.map((_, station) => station.mode)) {
@@ -63,18 +58,30 @@ fn settle_stations(island: Network, pace: Pace) -> IslandFlow fails Reason {
       state.magnitudes[bus] = station.target_voltage
     }
 
+    // After the first round, it's known that the island could be solved with more MVAr.
+    reason = if tried.size == 1 { Reason.diverged } else { Reason.mvar_limits }
     needed_mvar = circuit.balance(edit state, is_held, supply_mw => {
       injections(island, by_bus, dispatch.spread(island.generators, demand_mw, supply_mw))
     }) catch _ {
-      // After the first round, it's known that the island could be solved with more MVAr.
-      fail if tried.size == 1 { Reason.diverged } else { Reason.mvar_limits }
+      fail reason
     }
 
-    if not stations.adjust(edit by_bus, state.magnitudes, needed_mvar, pace) {
-      shares = dispatch.spread(island.generators, demand_mw, state.supply_mw)
-      generators = generator_results(island, by_bus, shares, needed_mvar)
-      return IslandFlow { state, generators, served: shares.served.value }
+    if stations.adjust(edit by_bus, state.magnitudes, needed_mvar, pace) { continue }
+    losses_mw = state.supply_mw - demand_mw
+    if losses_mw > capacity_mw { fail Reason.mw_limits }
+
+    shares = dispatch.spread(island.generators, demand_mw, state.supply_mw)
+    if circuit.is_past_collapse(state, is_held, injections(island, by_bus, shares)) { fail reason }
+
+    // A cut can pass off a collapse as a shortage, in which making more MW would serve less. So the
+    // state also has to be stable with that demand fixed, and the generators taking up any change.
+    if state.supply_mw > capacity_mw {
+      uncut = dispatch.spread(island.generators, demand_mw, capacity_mw)
+      if circuit.is_past_collapse(state, is_held, injections(island, by_bus, uncut)) { fail reason }
     }
+
+    generators = generator_results(island, by_bus, shares, needed_mvar)
+    return IslandFlow { state, generators, served: shares.served.value }
   }
 
   fail Reason.mvar_limits

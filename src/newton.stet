@@ -79,11 +79,31 @@ pub fn Circuit.balance(
       return List.filled_by(drawn.size, bus => drawn[bus].im - injections[bus].power.im)
     }
 
-    slopes = List.filled_by(drawn.size, bus => equations(injections[bus].slope, is_held[bus]))
-    @advance(edit state, is_held, mismatches, slopes)
+    @advance(edit state, is_held, mismatches, slopes_of(injections, is_held))
   }
 
   fail Diverged {}
+}
+
+// Power also balances at states where no real grid could stay, such as a very low voltage with a
+// very large current. They lie past the most that the lines can carry, which is where the
+// determinant of the equations turns negative.
+pub fn Circuit.is_past_collapse(
+  edit self,
+  state: State,
+  is_held: [Bool],
+  injections: [Injection],
+) -> Bool {
+  _ = @linearize(state, is_held)
+  @jacobian.factor()
+
+  // With the supply in place of the reference's free MW, the determinant is multiplied by this.
+  factor = @jacobian.solve(slopes_of(injections, is_held))[reference].first
+  @jacobian.has_negative_determinant() != (factor < 0.0)
+}
+
+fn slopes_of(injections: [Injection], is_held: [Bool]) -> List<Pair> {
+  List.filled_by(injections.size, bus => equations(injections[bus].slope, is_held[bus]))
 }
 
 // The parts of a bus's power that have to balance.

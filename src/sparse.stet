@@ -130,6 +130,11 @@ pub fn Matrix.solve(self, wanted: [Pair]) -> List<Pair> {
   @ranks.map(rank => x[rank])
 }
 
+// Call `factor` first.
+pub fn Matrix.has_negative_determinant(self) -> Bool {
+  @rows.count(row => @blocks[row.diagonal].determinant() < 0.0) % 2 == 1
+}
+
 fn Matrix.row_times(self, start: Int, end: Int, x: [Pair]) -> Pair {
   var sum = Pair {}
   for slot in start..end { sum += @blocks[slot].apply(x[@columns[slot]]) }
