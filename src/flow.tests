@@ -311,3 +311,20 @@ test "two towns that collapse together have no solution, whichever bus comes fir
 
   expect solve(network) fails NoSolution { reason: :diverged, bus: 0 }
 }
+
+test "starting a small generator at the end of a rural line raises its voltage" {
+  var network = Network { ..feeder(20.0, 2.0), branches: [line(0, 1, 0.3, 0.1)] }
+  expect solve(network).buses[1].voltage.is_near(0.9335, 0.0001)
+
+  network.generators.push(Generator {
+    bus: 1,
+    scheduled_mw: 1.0,
+    max_mw: 1.0,
+    min_mvar: -1.0,
+    max_mvar: 1.0,
+  })
+
+  solution = solve(network)
+  expect solution.buses[1].voltage.is_near(0.938, 0.0001)
+  expect solution.generators[1].state is :at_max_mvar
+}
