@@ -328,3 +328,22 @@ test "starting a small generator at the end of a rural line raises its voltage" 
   expect solution.buses[1].voltage.is_near(0.938, 0.0001)
   expect solution.generators[1].state is :at_max_mvar
 }
+
+test "a generator at an MVAr limit is the same as a load, however far off its target is" {
+  (size, gap) = (each(2, 3, 8), each(-0.2, -0.1, -0.05, 0.05, 0.1, 0.2))
+  for seed in 0..100 {
+    var network = plant_network(seed, size, 0.02, max_resistance_ratio: 4.0).network
+    expected = solve(network)
+    plants = network.generators.map(generator => generator.bus)
+    bus = network.loads.first_where(load => not plants.has(load.bus))?.bus else continue
+
+    // A new load takes just what the new generator gives, so the same voltages still fit.
+    target_voltage = expected.buses[bus].voltage + gap
+    unit = Generator { ..plant(bus), max_mw: 0.0, min_mvar: -1.0, max_mvar: 1.0, target_voltage }
+    network.generators.push(unit)
+    network.loads.push(Load { bus, mw: 0.0, mvar: if gap > 0.0 { 1.0 } else { -1.0 } })
+    for i, found in solve(network).buses {
+      expect found.voltage.is_near(expected.buses[i].voltage, 1e-6)
+    }
+  }
+}

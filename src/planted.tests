@@ -11,7 +11,13 @@ pub data Planted { network: Network, voltages: List<F64> }
 fn between(edit rng: random.Rng, low: F64, high: F64) -> F64 { low + rng.float() * (high - low) }
 
 // `spread` is the most that the angle changes along a branch of the spanning tree, in radians.
-pub fn plant_network(seed: Int, size: Size, spread: F64 = 0.05) -> Planted {
+// A branch's resistance is at most `max_resistance_ratio` times its reactance.
+pub fn plant_network(
+  seed: Int,
+  size: Size,
+  spread: F64 = 0.05,
+  max_resistance_ratio: F64 = 0.4,
+) -> Planted {
   var rng = random.new(seed)
   var voltages: List<F64> = [between(edit rng, 0.98, 1.04)], angles: List<F64> = [0.0]
   var branches = List<Branch>()
@@ -19,9 +25,10 @@ pub fn plant_network(seed: Int, size: Size, spread: F64 = 0.05) -> Planted {
     parent = bus - 1 - rng.below(min(bus, 6))
     voltages.push(0.8 * voltages[parent] + 0.2 + between(edit rng, -0.02, 0.02))
     angles.push(angles[parent] + between(edit rng, -spread, spread))
-    branches.push(random_branch(edit rng, parent, bus))
+    branches.push(random_branch(edit rng, parent, bus, max_resistance_ratio))
     if rng.below(2) == 0 {
-      branches.push(random_branch(edit rng, bus, bus - 1 - rng.below(min(bus, 6))))
+      other = bus - 1 - rng.below(min(bus, 6))
+      branches.push(random_branch(edit rng, bus, other, max_resistance_ratio))
     }
   }
 
@@ -57,9 +64,9 @@ pub fn plant_network(seed: Int, size: Size, spread: F64 = 0.05) -> Planted {
   }
 }
 
-fn random_branch(edit rng: random.Rng, from: Int, to: Int) -> Branch {
+fn random_branch(edit rng: random.Rng, from: Int, to: Int, max_resistance_ratio: F64) -> Branch {
   reactance = between(edit rng, 0.02, 0.2)
-  resistance = reactance * between(edit rng, 0.0, 0.4)
+  resistance = reactance * between(edit rng, 0.0, max_resistance_ratio)
   branch = Branch { from, to, resistance, reactance, rating_mva: 200.0 }
   if rng.below(5) > 0 {
     return Branch { ..branch, charging: between(edit rng, 0.0, 0.05) }
