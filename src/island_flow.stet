@@ -27,11 +27,7 @@ pub fn solve(edit island: Island) -> IslandFlow? fails Reason {
   }
 
   while dispatch.capacity_mw(island.network.generators) > 0.0 {
-    // The slower pace finds a few solutions that the quick one overshoots.
-    flow = settle_stations(island.network, :all_at_once) catch :mvar_limits {
-      settle_stations(island.network, :worst_first)
-    }
-
+    flow = find_flow(island.network)
     i = dispatch.generator_to_trip(island.network.generators, flow.state.supply_mw) else return flow
     trip(edit island, i)
   }
@@ -44,19 +40,58 @@ fn trip(edit island: Island, generator: Int) {
   island.network.generators.remove(generator)
 }
 
+fn find_flow(island: Network) -> IslandFlow fails Reason {
+  // Holding a target that's far out of a station's reach may have no solution, though the island
+  // has one with that station at its limit.
+  settle_from_targets(island) catch reason {
+    settle_stations(island, guess_modes(island), :all_at_once) catch _ { fail reason }
+  }
+}
+
+fn settle_from_targets(island: Network) -> IslandFlow fails Reason {
+  // The slower pace finds a few solutions that the quick one overshoots.
+  settle_stations(island, stations.of(island.generators), :all_at_once) catch :mvar_limits {
+    settle_stations(island, stations.of(island.generators), :worst_first)
+  }
+}
+
+// Returns the stations in the modes that fit a rough estimate, which can't fail as a solution can.
+fn guess_modes(island: Network) -> Map<Int, Station> {
+  demand_mw = island.loads.sum(load => load.mw)
+  shares = dispatch.spread(island.generators, demand_mw, demand_mw)
+  var circuit = Circuit.new(island)
+  var by_bus = stations.of(island.generators), tried = Set<List<Mode>>()
+  while tried.add(by_bus.map((_, station) => station.mode)) {
+    var state = State.flat(island.buses.size, demand_mw)
+    is_held = hold_targets(edit state, by_bus)
+    needed_mvar = circuit.estimate(edit state, is_held, injections(island, by_bus, shares))
+    if not stations.adjust(edit by_bus, state.magnitudes, needed_mvar, :all_at_once) { break }
+  }
+
+  by_bus
+}
+
+// Puts the bus of each station that's holding at its target, and returns which buses those are.
+fn hold_targets(edit state: State, by_bus: Map<Int, Station>) -> List<Bool> {
+  var is_held = List.filled(state.magnitudes.size, false)
+  for bus, station in by_bus {
+    if station.mode is not :holding { continue }
+    is_held[bus] = true
+    state.magnitudes[bus] = station.target_voltage
+  }
+
+  is_held
+}
+
 // Solves the island again and again, until no station changes its mode or the modes repeat.
-fn settle_stations(island: Network, pace: Pace) -> IslandFlow fails Reason {
+fn settle_stations(island: Network, take by_bus: Map<Int, Station>, pace: Pace) -> IslandFlow
+    fails Reason {
   demand_mw = island.loads.sum(load => load.mw)
   capacity_mw = dispatch.capacity_mw(island.generators)
   var circuit = Circuit.new(island), state = State.flat(island.buses.size, demand_mw)
-  var by_bus = stations.of(island.generators), tried = Set<List<Mode>>()
+  var tried = Set<List<Mode>>()
   while tried.add(by_bus.map((_, station) => station.mode)) {
-    var is_held = List.filled(island.buses.size, false)
-    for bus, station in by_bus {
-      if station.mode is not :holding { continue }
-      is_held[bus] = true
-      state.magnitudes[bus] = station.target_voltage
-    }
+    is_held = hold_targets(edit state, by_bus)
 
     // After the first round, it's known that the island could be solved with more MVAr.
     reason = if tried.size == 1 { Reason.diverged } else { Reason.mvar_limits }

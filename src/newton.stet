@@ -67,22 +67,29 @@ pub fn Circuit.balance(
   for _ in 0..max_iterations {
     injections = injections_at(state.supply_mw)
     drawn = @linearize(state, is_held)
-    mismatches = List.filled_by(drawn.size, bus => {
-      equations(injections[bus].power - drawn[bus], is_held[bus])
-    })
+    mismatches = mismatches_of(injections, drawn, is_held)
 
     // A NaN makes the sum NaN, so it can't pass for a small error.
     var error = 0.0
     for mismatch in mismatches { error += mismatch.first.abs() + mismatch.second.abs() }
     if not error.is_finite() { fail Diverged {} }
-    if error <= tolerance {
-      return List.filled_by(drawn.size, bus => drawn[bus].im - injections[bus].power.im)
-    }
-
+    if error <= tolerance { return needed_mvar(injections, drawn) }
     @advance(edit state, is_held, mismatches, slopes_of(injections, is_held))
   }
 
   fail Diverged {}
+}
+
+// Does as `balance` does, but stops after one step, so its answer is only rough.
+pub fn Circuit.estimate(
+  edit self,
+  edit state: State,
+  is_held: [Bool],
+  injections: [Injection],
+) -> List<F64> {
+  mismatches = mismatches_of(injections, @linearize(state, is_held), is_held)
+  @advance(edit state, is_held, mismatches, slopes_of(injections, is_held))
+  needed_mvar(injections, @linearize(state, is_held))
 }
 
 // Power also balances at states where no real grid could stay, such as a very low voltage with a
@@ -100,6 +107,14 @@ pub fn Circuit.is_past_collapse(
   // With the supply in place of the reference's free MW, the determinant is multiplied by this.
   factor = @jacobian.solve(slopes_of(injections, is_held))[reference].first
   @jacobian.has_negative_determinant() != (factor < 0.0)
+}
+
+fn needed_mvar(injections: [Injection], drawn: [Complex]) -> List<F64> {
+  List.filled_by(drawn.size, bus => drawn[bus].im - injections[bus].power.im)
+}
+
+fn mismatches_of(injections: [Injection], drawn: [Complex], is_held: [Bool]) -> List<Pair> {
+  List.filled_by(drawn.size, bus => equations(injections[bus].power - drawn[bus], is_held[bus]))
 }
 
 fn slopes_of(injections: [Injection], is_held: [Bool]) -> List<Pair> {
