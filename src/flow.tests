@@ -347,3 +347,17 @@ test "a generator at an MVAr limit is the same as a load, however far off its ta
     }
   }
 }
+
+test "a plant that's stranded with a small town trips, and the rest of the grid is solved" {
+  var network = feeder(50.0, 10.0)
+  network.buses.extend([Bus {}, Bus {}])
+  network.branches.push(Branch { ..line(2, 3), charging: 0.4 })
+  stranded = Generator { ..plant(2), min_mw: 20.0, scheduled_mw: 20.0, min_mvar: -10.0 }
+  network.generators.push(stranded)
+  mw = each(0.0, 5.0)
+  network.loads.push(Load { bus: 3, mw, mvar: 0.0 })
+
+  solution = solve(network)
+  expect solution.generators[1].state is :tripped and not solution.buses[3].is_live
+  expect solution.served_mw == 50.0 and solution.unserved_mw == mw
+}
