@@ -361,3 +361,35 @@ test "a plant that's stranded with a small town trips, and the rest of the grid 
   expect solution.generators[1].state is :tripped and not solution.buses[3].is_live
   expect solution.served_mw == 50.0 and solution.unserved_mw == mw
 }
+
+test "a plant whose minimum is far above the demand is as good as off" {
+  (size, excess) = (each(1, 2, 8), each(3.0, 100.0))
+  (min_mvar, max_mvar) = each((0.0, 0.0), (-10.0, 10.0), (300.0, 400.0), (-400.0, -300.0))
+  for seed in 0..30 {
+    var network = plant_network(seed, size).network
+    if seed % 2 == 0 { network.generators.clear() }
+    mw = excess * network.loads.sum(load => load.mw)
+    network.generators.insert(0, Generator {
+      bus: seed % size,
+      scheduled_mw: mw,
+      min_mw: mw,
+      max_mw: mw,
+      min_mvar,
+      max_mvar,
+    })
+
+    solution = solve(network)
+    expect solution.generators[0].state is :tripped
+    network.generators[0].is_off = true
+    expect solution.buses == solve(network).buses
+  }
+}
+
+test "a plant that the losses keep above its minimum doesn't trip for want of MVAr" {
+  // The line loses about 1 MW.
+  var network = feeder(100.0, 0.0)
+  network.generators = [Generator { ..plant(0), min_mw: 100.5, scheduled_mw: 101.0 }]
+  expect solve(network).unserved_mw == 0.0
+  network.generators[0].max_mvar = 5.0
+  expect solve(network) fails NoSolution { reason: :mvar_limits, bus: 0 }
+}
