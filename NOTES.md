@@ -21,6 +21,7 @@
 - If one island can't be solved, the whole grid has no solution, and the failure names a bus on that island.
 - An island is dark unless a running generator on it can make MW. A condenser can't keep one live.
 - If an island's generators can't turn down to its demand, they trip one at a time: the smallest whose minimum covers the surplus, or else the largest. On an island with no load, all that have a minimum above 0 trip.
+- Losses count as demand for that. If the island has no solution until something trips, they're taken from a solution without MVAr limits. If there's none of those either, a generator trips only if the minimums come to more than twice the demand.
 - Trips and cuts in demand aren't remembered. They're worked out again at each solve, so they end when their cause does.
 - Generators at one bus hold the highest of their target voltages, and run at the same fraction of their MVAr ranges.
 - A branch's loading goes by current, so the same MVA loads it more at a lower voltage. Nothing trips on overload.

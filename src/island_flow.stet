@@ -8,6 +8,8 @@ import ./newton { Circuit, Injection, State }
 import ./solution { GeneratorResult, Power, Reason }
 import ./stations { Mode, Pace, Station }
 
+const no_mvar_limit = 1e150
+
 pub data IslandFlow {
   state: State,
   generators: List<GeneratorResult>,
@@ -18,8 +20,7 @@ pub data IslandFlow {
 // Removes generators from the island until the rest can turn down far enough. Returns none if the
 // island is dark, because none that can make MW is left.
 pub fn solve(edit island: Island) -> IslandFlow? fails Reason {
-  // With no load, a plant that can't idle has to trip. That's settled first, since its island may
-  // have no solution while it runs, which would hide the solution of the rest of the grid.
+  // With no load, a plant that can't idle has to trip, whatever the losses.
   if island.loads.is_empty() {
     while dispatch.generator_to_trip(island.network.generators, 0.0) is some(i) {
       trip(edit island, i)
@@ -27,7 +28,13 @@ pub fn solve(edit island: Island) -> IslandFlow? fails Reason {
   }
 
   while dispatch.capacity_mw(island.network.generators) > 0.0 {
-    flow = find_flow(island.network)
+    flow = find_flow(island.network) catch reason {
+      // The cause may be a plant that would have tripped.
+      i = surplus_generator(island.network) else fail reason
+      trip(edit island, i)
+      continue
+    }
+
     i = dispatch.generator_to_trip(island.network.generators, flow.state.supply_mw) else return flow
     trip(edit island, i)
   }
@@ -38,6 +45,26 @@ pub fn solve(edit island: Island) -> IslandFlow? fails Reason {
 fn trip(edit island: Island, generator: Int) {
   island.generators.remove(generator)
   island.network.generators.remove(generator)
+}
+
+// Returns a generator that has to trip, in an island that has no solution while it runs.
+fn surplus_generator(island: Network) -> Int? {
+  demand_mw = island.loads.sum(load => load.mw)
+  suspect = try dispatch.generator_to_trip(island.generators, demand_mw)
+
+  // The losses may take up the surplus, so find them with the MVAr limits lifted.
+  var unlimited = stations.of(island.generators)
+  for _, edit station in unlimited {
+    (station.min_mvar, station.max_mvar) = (-no_mvar_limit, no_mvar_limit)
+  }
+
+  flow = settle_stations(island, unlimited, :all_at_once) catch _ {
+    // A trip mustn't hide a collapse, so allow for losses as large as the demand.
+    _ = try dispatch.generator_to_trip(island.generators, 2.0 * demand_mw)
+    return suspect
+  }
+
+  dispatch.generator_to_trip(island.generators, flow.state.supply_mw)
 }
 
 fn find_flow(island: Network) -> IslandFlow fails Reason {

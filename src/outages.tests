@@ -300,3 +300,11 @@ test "each key of the order decides only when those before it are tied" {
   sort_worst_first(edit outages)
   expect outages.map(outage => outage.branch) == [4, 3, 2, 0, 1]
 }
+
+test "an outage that leaves a plant's minimum with no way out isn't solved by tripping the plant" {
+  var network = feeder(200.0, 0.0)
+  network.branches = List.filled(2, line(0, 1, 0.02, 0.6))
+  network.generators = [Generator { ..plant(0), min_mw: 201.0, scheduled_mw: 201.0 }, plant(1)]
+  for edit branch in network.branches { branch.rating_mva = 300.0 }
+  expect ranking(network) == [(0, :unsolved), (1, :unsolved)]
+}
