@@ -393,3 +393,14 @@ test "a plant that the losses keep above its minimum doesn't trip for want of MV
   network.generators[0].max_mvar = 5.0
   expect solve(network) fails NoSolution { reason: :mvar_limits, bus: 0 }
 }
+
+test "a generator with no upper MVAr limit can share its bus with another" {
+  var network = feeder(50.0, 10.0)
+  network.generators = [
+    Generator { ..plant(0), min_mvar: -50.0, max_mvar: 1e20 },
+    Generator { ..plant(0), min_mvar: -20.0, max_mvar: 20.0 },
+  ]
+
+  mvars = solve(network).generators.map(generator => generator.output.mvar.round_to(2))
+  expect mvars == [32.69, -20.0]
+}
