@@ -404,3 +404,21 @@ test "a generator with no upper MVAr limit can share its bus with another" {
   mvars = solve(network).generators.map(generator => generator.output.mvar.round_to(2))
   expect mvars == [32.69, -20.0]
 }
+
+type Exponent = Int where 1 <= it <= 150
+type OpenSide = upper | lower | both
+
+test "the generators at a bus give the MVAr that it needs, however wide their ranges are" (
+  side: OpenSide,
+  exponents: [Exponent; 3],
+) {
+  var network = feeder(50.0, 10.0)
+  needed = solve(network).generators[0].output.mvar
+  network.generators = exponents.map(exponent => {
+    (wide, narrow) = (10.0.powi(exponent), 5.0 + F64(exponent))
+    min_mvar = if side is :upper { -narrow } else { -wide }
+    Generator { ..plant(0), min_mvar, max_mvar: if side is :lower { narrow } else { wide } }
+  })
+
+  expect solve(network).generators.sum(generator => generator.output.mvar).is_near(needed, 1e-6)
+}
