@@ -106,10 +106,17 @@ pub fn Station.share_of(self, generator: Generator, mvar: F64) -> F64 {
   if @mode is :at_max { return generator.max_mvar }
   if @mode is :at_min or @min_mvar == @max_mvar { return generator.min_mvar }
 
-  // Measured from the middles, so that a huge range that stands for "no limit" loses no digits.
-  middle = (generator.min_mvar + generator.max_mvar) / 2.0
+  // It's measured from the point of the station's range that's nearest 0, of these three, so that a
+  // huge number that stands for "no limit" loses no digits.
+  origins = [
+    ((generator.min_mvar + generator.max_mvar) / 2.0, (@min_mvar + @max_mvar) / 2.0),
+    (generator.min_mvar, @min_mvar),
+    (generator.max_mvar, @max_mvar),
+  ]
+
+  (own, total) = origins.min_by(origin => origin.1.abs()) else panic("there are three")
   weight = (generator.max_mvar - generator.min_mvar) / (@max_mvar - @min_mvar)
-  share = middle - weight * (@min_mvar + @max_mvar) / 2.0 + weight * mvar
+  share = own - weight * total + weight * mvar
 
   // This only takes off the margin.
   share.clamp(generator.min_mvar, generator.max_mvar)
