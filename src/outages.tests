@@ -308,3 +308,16 @@ test "an outage that leaves a plant's minimum with no way out isn't solved by tr
   for edit branch in network.branches { branch.rating_mva = 300.0 }
   expect ranking(network) == [(0, :unsolved), (1, :unsolved)]
 }
+
+test "of two outages that each lose 20 MW, the one that also overloads a line comes first" {
+  // Each town's own plant is 20 MW short. The larger town's is at the end of a weak line.
+  mw = F64(each(50..150))
+  var network = hub()
+  add_town(edit network, 61.7, 0.0, two_lines(0.01)[..1])
+  add_town(edit network, mw, 0.0, two_lines(0.01)[..1])
+  network.buses.push(Bus {})
+  network.branches.push(Branch { ..line(3, 2, 0.0), rating_mva: mw / 2.0 })
+  network.generators.push(Generator { ..plant(1), max_mw: 41.7 })
+  network.generators.push(Generator { ..plant(3), max_mw: mw - 20.0 })
+  expect ranking(network) == [(1, :loses_demand), (0, :loses_demand), (2, :isolates)]
+}
