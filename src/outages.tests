@@ -1,3 +1,4 @@
+import arrays
 import ./network { Branch, Bus, Generator, Load, Transformer }
 import ./planted { plant_network }
 import ./samples { feeder, ieee_14, line, plant }
@@ -320,4 +321,23 @@ test "of two outages that each lose 20 MW, the one that also overloads a line co
   network.generators.push(Generator { ..plant(1), max_mw: 41.7 })
   network.generators.push(Generator { ..plant(3), max_mw: mw - 20.0 })
   expect ranking(network) == [(1, :loses_demand), (0, :loses_demand), (2, :isolates)]
+}
+
+type Grade = Int where 1 <= it <= 2
+
+test "the solver's rounding doesn't change the order" (drawn: [[(Grade, i8); 3]; 6]) {
+  orders = [0.0, 1e-9].map(noise => {
+    var outages = List.filled_by(drawn.size, branch => {
+      [lost_mw, stress, value] =
+        arrays.map(drawn[branch], ((grade, error)) => F64(grade) + noise * F64(error))
+      highest_loading = Reading { index: 0, value }
+      impact = Impact { lost_mw, stress, highest_loading, lowest_voltage: none }
+      Outage { branch, severity: :loses_demand, impact }
+    })
+
+    sort_worst_first(edit outages)
+    outages.map(outage => outage.branch)
+  })
+
+  expect orders[0] == orders[1]
 }

@@ -22,14 +22,20 @@ pub spec fn is_worst_first(outages: [Outage]) -> Bool {
   }
 }
 
-// By severity, then lost demand, stress and highest loading. A tie goes to the earlier branch.
+// By severity, then lost demand to 3 decimal places, stress to 4 and highest loading to 5. A tie
+// goes to the earlier branch.
 pub spec fn is_worse(a: Outage, b: Outage) -> Bool {
   if a.severity != b.severity { return gravity(a.severity) > gravity(b.severity) }
   first = a.impact else return a.branch < b.branch
   second = b.impact else return a.branch < b.branch
-  if first.lost_mw != second.lost_mw { return first.lost_mw > second.lost_mw }
-  if first.stress != second.stress { return first.stress > second.stress }
-  loadings = (first.highest_loading?.value else 0.0, second.highest_loading?.value else 0.0)
+  kilowatts = ((first.lost_mw * 1e3).round(), (second.lost_mw * 1e3).round())
+  if kilowatts.0 != kilowatts.1 { return kilowatts.0 > kilowatts.1 }
+  stresses = ((first.stress * 1e4).round(), (second.stress * 1e4).round())
+  if stresses.0 != stresses.1 { return stresses.0 > stresses.1 }
+  loadings = (
+    ((first.highest_loading?.value else 0.0) * 1e5).round(),
+    ((second.highest_loading?.value else 0.0) * 1e5).round(),
+  )
   if loadings.0 != loadings.1 { return loadings.0 > loadings.1 }
   a.branch < b.branch
 }
