@@ -100,7 +100,15 @@ fn sort_worst_first(edit outages: List<Outage>) {
     severity = Int(outage.severity)
     impact = outage.impact else return (severity, 0.0, 0.0, 0.0, outage.branch)
     loading = impact.highest_loading?.value else 0.0
-    (severity, -impact.lost_mw, -impact.stress, -loading, outage.branch)
+
+    // The figures are rounded, or their last digits would settle what the next figure should.
+    (
+      severity,
+      -(impact.lost_mw * 1e3).round(),
+      -(impact.stress * 1e4).round(),
+      -(loading * 1e5).round(),
+      outage.branch,
+    )
   })
 }
 
