@@ -1,4 +1,4 @@
-import ./network { Branch, Bus, Transformer }
+import ./network { Branch, Bus, Load, Transformer }
 import ./samples { line, plant, regulator, substation }
 import ./solution { TapState }
 
@@ -110,4 +110,13 @@ test "taps that need more than 1,024 rounds don't move again in the next solve" 
   settled = settle(dominoes(9))
   expect positions_of(settle(settled.network).network) == positions_of(settled.network)
   expect taps_of(dominoes(9))[..2] == [(0, :held), (0, :in_band)]
+}
+
+test "taps that don't come to rest don't keep a town on another island from its voltage" {
+  var network = dominoes(9)
+  network.buses.extend([Bus {}, Bus {}])
+  network.branches.push(Branch { ..line(10, 11), transformer: regulator() })
+  network.generators.push(plant(10))
+  network.loads.push(Load { bus: 11, mw: 50.0, mvar: 70.0 })
+  expect taps_of(network)[9] == (11, :in_band)
 }
