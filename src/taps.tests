@@ -1,3 +1,4 @@
+import random
 import ./network { Branch, Bus, Load, Transformer }
 import ./samples { line, plant, regulator, substation }
 import ./solution { TapState }
@@ -119,4 +120,50 @@ test "taps that don't come to rest don't keep a town on another island from its 
   network.generators.push(plant(10))
   network.loads.push(Load { bus: 11, mw: 50.0, mvar: 70.0 })
   expect taps_of(network)[9] == (11, :in_band)
+}
+
+// A mesh like a brick wall, in which half of the branches have taps that hunt, as does each town's.
+fn hunting_mesh(seed: Int, side: Size) -> Network {
+  var rng = random.new(seed), count = side * side
+  var network = Network {
+    buses: List.filled(count, Bus {}),
+    branches: [],
+    generators: [],
+    loads: [],
+  }
+
+  tap = Transformer { ..regulator(), step: 0.0125, deadband: 0.0 }
+  for bus in 0..count {
+    goes_down = bus + side < count and (bus % side + bus / side) % 2 == 0
+    for (is_there, next) in [(bus % side + 1 < side, bus + 1), (goes_down, bus + side)] {
+      if not is_there { continue }
+      transformer: Transformer? = if rng.below(2) == 0 { tap } else { none }
+      network.branches.push(Branch {
+        ..line(bus, next, 0.01, 0.04 + 0.06 * rng.float()),
+        transformer,
+      })
+    }
+
+    if bus % 6 == 0 { network.generators.push(plant(bus)) }
+    if bus % 3 == 1 {
+      town = network.buses.size
+      network.buses.push(Bus {})
+      network.branches.push(Branch { ..line(bus, town, 0.0, 0.3), transformer: tap })
+      network.loads.push(Load { bus: town, mw: 30.0, mvar: 20.0 })
+    }
+  }
+
+  network
+}
+
+test "however many taps hunt, the towns end near their targets, and then no tap moves again" {
+  set_time_limit(120s)
+  network = hunting_mesh(each(0..6), each(3, 8, 12))
+  settled = settle(network)
+
+  // They start about 0.09 away. The best point is the best in all, so one town may still be far
+  // off.
+  error = network.loads.sum(town => (settled.solution.buses[town.bus].voltage - 1.0).abs())
+  expect error / F64(network.loads.size) < 0.02
+  expect positions_of(settle(settled.network).network) == positions_of(settled.network)
 }
