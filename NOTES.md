@@ -1,7 +1,7 @@
 # Notes
 
 ## Open questions
-- What should taps do if they haven't come to rest after 1,024 rounds? They used to stop partway, and then moved again at the next solve, which broke rule 6. Now none of them moves, even on other islands. The other choices are to report no solution, or to have no limit and risk a very long solve.
+- Is it right for taps that haven't come to rest after 1,024 rounds to stop at the best point that they found? It can take a second on 200 buses, and that again for each outage. The other choice is to report no solution.
 
 ## Rules that must always hold
 1. Power adds up: what's generated is the demand served plus the losses, at every bus and in total.
@@ -28,7 +28,7 @@
 - A tap regulates its `to` bus, whichever way power flows. If it can't move that voltage, it runs to the end of its range.
 - Setting a tap by hand makes it manual until it's released.
 - If the taps' next steps would leave no solution, all of them stay where they are, and those that wanted to move are `held`.
-- If the taps haven't come to rest after 1,024 rounds in one solve, all of them are put back where they were, and those that want to move are `held`.
+- If the taps haven't come to rest after 1,024 rounds, they start again from the round that was nearest their targets. Once that finds none nearer, they stay there, and those that want to move are `held`.
 - Transformers are ranked along with lines, so every closed branch is tried.
 - An outage is judged after the taps have come to rest.
 - Lost demand is measured against the live grid, so a town that's already dark doesn't count against an outage. An overload or a bad voltage does count, even if it was there before.

@@ -49,8 +49,8 @@ export fn Grid.solve(edit self) -> Solution fails NoSolution {
   // The numbers are those of the grid as it now stands, with its taps where they were left.
   claim if succeeds { identical(result, flow.solve(@network)) }
 
-  // The taps are left at rest or where they were, and taps at rest don't move.
-  claim taps.is_at_rest(@network) or identical(self, old self)
+  // The taps are left at rest, and taps at rest don't move.
+  claim if succeeds { taps.is_at_rest(@network) }
   claim if taps.is_at_rest(old @network) { identical(self, old self) }
 
   settled = taps.settle(@network)

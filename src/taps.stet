@@ -4,6 +4,9 @@
 // The next round depends only on the positions, so if those ever repeat, the taps would hunt around
 // that cycle forever. They're then left at the best point of the cycle. Solving again from there
 // goes around the same cycle to the same point, so they stay still until something else changes.
+//
+// Many taps can hunt for a very long time without repeating. So a run of rounds has a limit, and
+// then starts again from its best point, until a run finds nothing better than where it began.
 
 part taps/resting
 
@@ -23,6 +26,9 @@ const max_rounds = 4 * 256
 // One round. `error` is how far the regulated voltages were from their targets, in all.
 data Visit { positions: List<i8>, next: List<i8>, error: F64 }
 
+// A run that reaches `max_rounds` is cut short, and leaves the taps at its best point.
+data Run { settled: Settled, is_cut_short: Bool = false }
+
 // It only fails if there's no solution with the taps where they start.
 pub fn settle(network: Network) -> Settled fails NoSolution {
   proved require rules.is_valid(network)
@@ -35,17 +41,47 @@ pub fn settle(network: Network) -> Settled fails NoSolution {
     rules.taps_change_no_connection(network, result.network, result.solution)
   }
 
-  // The taps are left at rest or where they were, and taps at rest don't move.
-  claim if succeeds {
-    is_at_rest(result.network) or identical(result.network, network)
+  // The taps are left at rest, and taps at rest don't move.
+  claim if succeeds { is_at_rest(result.network) }
+  claim if succeeds and is_at_rest(network) { identical(result.network, network) }
+  claim succeeds == (flow.solve(network) succeeds)
+
+  var start = copy network, run = run_rounds(network)
+  while run.is_cut_short and positions_of(run.settled.network) != positions_of(start) {
+    invariant rules.is_valid(start) and rules.only_taps_moved(network, start)
+    invariant identical(run, run_rounds(start))
+    invariant if is_at_rest(network) { identical(start, network) }
+
+    start = run.settled.network
+    run = run_rounds(start)
   }
 
-  claim if succeeds and is_at_rest(network) { identical(result.network, network) }
+  proof same_positions(start, run.settled.network)
+  run.settled
+}
+
+fn run_rounds(network: Network) -> Run fails NoSolution {
+  proved require rules.is_valid(network)
+
+  claim if succeeds { rules.is_valid(result.settled.network) }
+  claim if succeeds { flow.solve(result.settled.network) succeeds }
+  claim if succeeds {
+    identical(result.settled.solution, flow.solve(result.settled.network))
+  }
+
+  claim if succeeds { rules.only_taps_moved(network, result.settled.network) }
+  claim if succeeds {
+    rules.is_solution(result.settled.network, result.settled.solution)
+  }
+
+  claim if succeeds { result.is_cut_short or has_stopped(result.settled.network) }
+  claim if succeeds and has_stopped(network) { identical(result.settled.network, network) }
   claim succeeds == (flow.solve(network) succeeds)
 
   proof same_positions(network, network)
   var current = solve_at(network, positions_of(network)), visits = List<Visit>()
-  for _ in 0..max_rounds {
+  for round in 0..max_rounds {
+    invariant visits.size == round
     invariant identical(current.solution, flow.solve(current.network))
     invariant every visit in visits { are_allowed(network, visit.positions) }
 
@@ -61,7 +97,7 @@ pub fn settle(network: Network) -> Settled fails NoSolution {
     prove is_trail(network, visits)
     if visit.next == visit.positions {
       proof rests_after_cycle(network, visits, visits.size - 1, visit, current.network)
-      return current
+      return Run { settled: current }
     }
 
     if visits.find_where(earlier => earlier.positions == visit.next) is some(start) {
@@ -71,18 +107,20 @@ pub fn settle(network: Network) -> Settled fails NoSolution {
       prove not is_unsolvable(network, best.positions)
       rested = solve_at(network, best.positions)
       proof rests_after_cycle(network, visits, start, best, rested.network)
-      return rested
+      return Run { settled: rested }
     }
 
     // Taps are blocked from a step that would leave no solution, and are reported as held.
     current = solve_at(network, visit.next) catch _ {
       proof rests_when_blocked(network, visits, current.network)
-      return current
+      return Run { settled: current }
     }
   }
 
-  // Taps that were left partway would go on at the next solve, so they're put back and held.
-  solve_at(network, positions_of(network))
+  best = best_of(visits)
+  prove not is_unsolvable(network, best.positions)
+  proof start_stays_best(network, visits, best)
+  Run { settled: solve_at(network, best.positions), is_cut_short: true }
 }
 
 fn visit_of(current: Settled) -> Visit {

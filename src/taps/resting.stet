@@ -2,9 +2,17 @@
 
 part of taps
 
+// A run of rounds leaves the taps where they are.
+pub spec fn is_at_rest(network: Network) -> Bool {
+  opaque
+
+  rules.is_valid(network)
+    and if run_rounds(network) returns run { identical(run.settled.network, network) }
+}
+
 // The taps are blocked from their next step, or they're at the best point of a cycle. Taps that
 // don't want to move are in a cycle of one.
-pub spec fn is_at_rest(network: Network) -> Bool {
+spec fn has_stopped(network: Network) -> Bool {
   opaque
 
   is_blocked(network) or any cycle: List<Visit> { is_best_of(network, cycle) }
@@ -128,8 +136,8 @@ proof fn rests_after_cycle(
   require is_first_best(best, visits[start..])
   require rules.only_taps_moved(network, moved), positions_of(moved) == best.positions
 
-  claim is_at_rest(moved)
-  claim if is_at_rest(network) { best.positions == positions_of(network) }
+  claim has_stopped(moved)
+  claim if has_stopped(network) { best.positions == positions_of(network) }
 
   start_is_forgotten(network, moved)
 
@@ -172,8 +180,8 @@ proof fn rests_when_blocked(network: Network, visits: [Visit], moved: Network) {
   require is_unsolvable(network, last.next)
   require rules.only_taps_moved(network, moved), positions_of(moved) == last.positions
 
-  claim is_at_rest(moved)
-  claim if is_at_rest(network) { last.positions == positions_of(network) }
+  claim has_stopped(moved)
+  claim if has_stopped(network) { last.positions == positions_of(network) }
 
   start_is_forgotten(network, moved)
 
@@ -187,6 +195,25 @@ proof fn rests_when_blocked(network: Network, visits: [Visit], moved: Network) {
     if is_best_of(network, cycle) { last.positions == positions_of(network) }
   } by {
     stays_on_cycle(network, visits, cycle, visits.size - 1)
+  }
+}
+
+// Taps that have stopped are at the best point of any trail from there.
+proof fn start_stays_best(network: Network, visits: [Visit], best: Visit) {
+  require is_trail(network, visits), visits.size > 1, is_first_best(best, visits)
+
+  claim if has_stopped(network) { best.positions == positions_of(network) }
+
+  prove visits[1].positions == visits[0].next and is_visit(network, visits[1])
+  prove not is_blocked(network)
+  prove every cycle: List<Visit> {
+    if is_best_of(network, cycle) { best.positions == positions_of(network) }
+  } by {
+    prove every i in 0..visits.size {
+      any visit in cycle { identical(visit, visits[i]) }
+    } by {
+      stays_on_cycle(network, visits, cycle, i)
+    }
   }
 }
 
