@@ -1,7 +1,8 @@
 import ./src/actions { Demand }
-import ./src/network { Transformer }
+import ./src/network { Generator, Transformer }
 import ./src/planted { plant_network }
 import ./src/samples { feeder, ieee_14, regulator, substation }
+import ./src/solution { GeneratorResult }
 
 test "an invalid network gives no grid" {
   expect Grid.new(feeder(-1.0, 0.0)) fails Invalid { flaw: :bad_demand, .. }
@@ -229,4 +230,68 @@ test "a huge number can stand for a generator with no limits" {
 test "an empty network has an empty solution" {
   var grid = Grid.new(Network { buses: [], branches: [], generators: [], loads: [] })
   expect grid.solve().generation_mw == 0.0 and grid.rank_outages().is_empty()
+}
+
+// No claim says any of this, so a solver could break it and still pass its audit.
+fn expect_fair_dispatch(network: Network, solution: Solution, island: Int) {
+  var running = List<(Generator, GeneratorResult)>(), all_min_mw = 0.0, has_tripped = false
+  for i, unit in network.generators {
+    found = solution.generators[i]
+    expect (found.state is :off) == unit.is_off
+    if unit.is_off or solution.buses[unit.bus].island != island { continue }
+    all_min_mw += unit.min_mw
+    if found.state is :tripped { has_tripped = true } else { running.push((unit, found)) }
+  }
+
+  // Each has used the same part of its room. It's 1 at the maximum, and -1 at the minimum.
+  efforts = running.map(((unit, found)) => {
+    change = found.output.mw - unit.scheduled_mw
+    limit = if change > 0.0 { unit.max_mw } else { unit.min_mw }
+    change / (limit - unit.scheduled_mw).abs()
+  })
+
+  expect efforts.all(effort => effort.is_near(efforts[0], 1e-6))
+  for (unit, found) in running {
+    above_target = solution.buses[unit.bus].voltage - unit.target_voltage
+    expect match found.state {
+      :at_max_mvar => above_target < 1e-6 and found.output.mvar == unit.max_mvar
+      :at_min_mvar => above_target > -1e-6 and found.output.mvar == unit.min_mvar
+      else => above_target == 0.0
+    }
+  }
+
+  var wanted_mw = 0.0, served_mw = 0.0
+  for i, load in network.loads {
+    if load.is_off or solution.buses[load.bus].island != island { continue }
+    wanted_mw += load.mw
+    served_mw += solution.served[i].mw
+  }
+
+  if has_tripped { expect all_min_mw > wanted_mw }
+  if served_mw < wanted_mw { expect efforts.all(effort => effort == 1.0) }
+  for i, load in network.loads {
+    if solution.buses[load.bus].island != island { continue }
+    fraction = if load.is_off or wanted_mw == 0.0 { 0.0 } else { served_mw / wanted_mw }
+    expect solution.served[i].mw.is_near(load.mw * fraction, 1e-9)
+    expect solution.served[i].mvar.is_near(load.mvar * fraction, 1e-9)
+  }
+}
+
+test "throughout a lesson, trips and cuts have a cause, and the work is shared" (
+  seed: Int,
+  moves: Moves,
+) {
+  var grid = Grid.new(lesson(seed))
+  for move in moves {
+    grid.apply([action_for(move, grid.snapshot())])
+    solution = grid.solve() catch why {
+      // With ordinary numbers, only a bug could fail the audit.
+      expect why.reason is not :failed_check
+      continue
+    }
+
+    for island in Set.of(solution.buses.map(bus => bus.island)) {
+      expect_fair_dispatch(grid.snapshot(), solution, island)
+    }
+  }
 }

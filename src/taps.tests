@@ -161,7 +161,7 @@ test "however many taps hunt, the towns end near their targets, and then no tap 
   network = hunting_mesh(each(0..6), each(3, 8, 12))
   settled = settle(network)
 
-  // They start about 0.09 away. The best point is the best in all, so one town may still be far
+  // They start about 0.1 away. The best point is the best in all, so one town may still be far
   // off.
   error = network.loads.sum(town => (settled.solution.buses[town.bus].voltage - 1.0).abs())
   expect error / F64(network.loads.size) < 0.02
