@@ -2,6 +2,10 @@
 
 ## Open questions
 - Is it right for taps that haven't come to rest after 1,024 rounds to stop at the best point that they found? It can take a second on 200 buses, and that again for each outage. The other choice is to report no solution.
+- Should one blocked tap hold all the others? If the next steps would leave no solution, every tap stops, so a town on another island can be left at 0.94 when its own tap could restore it. The other choice is to try each tap alone, at the cost of a solve for each.
+- Can an outage be `harmless` when a tap was held back from a step that has no solution? Today it can, if all is within limits with the tap held. A real tap would take the step, so the other choice is `unsolved`.
+- Should a very low voltage count as dark? There's no floor, so a small generator that's out of MVAr beside a reactor serves its town in full at 0.32 per unit, or even 0.0006. Such an outage is `beyond_limits`, and with a floor it would be `loses_demand`.
+- Should generators at one bus be kept from pushing against each other? They run at the same fraction of their ranges, so with 0 to 9,999 MVAr beside -9,999 to 9,999, they show 3,337 and -3,325. The other choice is to share outward from 0.
 
 ## Rules that must always hold
 1. Power adds up: what's generated is the demand served plus the losses, at every bus and in total.

@@ -47,7 +47,7 @@ int main(void) {
 | `Grid_snapshot` | Returns the network as it stands, for `Grid_new` to restore |
 | `Invalid_message`, `NoSolution_message` | Put a failure into a sentence |
 
-Power is in MW and MVAr, and voltages and impedances are per unit. Parts are named by their positions in the network's lists. Check each result's `kind`, and free its `ok` with the matching `powergrid_drop_…`. Threads may share a grid, except while `apply` or `solve` runs.
+Power is in MW and MVAr, and voltages and impedances are per unit. Parts are named by their positions in the network's lists. Check each result's `kind`, and free its `ok` with the matching `powergrid_drop_…`. Threads may share a grid, except while `apply` or `solve` runs. An action's `kind` has to be one of the header's constants: any other aborts the caller, as a panic does.
 
 ## How it decides
 - **The method** is Newton-Raphson with sparse LU, one island at a time. There's no slack bus: generators share any imbalance in proportion to the room that each has left. One that reaches an MVAr limit lets its voltage go.
@@ -102,10 +102,11 @@ The ranking that `rank_outages` returns:
 **Only tested:**
 - A solution is found when there is one. A solver that always gave up would keep every rule above.
 - The voltages and flows are right. They're compared with the published IEEE 14-bus solution, the two-bus formula, and random networks that are built from a known answer.
+- A state past voltage collapse isn't reported. The test for one goes by a determinant's sign, so two collapses in one island can hide each other.
 - The right generators trip, the rest share MW and MVAr as they should, and demand is only cut in a shortage, and evenly.
 - Taps step toward their bands, and stop at the best point of a cycle. Taps that never moved would keep every rule above.
 - A refusal gives the right flaw, and a refused action names the right part.
 - Every call returns, and extreme numbers cause no panic. A panic would abort the caller, unless it uses `powergrid_TRY`.
 - C sees the same answers, from several threads too.
 
-"No solution" means that none was found. The search can miss one when generators with narrow MVAr ranges push against each other. On random networks that were known to have one, it missed at most 0.2% at ordinary loadings, and 3% of large ones that were heavily loaded.
+"No solution" means that none was found. The search can miss one when generators with narrow MVAr ranges push against each other. On random networks that were known to have one, it missed at most 0.2% at ordinary loadings, and 3% to 5% of large ones that were heavily loaded. It also fails on a reactance as small as 1e-10, so give a closed breaker one of about 1e-6.
