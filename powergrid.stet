@@ -101,6 +101,7 @@ export fn Grid.rank_outages(self) -> List<Outage> fails NoSolution {
         and if @preview(opening) fails _ { rules.is_fair(outage, @network, now, none) }
     }
   } by {
+    // That preview is never refused, and solves the same network as the ranking's trial.
     prove every branch in 0..@network.branches.size {
       rules.can_take(@network, [Action.open_branch(branch)])
         and identical(

@@ -73,6 +73,7 @@ pub fn rank(network: Network) -> List<Outage> fails NoSolution {
       outages.count(outage => outage.branch == i) == if network.branches[i].is_open { 0 } else { 1 }
     }
 
+    // Each has been judged fairly, and they're ready to be sorted.
     invariant every outage in outages { is_judged_by_trial(outage, network, before) }
     invariant every outage in outages { rules.is_taken_seriously(outage, network, before) }
     invariant every outage in outages { is_comparable(outage) }

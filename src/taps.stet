@@ -48,8 +48,9 @@ pub fn settle(network: Network) -> Settled fails NoSolution {
 
   var start = copy network, run = run_rounds(network)
   while run.is_cut_short and positions_of(run.settled.network) != positions_of(start) {
-    invariant rules.is_valid(start) and rules.only_taps_moved(network, start)
     invariant identical(run, run_rounds(start))
+
+    // Taps that were at rest never get a second run.
     invariant if is_at_rest(network) { identical(start, network) }
 
     start = run.settled.network

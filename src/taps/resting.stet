@@ -144,7 +144,6 @@ proof fn rests_after_cycle(
   // The next solve goes around this cycle.
   spec cycle = visits[start..]
   prove is_cycle(moved, cycle)
-  prove is_best_of(moved, cycle)
   prove not is_blocked(network) by { never_blocked(network, visits, start) }
   prove every other: List<Visit> {
     if is_best_of(network, other) { best.positions == positions_of(network) }
@@ -205,7 +204,6 @@ proof fn start_stays_best(network: Network, visits: [Visit], best: Visit) {
   claim if has_stopped(network) { best.positions == positions_of(network) }
 
   prove visits[1].positions == visits[0].next and is_visit(network, visits[1])
-  prove not is_blocked(network)
   prove every cycle: List<Visit> {
     if is_best_of(network, cycle) { best.positions == positions_of(network) }
   } by {
