@@ -1,4 +1,3 @@
-import arrays
 import ./network { Branch, Bus, Generator, Load, Transformer }
 import ./planted { plant_network }
 import ./samples { feeder, ieee_14, line, plant }
@@ -328,8 +327,8 @@ type Grade = Int where 1 <= it <= 2
 test "the solver's rounding doesn't change the order" (drawn: [[(Grade, i8); 3]; 6]) {
   orders = [0.0, 1e-9].map(noise => {
     var outages = List.filled_by(drawn.size, branch => {
-      [lost_mw, stress, value] =
-        arrays.map(drawn[branch], ((grade, error)) => F64(grade) + noise * F64(error))
+      figures = drawn[branch].map(((grade, error)) => F64(grade) + noise * F64(error))
+      (lost_mw, stress, value) = (figures[0], figures[1], figures[2])
       highest_loading = Reading { index: 0, value }
       impact = Impact { lost_mw, stress, highest_loading, lowest_voltage: none }
       Outage { branch, severity: :loses_demand, impact }
