@@ -1,5 +1,6 @@
-import ./src/actions { Demand }
-import ./src/network { Generator, Transformer }
+import ./src/actions { Demand, TapSetting }
+import ./src/network { Branch, Bus, Generator, Load, Transformer }
+import ./src/outages { Severity }
 import ./src/planted { plant_network }
 import ./src/samples { feeder, ieee_14, regulator, substation }
 import ./src/solution { GeneratorResult }
@@ -294,4 +295,60 @@ test "throughout a lesson, trips and cuts have a cause, and the work is shared" 
       expect_fair_dispatch(grid.snapshot(), solution, island)
     }
   }
+}
+
+fn lossless(from: Int, to: Int, transformer: Transformer? = none) -> Branch {
+  Branch { from, to, resistance: 0.0, reactance: 0.1, rating_mva: 200.0, transformer }
+}
+
+fn coarse_tap(position: i8) -> Transformer { Transformer { ..regulator(), step: 0.0125, position } }
+
+fn plant_at(bus: Int) -> Generator {
+  Generator { bus, scheduled_mw: 100.0, max_mw: 200.0, min_mvar: -100.0, max_mvar: 100.0 }
+}
+
+// Two lines and then two transformers lead from a plant to a city. Only branch 2's tap is
+// automatic, so as it climbs, MVAr go around the pair, and the plant has to make them up.
+fn city(max_mvar: F64, position: i8 = 3) -> Network {
+  manual = Transformer { ..coarse_tap(0), is_automatic: false }
+  Network {
+    buses: List.filled(3, Bus {}),
+    branches: [
+      lossless(0, 1),
+      lossless(0, 1),
+      lossless(1, 2, coarse_tap(position)),
+      lossless(1, 2, manual),
+    ],
+    generators: [Generator { ..plant_at(0), max_mvar, target_voltage: 1.02 }],
+    loads: [Load { bus: 2, mw: 80.0, mvar: 40.0 }],
+  }
+}
+
+fn ranking(grid: Grid) -> List<(Int, Severity)> {
+  grid.rank_outages().map(outage => (outage.branch, outage.severity))
+}
+
+test "an outage is unsolved if a tap would then climb until there's no solution" {
+  var grid = Grid.new(city(56.0))
+  solution = grid.solve()
+  expect solution.branches[2].tap_position == 3
+  expect solution.buses[2].voltage.is_near(0.9945, 0.00005)
+  expect ranking(grid) == [(0, :unsolved), (1, :unsolved), (2, :beyond_limits), (3, :harmless)]
+}
+
+test "a tap with no solution ahead of it isn't shown as holding a town on another island down" {
+  var network = city(56.0, 6)
+  network.branches[0].is_open = true
+  network.buses.extend([Bus {}, Bus {}])
+  network.branches.push(lossless(3, 4, coarse_tap(0)))
+  network.generators.push(plant_at(3))
+  network.loads.push(Load { bus: 4, mw: 80.0, mvar: 50.0 })
+  var grid = Grid.new(network)
+  expect grid.solve() fails NoSolution { bus: 0, .. }
+  expect grid.snapshot() == network
+
+  grid.apply([:set_tap(TapSetting { branch: 2, position: 6 })])
+  solution = grid.solve()
+  expect solution.branches[4].tap_position == 4
+  expect solution.buses[4].voltage.is_near(0.9968, 0.00005)
 }
