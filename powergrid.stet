@@ -43,11 +43,17 @@ export fn Grid.apply(edit self, actions: [Action]) fails Invalid {
 export fn Grid.solve(edit self) -> Solution fails NoSolution {
   claim if fails { identical(self, old self) }
   claim rules.only_taps_moved(old @network, @network)
-  claim succeeds == (flow.solve(old @network) succeeds)
   claim if succeeds { rules.is_solution(@network, result) }
 
   // The numbers are those of the grid as it now stands, with its taps where they were left.
   claim if succeeds { identical(result, flow.solve(@network)) }
+
+  // There's no solution if the taps would step to positions with none, and only then.
+  claim if succeeds {
+    taps.has_solutions_ahead(old @network) and taps.has_solutions_ahead(@network)
+  }
+
+  claim if fails { taps.has_failure_ahead(old @network) }
 
   // The taps are left at rest, and taps at rest don't move.
   claim if succeeds { taps.is_at_rest(@network) }
@@ -91,6 +97,14 @@ export fn Grid.rank_outages(self) -> List<Outage> fails NoSolution {
   // One that cuts off a town is never harmless, whatever the solver makes of it.
   claim if succeeds and @preview([]) returns now {
     every outage in result { rules.is_taken_seriously(outage, @network, now) }
+  }
+
+  // Nor is one after which the taps would step until there's no solution.
+  claim if succeeds {
+    every outage in result {
+      outage.severity is :unsolved
+        or taps.has_solutions_ahead(rules.without(@network, outage.branch))
+    }
   }
 
   // Each is judged by what a preview of opening its branch gives.

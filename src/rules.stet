@@ -1,7 +1,8 @@
 // The terms that the claims are written in. They come from NOTES.md's rules, and call nothing of
 // the code that they judge.
 
-part rules/branches, rules/connections, rules/impact, rules/ranking, rules/switching, rules/validity
+part rules/branches, rules/connections, rules/impact, rules/ranking
+part rules/stepping, rules/switching, rules/validity
 
 import ./actions { Action, Demand, Schedule, TapSetting }
 import ./network { Branch, Bus, Generator, Invalid, Load, Network, Transformer }

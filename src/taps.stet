@@ -8,7 +8,7 @@
 // Many taps can hunt for a very long time without repeating. So a run of rounds has a limit, and
 // then starts again from its best point, until a run finds nothing better than where it began.
 
-part taps/resting
+part taps/ahead, taps/resting
 
 import ./flow
 import ./network { Branch, Network, Transformer }
@@ -44,7 +44,13 @@ pub fn settle(network: Network) -> Settled fails NoSolution {
   // The taps are left at rest, and taps at rest don't move.
   claim if succeeds { is_at_rest(result.network) }
   claim if succeeds and is_at_rest(network) { identical(result.network, network) }
-  claim succeeds == (flow.solve(network) succeeds)
+
+  // No tap is stopped short of positions with no solution.
+  claim if succeeds {
+    has_solutions_ahead(network) and has_solutions_ahead(result.network)
+  }
+
+  claim if fails { has_failure_ahead(network) }
 
   var start = copy network, run = run_rounds(network)
   while run.is_cut_short and positions_of(run.settled.network) != positions_of(start) {
