@@ -1,9 +1,6 @@
 # Notes
 
 ## Open questions
-- Is it right for taps that haven't come to rest after 1,024 rounds to stop at the best point that they found? It can take a second on 200 buses, and that again for each outage. The other choice is to report no solution.
-- Should one blocked tap hold all the others? If the next steps would leave no solution, every tap stops, so a town on another island can be left at 0.94 when its own tap could restore it. The other choice is to try each tap alone, at the cost of a solve for each.
-- Can an outage be `harmless` when a tap was held back from a step that has no solution? Today it can, if all is within limits with the tap held. A real tap would take the step, so the other choice is `unsolved`.
 - Should a very low voltage count as dark? There's no floor, so a small generator that's out of MVAr beside a reactor serves its town in full at 0.32 per unit, or even 0.0006. Such an outage is `beyond_limits`, and with a floor it would be `loses_demand`.
 - Should generators at one bus be kept from pushing against each other? They run at the same fraction of their ranges, so with 0 to 9,999 MVAr beside -9,999 to 9,999, they show 3,337 and -3,325. The other choice is to share outward from 0.
 
@@ -16,6 +13,7 @@
 6. Taps stay within their range and don't hunt: if I change nothing, they don't move again.
 7. A network or an action that makes no sense is refused with a reason, and changes nothing.
 8. An outage is only said to lose demand, or to go beyond limits, when it does so by the margins in README.md.
+9. If a tap's step finds no solution, I'm told that there's none, and such an outage is never ranked as harmless.
 
 ## Other rules
 - A branch's reactance must be above 0, so series capacitors are refused. So is a negative demand in MW.
@@ -31,7 +29,8 @@
 - A branch's loading goes by current, so the same MVA loads it more at a lower voltage. Nothing trips on overload.
 - A tap regulates its `to` bus, whichever way power flows. If it can't move that voltage, it runs to the end of its range.
 - Setting a tap by hand makes it manual until it's released.
-- If the taps' next steps would leave no solution, all of them stay where they are, and those that wanted to move are `held`.
+- If the taps' next steps lead to positions with no solution, whatever the cause, the grid has no solution, for `tap_steps`. That goes for solving, previews and outages alike, and every tap stays where it was before the call. If there's no solution before any tap moves, the reason is that solve's own.
+- `failed_check` is about the whole grid, so it names no bus. Nor does `tap_steps`, if that check is what the steps led to.
 - If the taps haven't come to rest after 1,024 rounds, they start again from the round that was nearest their targets. Once that finds none nearer, they stay there, and those that want to move are `held`.
 - Transformers are ranked along with lines, so every closed branch is tried.
 - An outage is judged after the taps have come to rest.

@@ -51,7 +51,7 @@ Power is in MW and MVAr, and voltages and impedances are per unit. Parts are nam
 
 ## How it decides
 - **The method** is Newton-Raphson with sparse LU, one island at a time. There's no slack bus: generators share any imbalance in proportion to the room that each has left. One that reaches an MVAr limit lets its voltage go.
-- **Taps** all take one step at a time, while their voltage is out of its band. If their positions ever repeat, they're left at the point of that cycle that's nearest their targets, and any that's out of its band is reported as `held`.
+- **Taps** all take one step at a time, while their voltage is out of its band. If their positions ever repeat, they're left at the point of that cycle that's nearest their targets, and any that's out of its band is reported as `held`. If they step to positions with no solution, the grid has none, for `tap_steps`, and they stay where they were before the call.
 - **Outages** are ranked `unsolved`, `loses_demand`, `beyond_limits`, `isolates`, `harmless`. Within each, they go by lost MW, then stress, then highest loading, and a tie goes to the earlier branch. For the order alone, those are rounded to 0.001, 0.0001 and 0.00001. A 10% overload adds 1 to the stress, as does a voltage that's 0.02 outside its limits, and twice as much adds 4.
 - **Lost demand.** An outage is `loses_demand` if a connected town goes dark, even one that wants nothing, or if the loads lose more than 0.001 MW in all. What one load gains doesn't offset what another loses. Any other solved outage reports exactly 0 MW lost.
 - **Limits.** A voltage is outside its limits when it's more than 0.00001 per unit beyond one, and a branch is overloaded when its loading is above 1.00001. Anything nearer adds nothing to the stress. Anything further is measured from the limit itself.
@@ -79,6 +79,8 @@ The grid:
 - Each action changes just what it names. `apply` is refused exactly when an action names a part or a tap that isn't there, or the network would end up invalid.
 - A refused `apply`, or a `solve` that finds no solution, changes nothing.
 - `solve` changes nothing but the positions of automatic taps, and moves none out of its range.
+- Taps aren't stopped short of a collapse. If there's a solution, there's also one after each of the next 1,024 rounds of steps, both from where the taps were and from where they're left.
+- `solve` only fails if the solver finds nothing with the taps where they are, which gives the solver's own reason, or after some rounds of steps, which gives `tap_steps`.
 - Solving again with nothing changed moves no tap, and gives the same solution.
 - A preview gives the very solution or failure that `apply` and then `solve` would.
 
@@ -94,6 +96,7 @@ The ranking that `rank_outages` returns:
 - A solved outage is `loses_demand` exactly when the rule above says so, and then reports what the loads lose. Any other reports 0 MW lost.
 - Failing that, it's `beyond_limits` exactly when a live bus's voltage or a branch's loading is past its limit by more than the margin. Failing that, it's `isolates` exactly when a live bus goes dark, or the branch was live and no other path joins its ends. Otherwise it's `harmless`.
 - Its stress, highest loading and lowest voltage are those of that preview. With nothing past a margin, the stress is exactly 0.
+- An outage is `unsolved` if the taps would then step to positions with no solution, within 1,024 rounds.
 - An outage that takes away a live bus's last path to any other bus is never `harmless`. This goes by the network's own branches.
 - One that leaves a live, connected town with no path to a generator that's on and can make MW is `loses_demand` or `unsolved`. This rests on the check of live buses above.
 
@@ -104,8 +107,8 @@ The ranking that `rank_outages` returns:
 - The voltages and flows are right. They're compared with the published IEEE 14-bus solution, the two-bus formula, and random networks that are built from a known answer.
 - A state past voltage collapse isn't reported. The test for one goes by a determinant's sign, so two collapses in one island can hide each other.
 - The right generators trip, the rest share MW and MVAr as they should, and demand is only cut in a shortage, and evenly.
-- Taps step toward their bands, and stop at the best point of a cycle. Taps that never moved would keep every rule above.
-- A refusal gives the right flaw, and a refused action names the right part.
+- Taps are left in their bands, or else at the best point of a cycle. The rules above say where their steps would lead, but not how far along those they're left.
+- A refusal gives the right flaw, a refused action names the right part, and a failure to solve names the right island.
 - Every call returns, and extreme numbers cause no panic. A panic would abort the caller, unless it uses `powergrid_TRY`.
 - C sees the same answers, from several threads too.
 

@@ -54,10 +54,11 @@ export fn Grid.solve(edit self) -> Solution fails NoSolution {
   }
 
   claim if fails { taps.has_failure_ahead(old @network) }
+  claim if fails why { taps.is_reason_for(old @network, why) }
 
   // The taps are left at rest, and taps at rest don't move.
   claim if succeeds { taps.is_at_rest(@network) }
-  claim if taps.is_at_rest(old @network) { identical(self, old self) }
+  claim if taps.is_at_rest(old @network) { succeeds and identical(self, old self) }
 
   settled = taps.settle(@network)
   @network = settled.network

@@ -344,11 +344,41 @@ test "a tap with no solution ahead of it isn't shown as holding a town on anothe
   network.generators.push(plant_at(3))
   network.loads.push(Load { bus: 4, mw: 80.0, mvar: 50.0 })
   var grid = Grid.new(network)
-  expect grid.solve() fails NoSolution { bus: 0, .. }
+  expect grid.solve() fails NoSolution { reason: :tap_steps, bus: 0 }
   expect grid.snapshot() == network
 
   grid.apply([:set_tap(TapSetting { branch: 2, position: 6 })])
   solution = grid.solve()
   expect solution.branches[4].tap_position == 4
   expect solution.buses[4].voltage.is_near(0.9968, 0.00005)
+}
+
+test "taps that step until there's no solution are left where they were, and can be set by hand" {
+  var grid = Grid.new(city(56.0))
+  failure = NoSolution { reason: :tap_steps, bus: 0 }
+  expect grid.preview([:open_branch(0)]) fails NoSolution(why) and why == failure
+  grid.apply([:open_branch(0)])
+  expect grid.solve() fails why and why == failure
+  expect grid.rank_outages() fails why and why == failure
+  expect grid.snapshot().branches[2].transformer?.position == 3
+
+  grid.apply([:set_tap(TapSetting { branch: 2, position: 6 })])
+  solution = grid.solve()
+  expect solution.buses[2].voltage.is_near(0.9835, 0.00005)
+  expect solution.generators[0].output.mvar.is_near(55.93, 0.005)
+
+  // Before any tap has moved, the reason is the solver's own.
+  grid.apply([:set_tap(TapSetting { branch: 2, position: 7 })])
+  expect grid.solve() fails NoSolution { reason: :mvar_limits, bus: 0 }
+  grid.apply([:release_tap(2)])
+  expect grid.solve() fails NoSolution { reason: :mvar_limits, bus: 0 }
+}
+
+test "an outage is harmless if the plant has the MVAr for all of the tap's steps" {
+  grid = Grid.new(city(60.0))
+  expect ranking(grid).has((0, :harmless)) and ranking(grid).has((1, :harmless))
+  solution = grid.preview([:open_branch(0)])
+  expect solution.branches[2].tap_position == 8 and solution.branches[2].tap_state is :in_band
+  expect solution.buses[2].voltage.is_near(0.9936, 0.00005)
+  expect solution.generators[0].output.mvar.is_near(58.12, 0.005)
 }

@@ -133,7 +133,7 @@ pub spec fn is_judged_by_trial(outage: Outage, network: Network, before: Solutio
   trial = rules.without(network, outage.branch)
   if not rules.is_valid(trial) { return false }
   if taps.settle(trial) returns settled {
-    rules.is_fair(outage, network, before, settled.solution)
+    rules.is_fair(outage, network, before, settled.solution) and taps.has_solutions_ahead(trial)
   } else {
     taps.settle(trial) fails _ and rules.is_fair(outage, network, before, none)
   }

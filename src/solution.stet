@@ -19,7 +19,7 @@ pub type TapState =
   | in_band
   // Its voltage is out of the band, and it has no more steps in that direction.
   | at_limit
-  // Its voltage is out of the band, but stepping on would hunt, take too long or leave no solution.
+  // Its voltage is out of the band, but stepping on would hunt or take too long.
   | held
 
 pub data BranchResult {
@@ -57,15 +57,17 @@ pub data Solution {
   unserved_mw: F64,
 }
 
+// C has these by their positions, so a new one goes last.
 pub table Reason | explanation: Str {
   diverged       | "the voltages don't settle, which usually means more demand than the lines can carry"
   mvar_limits    | "its generators can't hold the voltage within their MVAr limits"
   mw_limits      | "its generators can't even cover the losses"
   failed_check   | "the answer was thrown away, since its power didn't add up or it broke a limit"
+  tap_steps      | "the automatic taps stepped until there was no solution, and setting a tap by hand stops it"
 }
 
 // `bus` is the first bus of the island that couldn't be solved. It's none for `failed_check`, which
-// is about the whole grid.
+// is about the whole grid, and for `tap_steps` if that check is what the steps led to.
 pub data NoSolution { reason: Reason, bus: Int? = none }
 
 pub NoSolution is Shown {

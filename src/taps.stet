@@ -29,7 +29,7 @@ data Visit { positions: List<i8>, next: List<i8>, error: F64 }
 // A run that reaches `max_rounds` is cut short, and leaves the taps at its best point.
 data Run { settled: Settled, is_cut_short: Bool = false }
 
-// It only fails if there's no solution with the taps where they start.
+// It fails if there's no solution with the taps where they start, or at any positions they step to.
 pub fn settle(network: Network) -> Settled fails NoSolution {
   proved require rules.is_valid(network)
 
@@ -51,6 +51,8 @@ pub fn settle(network: Network) -> Settled fails NoSolution {
   }
 
   claim if fails { has_failure_ahead(network) }
+  claim if is_at_rest(network) { succeeds }
+  claim if fails why { is_reason_for(network, why) }
 
   var start = copy network, run = run_rounds(network)
   while run.is_cut_short and positions_of(run.settled.network) != positions_of(start) {
@@ -59,11 +61,16 @@ pub fn settle(network: Network) -> Settled fails NoSolution {
     // Taps that were at rest never get a second run.
     invariant if is_at_rest(network) { identical(start, network) }
 
+    invariant leads_to(network, run.settled.network)
+
     start = run.settled.network
+    proof runs_join(network, start)
     run = run_rounds(start)
   }
 
   proof same_positions(start, run.settled.network)
+  proof runs_join(start, run.settled.network)
+  proof no_failure_is_near(run.settled.network)
   run.settled
 }
 
@@ -83,9 +90,18 @@ fn run_rounds(network: Network) -> Run fails NoSolution {
 
   claim if succeeds { result.is_cut_short or has_stopped(result.settled.network) }
   claim if succeeds and has_stopped(network) { identical(result.settled.network, network) }
-  claim succeeds == (flow.solve(network) succeeds)
+  claim if has_stopped(network) { succeeds }
+  claim if succeeds {
+    has_solutions_ahead(network) and leads_to(network, result.settled.network)
+  }
+
+  claim if succeeds { result.is_cut_short or not has_failure_ahead(network) }
+  claim if succeeds { is_solvable(network) and is_solvable(result.settled.network) }
+  claim if fails { has_failure_ahead(network) }
+  claim if fails why { is_reason_for(network, why) }
 
   proof same_positions(network, network)
+  proof is_ahead(network, Rounds { count: 0 })
   var current = solve_at(network, positions_of(network)), visits = List<Visit>()
   for round in 0..max_rounds {
     invariant visits.size == round
@@ -103,6 +119,7 @@ fn run_rounds(network: Network) -> Run fails NoSolution {
     visits.push(visit)
     prove is_trail(network, visits)
     if visit.next == visit.positions {
+      proof cycle_is_ahead(network, visits, visits.size - 1)
       proof rests_after_cycle(network, visits, visits.size - 1, visit, current.network)
       return Run { settled: current }
     }
@@ -113,20 +130,23 @@ fn run_rounds(network: Network) -> Run fails NoSolution {
       // The best was solved before, so this can't fail.
       prove not is_unsolvable(network, best.positions)
       rested = solve_at(network, best.positions)
+      proof cycle_is_ahead(network, visits, start)
       proof rests_after_cycle(network, visits, start, best, rested.network)
       return Run { settled: rested }
     }
 
-    // Taps are blocked from a step that would leave no solution, and are reported as held.
-    current = solve_at(network, visit.next) catch _ {
-      proof rests_when_blocked(network, visits, current.network)
-      return Run { settled: current }
+    current = solve_at(network, visit.next) catch why {
+      proof never_fails_on_cycle(network, visits)
+      proof trail_is_ahead(network, visits)
+      fail NoSolution { reason: :tap_steps, bus: why.bus }
     }
   }
 
   best = best_of(visits)
   prove not is_unsolvable(network, best.positions)
   proof start_stays_best(network, visits, best)
+  proof same_positions(network, current.network)
+  proof trail_is_ahead(network, visits)
   Run { settled: solve_at(network, best.positions), is_cut_short: true }
 }
 
@@ -196,6 +216,7 @@ fn solve_at(network: Network, positions: [i8]) -> Settled fails NoSolution {
   claim if succeeds { positions_of(result.network) == positions }
   claim rules.is_valid(with_positions(network, positions))
   claim fails == is_unsolvable(network, positions)
+  claim if fails why { is_reason_for(with_positions(network, positions), why) }
 
   var moved = copy network
   for i, edit branch in moved.branches {

@@ -1,5 +1,5 @@
 import random
-import ./network { Branch, Bus, Load, Transformer }
+import ./network { Branch, Bus, Generator, Load, Transformer }
 import ./samples { line, plant, regulator, substation }
 import ./solution { TapState }
 
@@ -78,11 +78,11 @@ test "a tap steps back down once the one that feeds it has caught up" {
   expect upstream == 0 and downstream == 2
 }
 
-test "a tap is held back from a step that would leave no solution" {
+test "there's no solution if a tap steps down to where there's none" {
   // A lower voltage takes more MVAr from the generator, which has almost none to spare.
   var network = substation(100.0, 0.0, Transformer { ..regulator(), target_voltage: 0.9 })
   network.generators[0].max_mvar = 10.8
-  expect taps_of(network) == [(-3, :held)]
+  expect settle(network) fails NoSolution { reason: :tap_steps, bus: 0 }
 }
 
 // A row of taps that each regulate the bus behind them, which they can't move. So each runs to the
@@ -166,4 +166,33 @@ test "however many taps hunt, the towns end near their targets, and then no tap 
   error = network.loads.sum(town => (settled.solution.buses[town.bus].voltage - 1.0).abs())
   expect error / F64(network.loads.size) < 0.02
   expect positions_of(settle(settled.network).network) == positions_of(settled.network)
+}
+
+test "a failure after a step names the island that fails, though another's tap steps too" {
+  var network = substation(50.0, 30.0)
+  network.buses.extend([Bus {}, Bus {}])
+  tap = Transformer { ..regulator(), target_voltage: 0.9 }
+  network.branches.push(Branch { ..line(2, 3), transformer: tap })
+  network.generators.push(Generator { ..plant(2), max_mvar: 10.8 })
+  network.loads.push(Load { bus: 3, mw: 100.0, mvar: 0.0 })
+  expect settle(network) fails NoSolution { reason: :tap_steps, bus: 2 }
+}
+
+test "there's no solution if a tap steps past what its line can carry" {
+  // At 1 per unit the line can deliver 452 MW, and at 0.9 only 366.
+  network = substation(400.0, 0.0, Transformer { ..regulator(), target_voltage: 0.6 })
+  expect flow.solve(network).unserved_mw == 0.0
+  expect solve_at(network, [-16]) fails NoSolution { reason: :diverged, bus: 0 }
+  expect settle(network) fails NoSolution { reason: :tap_steps, bus: 0 }
+}
+
+test "there's no solution if a tap steps to an answer that's thrown away" {
+  // A step sends current around the pair, and its losses vanish beside the huge load.
+  var network = substation(0.0, 0.0, Transformer { ..regulator(), target_voltage: 1.05 })
+  network.branches.push(line(0, 1))
+  network.buses.push(Bus {})
+  network.generators.push(Generator { ..plant(2), max_mw: 1e15 })
+  network.loads.push(Load { bus: 2, mw: 1e15, mvar: 0.0 })
+  expect solve_at(network, [16, 0]) fails NoSolution { reason: :failed_check, .. }
+  expect settle(network) fails NoSolution { reason: :tap_steps, bus: none }
 }

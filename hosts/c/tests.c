@@ -85,6 +85,20 @@ static void no_solution_is_said_plainly(void) {
   powergrid_drop_Grid(&grid);
 }
 
+// A simulator that was built against an earlier header has these numbers in it.
+static void reasons_keep_their_values(void) {
+  assert(powergrid_Reason_diverged == 0 && powergrid_Reason_mvar_limits == 1);
+  assert(powergrid_Reason_mw_limits == 2 && powergrid_Reason_failed_check == 3);
+  assert(powergrid_Reason_tap_steps == 4);
+}
+
+static void a_failure_of_the_taps_says_how_to_stop_it(void) {
+  powergrid_NoSolution why = {.reason = powergrid_Reason_tap_steps, .bus = {true, 3}};
+  expect_text(powergrid_NoSolution_message(&why),
+              "No solution was found for the part of the grid with bus 3: the automatic taps stepped "
+              "until there was no solution, and setting a tap by hand stops it.");
+}
+
 static void *ask_questions(void *grid) {
   for (int round = 0; round < 20; round++) {
     powergrid_Action heat[] = {city_demand(250, 70)};
@@ -121,5 +135,7 @@ int main(void) {
   a_bad_action_changes_nothing();
   the_callers_arrays_are_left_alone();
   no_solution_is_said_plainly();
+  reasons_keep_their_values();
+  a_failure_of_the_taps_says_how_to_stop_it();
   questions_from_several_threads_leave_the_grid_untouched();
 }

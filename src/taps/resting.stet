@@ -2,28 +2,20 @@
 
 part of taps
 
-// A run of rounds leaves the taps where they are.
+// A run of rounds succeeds, and leaves the taps where they are.
 pub spec fn is_at_rest(network: Network) -> Bool {
   opaque
 
-  rules.is_valid(network)
-    and if run_rounds(network) returns run { identical(run.settled.network, network) }
+  if not rules.is_valid(network) { return false }
+  if has_stopped(network) { return true }
+  if run_rounds(network) returns run { identical(run.settled.network, network) } else { false }
 }
 
-// The taps are blocked from their next step, or they're at the best point of a cycle. Taps that
-// don't want to move are in a cycle of one.
+// The taps are at the best point of a cycle. Taps that don't want to move are in a cycle of one.
 spec fn has_stopped(network: Network) -> Bool {
   opaque
 
-  is_blocked(network) or any cycle: List<Visit> { is_best_of(network, cycle) }
-}
-
-spec fn is_blocked(network: Network) -> Bool {
-  any visit: Visit {
-    visit.positions == positions_of(network)
-      and is_visit(network, visit)
-      and is_unsolvable(network, visit.next)
-  }
+  any cycle: List<Visit> { is_best_of(network, cycle) }
 }
 
 spec fn is_best_of(network: Network, cycle: [Visit]) -> Bool {
@@ -86,9 +78,6 @@ proof fn start_is_forgotten(network: Network, moved: Network) {
   require rules.only_taps_moved(network, moved)
 
   claim every visit: Visit { is_visit(moved, visit) == is_visit(network, visit) }
-  claim every positions: List<i8> {
-    is_unsolvable(moved, positions) == is_unsolvable(network, positions)
-  }
 
   prove every positions: List<i8> {
     identical(with_positions(moved, positions), with_positions(network, positions))
@@ -144,7 +133,6 @@ proof fn rests_after_cycle(
   // The next solve goes around this cycle.
   spec cycle = visits[start..]
   prove is_cycle(moved, cycle)
-  prove not is_blocked(network) by { never_blocked(network, visits, start) }
   prove every other: List<Visit> {
     if is_best_of(network, other) { best.positions == positions_of(network) }
   } by {
@@ -159,39 +147,18 @@ proof fn rests_after_cycle(
   }
 }
 
-// A trail that closes has taken its first step.
-proof fn never_blocked(network: Network, visits: [Visit], start: Int) {
-  require is_trail(network, visits), 0 <= start < visits.size
-  require visits[start].positions == visits[visits.size - 1].next
-
-  claim not is_blocked(network)
-
-  spec second = visits[if visits.size > 1 { 1 } else { 0 }]
-  prove second.positions == visits[0].next and is_visit(network, second)
-}
-
-// The last round leads to positions with no solution, and the taps are left where they are.
-proof fn rests_when_blocked(network: Network, visits: [Visit], moved: Network) {
+// Taps that have stopped only step to positions that have a solution.
+proof fn never_fails_on_cycle(network: Network, visits: [Visit]) {
   require is_trail(network, visits), visits.size > 0
 
-  spec last = visits[visits.size - 1]
+  claim if has_stopped(network) { not is_unsolvable(network, visits[visits.size - 1].next) }
 
-  require is_unsolvable(network, last.next)
-  require rules.only_taps_moved(network, moved), positions_of(moved) == last.positions
-
-  claim has_stopped(moved)
-  claim if has_stopped(network) { last.positions == positions_of(network) }
-
-  start_is_forgotten(network, moved)
-
-  // The next solve is blocked at its first step.
-  prove is_blocked(moved)
   prove every visit: Visit {
     if is_visit(network, visit) { not is_unsolvable(network, visit.positions) }
   }
 
   prove every cycle: List<Visit> {
-    if is_best_of(network, cycle) { last.positions == positions_of(network) }
+    if is_best_of(network, cycle) { not is_unsolvable(network, visits[visits.size - 1].next) }
   } by {
     stays_on_cycle(network, visits, cycle, visits.size - 1)
   }
