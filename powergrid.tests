@@ -382,3 +382,30 @@ test "an outage is harmless if the plant has the MVAr for all of the tap's steps
   expect solution.buses[2].voltage.is_near(0.9936, 0.00005)
   expect solution.generators[0].output.mvar.is_near(58.12, 0.005)
 }
+
+// If the line is lost, the town is left with a reactor and a generator that can give `mvar`.
+fn town_with_reactor(mvar: F64) -> Network {
+  small = Generator { bus: 1, scheduled_mw: 2.0, max_mw: 5.0, min_mvar: -mvar, max_mvar: mvar }
+  Network {
+    buses: [Bus {}, Bus { shunt_mvar: -20.0 }],
+    branches: [lossless(0, 1)],
+    generators: [plant_at(0), small],
+    loads: [Load { bus: 1, mw: 2.0, mvar: 0.0 }],
+  }
+}
+
+test "a town that would be left below 0.5 per unit isn't shown with its lights on" {
+  // They'd leave it at 0.3162 and 0.4899.
+  var grid = Grid.new(town_with_reactor(each(2.0, 4.8)))
+  expect ranking(grid) == [(0, :unsolved)]
+  grid.apply([:open_branch(0)])
+  expect grid.solve() fails NoSolution { bus: 1, .. }
+}
+
+test "a town that's left just above 0.5 per unit is served, and is beyond its limits" {
+  grid = Grid.new(town_with_reactor(5.2))
+  solution = grid.preview([:open_branch(0)])
+  expect solution.buses[1].voltage.is_near(0.5099, 0.00005) and solution.served[0].mw == 2.0
+  expect ranking(grid) == [(0, :beyond_limits)]
+  expect (grid.rank_outages()[0].impact?.stress else 0.0).is_near(484.2, 0.05)
+}
