@@ -17,6 +17,14 @@ pub spec fn is_solution(network: Network, solution: Solution) -> Bool {
     and respects_demand(network, solution)
     and has_true_connections(network, solution)
     and describes_branches(network, solution)
+    and keeps_voltage_up(solution)
+}
+
+// No live bus is below 0.5 per unit.
+pub spec fn keeps_voltage_up(solution: Solution) -> Bool {
+  every bus in solution.buses {
+    if bus.is_live { bus.voltage >= 0.5 }
+  }
 }
 
 // Power adds up to within a kilowatt, in total and at every bus, and the totals are what the lists
