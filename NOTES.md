@@ -1,7 +1,6 @@
 # Notes
 
 ## Open questions
-- Should a very low voltage count as dark? There's no floor, so a small generator that's out of MVAr beside a reactor serves its town in full at 0.32 per unit, or even 0.0006. Such an outage is `beyond_limits`, and with a floor it would be `loses_demand`.
 - Should generators at one bus be kept from pushing against each other? They run at the same fraction of their ranges, so with 0 to 9,999 MVAr beside -9,999 to 9,999, they show 3,337 and -3,325. The other choice is to share outward from 0.
 
 ## Rules that must always hold
@@ -14,12 +13,14 @@
 7. A network or an action that makes no sense is refused with a reason, and changes nothing.
 8. An outage is only said to lose demand, or to go beyond limits, when it does so by the margins in README.md.
 9. If a tap's step finds no solution, I'm told that there's none, and such an outage is never ranked as harmless.
+10. No solution has a live bus below 0.5 per unit.
 
 ## Other rules
 - A branch's reactance must be above 0, so series capacitors are refused. So is a negative demand in MW.
 - If the generators can't cover an island's demand, they stay within their limits, and every load on it is cut by the same fraction. The solution says how much demand wasn't served.
 - Demand doesn't depend on voltage. When it's cut, its MVAr are cut by the same fraction as its MW.
 - A state past voltage collapse, where more current would deliver less power, isn't a solution, even though its power adds up.
+- The floor of 0.5 per unit is judged after any trips and cuts in demand, and changes none of them. It gives `low_voltage` before any tap moves, even if a tap could have raised the voltage, and `tap_steps` after a step. If the same solve fails in some other way too, that's the reason given.
 - If one island can't be solved, the whole grid has no solution, and the failure names a bus on that island.
 - An island is dark unless a running generator on it can make MW. A condenser can't keep one live.
 - If an island's generators can't turn down to its demand, they trip one at a time: the smallest whose minimum covers the surplus, or else the largest. On an island with no load, all that have a minimum above 0 trip.

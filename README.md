@@ -51,6 +51,7 @@ Power is in MW and MVAr, and voltages and impedances are per unit. Parts are nam
 
 ## How it decides
 - **The method** is Newton-Raphson with sparse LU, one island at a time. There's no slack bus: generators share any imbalance in proportion to the room that each has left. One that reaches an MVAr limit lets its voltage go.
+- **The floor.** A state with a live bus below 0.5 per unit isn't a solution. The reason is `low_voltage`, or `tap_steps` if the taps led there.
 - **Taps** all take one step at a time, while their voltage is out of its band. If their positions ever repeat, they're left at the point of that cycle that's nearest their targets, and any that's out of its band is reported as `held`. If they step to positions with no solution, the grid has none, for `tap_steps`, and they stay where they were before the call.
 - **Outages** are ranked `unsolved`, `loses_demand`, `beyond_limits`, `isolates`, `harmless`. Within each, they go by lost MW, then stress, then highest loading, and a tie goes to the earlier branch. For the order alone, those are rounded to 0.001, 0.0001 and 0.00001. A 10% overload adds 1 to the stress, as does a voltage that's 0.02 outside its limits, and twice as much adds 4.
 - **Lost demand.** An outage is `loses_demand` if a connected town goes dark, even one that wants nothing, or if the loads lose more than 0.001 MW in all. What one load gains doesn't offset what another loses. Any other solved outage reports exactly 0 MW lost.
@@ -71,6 +72,7 @@ Those times are from hosts/c/large.c, on one core.
 - Every running generator is switched on and within its limits, and any other makes nothing.
 - No load gets more MW than it wants, and one that's off or dark gets none.
 - A bus is live exactly when closed branches connect it to a running generator that can make MW.
+- No live bus is below 0.5 per unit.
 
 **Proved,** for every call that returns. The claims are in powergrid.stet and proved.stet, and their terms are in src/rules.stet and src/rules/.
 
@@ -106,7 +108,7 @@ The ranking that `rank_outages` returns:
 - A solution is found when there is one. A solver that always gave up would keep every rule above.
 - The voltages and flows are right. They're compared with the published IEEE 14-bus solution, the two-bus formula, and random networks that are built from a known answer.
 - A state past voltage collapse isn't reported. The test for one goes by a determinant's sign, so two collapses in one island can hide each other.
-- The right generators trip, the rest share MW and MVAr as they should, and demand is only cut in a shortage, and evenly.
+- The right generators trip, the rest share MW and MVAr as they should, and demand is only cut in a shortage, and evenly. The floor changes no trip or cut, and refuses nothing at or above 0.5.
 - Taps are left in their bands, or else at the best point of a cycle. The rules above say where their steps would lead, but not how far along those they're left.
 - A refusal gives the right flaw, a refused action names the right part, and a failure to solve names the right island.
 - Every call returns, and extreme numbers cause no panic. A panic would abort the caller, unless it uses `powergrid_TRY`.

@@ -398,8 +398,9 @@ test "a town that would be left below 0.5 per unit isn't shown with its lights o
   // They'd leave it at 0.3162 and 0.4899.
   var grid = Grid.new(town_with_reactor(each(2.0, 4.8)))
   expect ranking(grid) == [(0, :unsolved)]
+  expect grid.preview([:open_branch(0)]) fails NoSolution(why) and why.reason is :low_voltage
   grid.apply([:open_branch(0)])
-  expect grid.solve() fails NoSolution { bus: 1, .. }
+  expect grid.solve() fails NoSolution { reason: :low_voltage, bus: 1 }
 }
 
 test "a town that's left just above 0.5 per unit is served, and is beyond its limits" {

@@ -12,6 +12,9 @@ import ./rules
 import ./solution { BranchResult, BusResult, GeneratorResult, NoSolution, Power, Solution }
 import ./tap_changer
 
+// No town runs on less than this, per unit.
+const voltage_floor = 0.5
+
 pub fn solve(network: Network) -> Solution fails NoSolution {
   proved require rules.is_valid(network)
 
@@ -19,8 +22,18 @@ pub fn solve(network: Network) -> Solution fails NoSolution {
 
   solution = solve_islands(network)
   if not audit.is_sound(network, solution) { fail NoSolution { reason: :failed_check } }
+
+  // The floor is judged last, so that it changes no trip, no cut and no other failure.
+  if solution.buses.first_where(is_collapsed) is some(low) {
+    first = solution.buses.find_where(bus => bus.island == low.island)
+    fail NoSolution { reason: :low_voltage, bus: first }
+  }
+
   solution
 }
+
+// It's written so that a NaN can't pass for a safe voltage.
+fn is_collapsed(bus: BusResult) -> Bool { bus.is_live and not bus.voltage >= voltage_floor }
 
 fn solve_islands(network: Network) -> Solution fails NoSolution {
   proved require rules.is_valid(network)

@@ -64,6 +64,7 @@ pub table Reason | explanation: Str {
   mw_limits      | "its generators can't even cover the losses"
   failed_check   | "the answer was thrown away, since its power didn't add up or it broke a limit"
   tap_steps      | "the automatic taps stepped until there was no solution, and setting a tap by hand stops it"
+  low_voltage    | "the voltage has collapsed"
 }
 
 // `bus` is the first bus of the island that couldn't be solved. It's none for `failed_check`, which

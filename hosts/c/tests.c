@@ -89,7 +89,7 @@ static void no_solution_is_said_plainly(void) {
 static void reasons_keep_their_values(void) {
   assert(powergrid_Reason_diverged == 0 && powergrid_Reason_mvar_limits == 1);
   assert(powergrid_Reason_mw_limits == 2 && powergrid_Reason_failed_check == 3);
-  assert(powergrid_Reason_tap_steps == 4);
+  assert(powergrid_Reason_tap_steps == 4 && powergrid_Reason_low_voltage == 5);
 }
 
 static void a_failure_of_the_taps_says_how_to_stop_it(void) {
@@ -97,6 +97,12 @@ static void a_failure_of_the_taps_says_how_to_stop_it(void) {
   expect_text(powergrid_NoSolution_message(&why),
               "No solution was found for the part of the grid with bus 3: the automatic taps stepped "
               "until there was no solution, and setting a tap by hand stops it.");
+}
+
+static void a_collapsed_voltage_is_said_plainly(void) {
+  powergrid_NoSolution why = {.reason = powergrid_Reason_low_voltage, .bus = {true, 1}};
+  expect_text(powergrid_NoSolution_message(&why),
+              "No solution was found for the part of the grid with bus 1: the voltage has collapsed.");
 }
 
 static void *ask_questions(void *grid) {
@@ -137,5 +143,6 @@ int main(void) {
   no_solution_is_said_plainly();
   reasons_keep_their_values();
   a_failure_of_the_taps_says_how_to_stop_it();
+  a_collapsed_voltage_is_said_plainly();
   questions_from_several_threads_leave_the_grid_untouched();
 }
