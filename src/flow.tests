@@ -487,3 +487,28 @@ test "an island with no solution at all is named before one whose voltage has co
   network.loads.push(Load { bus: 3, mw: 900.0, mvar: 0.0 })
   expect solve(network) fails NoSolution { reason: :diverged, bus: 2 }
 }
+
+// What generators with these MVAr ranges give, at a bus whose town wants `mvar`.
+fn shares_of(mvar: F64, ranges: [(F64, F64)]) -> List<F64> {
+  generators = ranges.map(((min_mvar, max_mvar)) => {
+    Generator { bus: 0, scheduled_mw: 100.0, max_mw: 200.0, min_mvar, max_mvar }
+  })
+
+  town = Load { bus: 0, mw: 50.0, mvar }
+  solution = solve(Network { buses: [Bus {}], branches: [], generators, loads: [town] })
+  solution.generators.map(generator => generator.output.mvar.round_to(6))
+}
+
+test "generators at one bus don't push against each other" {
+  uneven = [(-10.0, 60.0), (-50.0, 20.0)]
+  expect shares_of(0.0, uneven) == [0.0, 0.0]
+  expect shares_of(8.0, uneven) == [6.0, 2.0]
+  expect shares_of(-30.0, uneven) == [-5.0, -25.0]
+  expect shares_of(80.0, uneven) == [60.0, 20.0]
+}
+
+test "generators with wide ranges give no more MVAr than their town wants" {
+  wide = [(0.0, 9999.0), (-9999.0, 9999.0)]
+  expect shares_of(12.0, wide) == [6.0, 6.0]
+  expect shares_of(-12.0, wide) == [0.0, -12.0]
+}
