@@ -512,3 +512,43 @@ test "generators with wide ranges give no more MVAr than their town wants" {
   expect shares_of(12.0, wide) == [6.0, 6.0]
   expect shares_of(-12.0, wide) == [0.0, -12.0]
 }
+
+// A limit is a whole number of MVAr, which may be scaled up until it stands for none.
+table Scale | factor: F64 {
+  plain     | 1.0
+  wide      | 9999.0
+  unlimited | 1e20
+  largest   | 1e150
+}
+
+type Ranges = List<(i8, i8, Scale, Scale)> where 1 <= it.size <= 4
+
+test "each generator at a bus uses the same part of its room, from its point nearest 0" (
+  drawn: Ranges,
+  town_mvar: i16,
+) {
+  ranges = drawn.map(((a, b, down, up)) => {
+    (low, high) = (F64(min(a, b)), F64(max(a, b)))
+    (min(low, low * down.factor), max(high, high * up.factor))
+  })
+
+  // The last generator is stopped, so its range counts for nothing.
+  var network = feeder(0.0, 0.0)
+  network.generators =
+    ranges.map(((min_mvar, max_mvar)) => Generator { ..plant(0), min_mvar, max_mvar })
+  network.generators.push(Generator { ..plant(0), min_mvar: 7.0, is_off: true })
+  needed = (F64(town_mvar) / 10.0).clamp(ranges.sum(range => range.0), ranges.sum(range => range.1))
+  network.loads = [Load { bus: 0, mw: 10.0, mvar: needed }]
+
+  mvars = solve(network).generators.map(generator => generator.output.mvar)
+  expect mvars.sum().is_near(needed, 1e-9)
+
+  starts = ranges.map(((low, high)) => if low > 0.0 { low } else { min(high, 0.0) })
+  beyond = needed - starts.sum()
+  rooms = List.filled_by(ranges.size, i => {
+    (if beyond > 0.0 { ranges[i].1 } else { ranges[i].0 }) - starts[i]
+  })
+
+  part = if rooms.sum() == 0.0 { 0.0 } else { beyond / rooms.sum() }
+  for i, room in rooms { expect mvars[i].is_near(starts[i] + part * room, 1e-9) }
+}

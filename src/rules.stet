@@ -14,6 +14,7 @@ pub spec fn is_solution(network: Network, solution: Solution) -> Bool {
   fits(network, solution)
     and adds_up(network, solution)
     and respects_limits(network.generators, solution)
+    and pulls_together(network.generators, solution)
     and respects_demand(network, solution)
     and has_true_connections(network, solution)
     and describes_branches(network, solution)
@@ -93,6 +94,18 @@ pub spec fn respects_limits(generators: [Generator], solution: Solution) -> Bool
       not unit.is_off
         and unit.min_mw <= found.output.mw <= unit.max_mw
         and unit.min_mvar <= found.output.mvar <= unit.max_mvar
+    }
+  }
+}
+
+// Of two generators at one bus whose ranges both include 0, one never gives MVAr while the other
+// absorbs it.
+pub spec fn pulls_together(generators: [Generator], solution: Solution) -> Bool {
+  solution.generators.size == generators.size and every i, a in generators {
+    every j, b in generators {
+      if a.bus == b.bus and a.min_mvar <= 0.0 <= a.max_mvar and b.min_mvar <= 0.0 <= b.max_mvar {
+        not (solution.generators[i].output.mvar > 0.0 and solution.generators[j].output.mvar < 0.0)
+      }
     }
   }
 }
