@@ -1,8 +1,5 @@
 # Notes
 
-## Open questions
-- Should generators at one bus be kept from pushing against each other? They run at the same fraction of their ranges, so with 0 to 9,999 MVAr beside -9,999 to 9,999, they show 3,337 and -3,325. The other choice is to share outward from 0.
-
 ## Rules that must always hold
 1. Power adds up: what's generated is the demand served plus the losses, at every bus and in total.
 2. No running generator is outside its MW or MVAr limits.
@@ -14,6 +11,7 @@
 8. An outage is only said to lose demand, or to go beyond limits, when it does so by the margins in README.md.
 9. If a tap's step finds no solution, I'm told that there's none, and such an outage is never ranked as harmless.
 10. No solution has a live bus below 0.5 per unit.
+11. Of two generators at one bus whose ranges both include 0, one never gives MVAr while the other absorbs it.
 
 ## Other rules
 - A branch's reactance must be above 0, so series capacitors are refused. So is a negative demand in MW.
@@ -26,7 +24,7 @@
 - If an island's generators can't turn down to its demand, they trip one at a time: the smallest whose minimum covers the surplus, or else the largest. On an island with no load, all that have a minimum above 0 trip.
 - Losses count as demand for that. If the island has no solution until something trips, they're taken from a solution without MVAr limits. If there's none of those either, a generator trips only if the minimums come to more than twice the demand.
 - Trips and cuts in demand aren't remembered. They're worked out again at each solve, so they end when their cause does.
-- Generators at one bus hold the highest of their target voltages, and run at the same fraction of their MVAr ranges.
+- Generators at one bus hold the highest of their target voltages. Each running one starts from the point of its MVAr range that's nearest 0. What the bus needs beyond the sum of those points, up or down, is shared in proportion to the room that each has left in that direction. A huge number stands for no limit.
 - A branch's loading goes by current, so the same MVA loads it more at a lower voltage. Nothing trips on overload.
 - A tap regulates its `to` bus, whichever way power flows. If it can't move that voltage, it runs to the end of its range.
 - Setting a tap by hand makes it manual until it's released.

@@ -70,6 +70,7 @@ Those times are from hosts/c/large.c, on one core.
 **Checked on every call.** The solver's arithmetic isn't proved. Each answer is checked instead, and one that fails is reported as no solution. It's proved that `solve` and `preview` return nothing that breaks these rules:
 - Generation matches the demand served plus the losses to within 1 kW, and MW and MVAr balance as closely at every bus.
 - Every running generator is switched on and within its limits, and any other makes nothing.
+- Of two generators at one bus whose MVAr ranges both include 0, one never gives MVAr while the other absorbs it.
 - No load gets more MW than it wants, and one that's off or dark gets none.
 - A bus is live exactly when closed branches connect it to a running generator that can make MW.
 - No live bus is below 0.5 per unit.

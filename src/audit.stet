@@ -14,6 +14,7 @@ pub fn is_sound(network: Network, solution: Solution) -> Bool {
   }
 
   claim if result { rules.respects_limits(network.generators, solution) }
+  claim if result { rules.pulls_together(network.generators, solution) }
 
   claim if result {
     rules.fits(network, solution) and rules.respects_demand(network, solution)
@@ -39,6 +40,7 @@ pub fn is_sound(network: Network, solution: Solution) -> Bool {
   }
 
   is_live_where_fed(network, solution)
+    and pulls_together(network, solution)
     and adds_up_in_total(solution)
     and adds_up_at_every_bus(network, solution)
 }
@@ -48,6 +50,29 @@ fn is_within_limits(generator: Generator, found: GeneratorResult) -> Bool {
   not generator.is_off
     and generator.min_mw <= found.output.mw <= generator.max_mw
     and generator.min_mvar <= found.output.mvar <= generator.max_mvar
+}
+
+fn pulls_together(network: Network, solution: Solution) -> Bool {
+  proved require rules.fits(network, solution)
+
+  claim if result { rules.pulls_together(network.generators, solution) }
+
+  var giving = Set<Int>(), absorbing = Set<Int>()
+  for i, generator in network.generators {
+    invariant every j, unit in network.generators[..i] {
+      if unit.min_mvar <= 0.0 <= unit.max_mvar {
+        (if solution.generators[j].output.mvar > 0.0 { giving.has(unit.bus) })
+          and if solution.generators[j].output.mvar < 0.0 { absorbing.has(unit.bus) }
+      }
+    }
+
+    if not generator.min_mvar <= 0.0 <= generator.max_mvar { continue }
+    mvar = solution.generators[i].output.mvar
+    if mvar > 0.0 { giving.add(generator.bus) }
+    if mvar < 0.0 { absorbing.add(generator.bus) }
+  }
+
+  not giving.has_any(absorbing)
 }
 
 fn is_within_demand(load: Load, bus: BusResult, served: Power) -> Bool {

@@ -52,3 +52,16 @@ test "a solution that adds up is still refused if it's wrong about which buses a
 
   expect not is_sound(network, solution)
 }
+
+test "a solution that adds up is still refused if generators at one bus push against each other" {
+  var network = feeder(50.0, 10.0)
+  network.generators.push(network.generators[0])
+  var solution = flow.solve(network)
+  solution.generators[0].output.mvar += 20.0
+  solution.generators[1].output.mvar -= 20.0
+  expect not is_sound(network, solution)
+
+  // One that can't idle may have to be offset.
+  network.generators[0].min_mvar = 5.0
+  expect is_sound(network, solution)
+}

@@ -140,7 +140,7 @@ test "a generator that was pushed to its limit by a neighbor comes back off it" 
   expect states == [:holding_voltage, :holding_voltage, :at_max_mvar]
 }
 
-test "generators at one bus hold the higher target, and share MVAr by their ranges" {
+test "generators at one bus hold the higher target, and share MVAr by the room that they have" {
   var network = feeder(0.0, 0.0)
   network.loads = [Load { bus: 0, mw: 10.0, mvar: 20.0 }]
   network.generators = [
@@ -150,7 +150,8 @@ test "generators at one bus hold the higher target, and share MVAr by their rang
 
   solution = solve(network)
   expect solution.buses[0].voltage == 1.03
-  expect solution.generators.map(generator => generator.output.mvar.round_to(4)) == [8.0, 12.0]
+  expect solution.generators.map(generator => generator.output.mvar.round_to(4))
+    == [6.6667, 13.3333]
 
   network.generators.reverse()
   expect solve(network).buses[0].voltage == 1.03
@@ -402,7 +403,7 @@ test "a generator with no upper MVAr limit can share its bus with another" {
   ]
 
   mvars = solve(network).generators.map(generator => generator.output.mvar.round_to(2))
-  expect mvars == [32.69, -20.0]
+  expect mvars == [12.69, 0.0]
 }
 
 type Exponent = Int where 1 <= it <= 150
@@ -511,6 +512,17 @@ test "generators with wide ranges give no more MVAr than their town wants" {
   wide = [(0.0, 9999.0), (-9999.0, 9999.0)]
   expect shares_of(12.0, wide) == [6.0, 6.0]
   expect shares_of(-12.0, wide) == [0.0, -12.0]
+}
+
+test "a generator whose range doesn't include 0 starts from its nearer end" {
+  expect shares_of(13.0, [(5.0, 25.0), (-40.0, 60.0)]) == [7.0, 6.0]
+  expect shares_of(1.0, [(5.0, 25.0), (-40.0, 60.0)]) == [5.0, -4.0]
+}
+
+test "a generator with no limit takes all of the MVAr that are needed that way" {
+  expect shares_of(12.0, [(0.0, 1e20), (-50.0, 50.0)]) == [12.0, 0.0]
+  expect shares_of(-12.0, [(0.0, 1e20), (-50.0, 50.0)]) == [0.0, -12.0]
+  expect shares_of(0.1, [(0.0, 1e150), (-1e150, 0.0)]) == [0.1, 0.0]
 }
 
 // A limit is a whole number of MVAr, which may be scaled up until it stands for none.

@@ -22,6 +22,8 @@ pub data Station {
   target_voltage: F64 = 0.0,
   min_mvar: F64 = 0.0,
   max_mvar: F64 = 0.0,
+  // What it gives with each generator at the point of its range that's nearest 0.
+  rest_mvar: F64 = 0.0,
   mode: Mode = :holding,
 }
 
@@ -33,6 +35,7 @@ pub fn of(generators: [Generator]) -> Map<Int, Station> {
     station.target_voltage = max(station.target_voltage, generator.target_voltage)
     station.min_mvar += generator.min_mvar
     station.max_mvar += generator.max_mvar
+    station.rest_mvar += rest_mvar_of(generator)
   }
 
   stations
@@ -101,22 +104,26 @@ fn Station.excess(self, limit: Mode, mvar: F64) -> F64 {
   if @mode is :holding and beyond > mvar_margin { beyond } else { 0.0 }
 }
 
-// A generator's part of the station's `mvar`. They're all at the same fraction of their ranges.
+// The point of its MVAr range that's nearest 0.
+fn rest_mvar_of(generator: Generator) -> F64 { 0.0.clamp(generator.min_mvar, generator.max_mvar) }
+
+// A generator's part of the station's `mvar`. They all move the same way from their points of rest,
+// in proportion to the room that each has left that way. Nothing is measured from a limit, so a
+// huge number that stands for "no limit" loses no digits.
 pub fn Station.share_of(self, generator: Generator, mvar: F64) -> F64 {
   if @mode is :at_max { return generator.max_mvar }
-  if @mode is :at_min or @min_mvar == @max_mvar { return generator.min_mvar }
+  if @mode is :at_min { return generator.min_mvar }
 
-  // It's measured from the point of the station's range that's nearest 0, of these three, so that a
-  // huge number that stands for "no limit" loses no digits.
-  origins = [
-    ((generator.min_mvar + generator.max_mvar) / 2.0, (@min_mvar + @max_mvar) / 2.0),
-    (generator.min_mvar, @min_mvar),
-    (generator.max_mvar, @max_mvar),
-  ]
+  (own_limit, limit) = if mvar > @rest_mvar {
+    (generator.max_mvar, @max_mvar)
+  } else {
+    (generator.min_mvar, @min_mvar)
+  }
 
-  (own, total) = origins.min_by(origin => origin.1.abs()) else panic("there are three")
-  weight = (generator.max_mvar - generator.min_mvar) / (@max_mvar - @min_mvar)
-  share = own - weight * total + weight * mvar
+  own_rest = rest_mvar_of(generator)
+  if limit == @rest_mvar { return own_rest }
+  weight = (own_limit - own_rest) / (limit - @rest_mvar)
+  share = own_rest + weight * (mvar - @rest_mvar)
 
   // This only takes off the margin.
   share.clamp(generator.min_mvar, generator.max_mvar)
