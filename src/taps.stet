@@ -61,6 +61,7 @@ pub fn settle(network: Network) -> Settled fails NoSolution {
     // Taps that were at rest never get a second run.
     invariant if is_at_rest(network) { identical(start, network) }
 
+    // Each run ends at positions that the taps would reach from where they first were.
     invariant leads_to(network, run.settled.network)
 
     start = run.settled.network
@@ -70,7 +71,6 @@ pub fn settle(network: Network) -> Settled fails NoSolution {
 
   proof same_positions(start, run.settled.network)
   proof runs_join(start, run.settled.network)
-  proof no_failure_is_near(run.settled.network)
   run.settled
 }
 
@@ -117,7 +117,6 @@ fn run_rounds(network: Network) -> Run fails NoSolution {
     proof same_positions(network, current.network)
     prove is_visit(network, visit)
     visits.push(visit)
-    prove is_trail(network, visits)
     if visit.next == visit.positions {
       proof cycle_is_ahead(network, visits, visits.size - 1)
       proof rests_after_cycle(network, visits, visits.size - 1, visit, current.network)
@@ -143,6 +142,8 @@ fn run_rounds(network: Network) -> Run fails NoSolution {
   }
 
   best = best_of(visits)
+
+  // This one was solved before too.
   prove not is_unsolvable(network, best.positions)
   proof start_stays_best(network, visits, best)
   proof same_positions(network, current.network)

@@ -84,25 +84,15 @@ proof fn runs_join(network: Network, start: Network) {
     }
   } by {
     rounds_add_up(network, first.count, more.count)
-    is_ahead(network, Rounds { count: first.count + max(more.count, 0) })
   }
 }
 
+// Names the rounds that `leads_to` and `has_failure_ahead` say exist.
 proof fn is_ahead(network: Network, rounds: Rounds) {
   require rounds.count >= 0
 
   claim leads_to(network, after_rounds(network, rounds.count))
   claim if not is_solvable(after_rounds(network, rounds.count)) { has_failure_ahead(network) }
-}
-
-proof fn no_failure_is_near(network: Network) {
-  claim has_failure_ahead(network) or has_solutions_ahead(network)
-
-  prove every count in 0..=1024 {
-    has_failure_ahead(network) or is_solvable(after_rounds(network, count))
-  } by {
-    is_ahead(network, Rounds { count })
-  }
 }
 
 // A round of the code takes the steps that the rule gives.
@@ -122,9 +112,8 @@ proof fn trail_steps(network: Network, visits: [Visit], i: Int) {
   claim identical(after_rounds(network, i + 1), with_positions(network, visits[i].next))
   claim is_solvable(after_rounds(network, i)) and leads_to(network, after_rounds(network, i))
 
-  if i > 0 { trail_steps(network, visits, i - 1) } else { same_positions(network, network) }
+  if i > 0 { trail_steps(network, visits, i - 1) }
   visit_steps(network, visits[i])
-  is_ahead(network, Rounds { count: i })
 }
 
 // The taps can reach each point of a trail, and the next, with a solution all the way.
@@ -145,7 +134,6 @@ proof fn trail_is_ahead(network: Network, visits: [Visit]) {
   }
 
   trail_steps(network, visits, visits.size - 1)
-  is_ahead(network, Rounds { count: visits.size })
 }
 
 // The taps never leave a trail that leads back to itself.
@@ -167,15 +155,12 @@ proof fn stays_on_trail(network: Network, visits: [Visit], start: Int, rounds: I
     } by {
       visit_steps(network, visit)
     }
-
-    prove every visit in visits {
-      any other in visits { other.positions == visit.next }
-    }
   } else {
     trail_steps(network, visits, 0)
   }
 }
 
+// So they never reach positions with no solution.
 proof fn cycle_is_ahead(network: Network, visits: [Visit], start: Int) {
   require rules.is_valid(network), is_trail(network, visits), 0 <= start < visits.size
   require visits[start].positions == visits[visits.size - 1].next
@@ -184,13 +169,8 @@ proof fn cycle_is_ahead(network: Network, visits: [Visit], start: Int) {
   claim every visit in visits { leads_to(network, with_positions(network, visit.positions)) }
 
   trail_is_ahead(network, visits)
-  prove every visit in visits { is_solvable(with_positions(network, visit.positions)) } by {
-    visit_steps(network, visit)
-  }
 
   prove every rounds: Rounds { is_solvable(after_rounds(network, rounds.count)) } by {
     stays_on_trail(network, visits, start, rounds.count)
   }
-
-  no_failure_is_near(network)
 }

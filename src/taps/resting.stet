@@ -153,10 +153,6 @@ proof fn never_fails_on_cycle(network: Network, visits: [Visit]) {
 
   claim if has_stopped(network) { not is_unsolvable(network, visits[visits.size - 1].next) }
 
-  prove every visit: Visit {
-    if is_visit(network, visit) { not is_unsolvable(network, visit.positions) }
-  }
-
   prove every cycle: List<Visit> {
     if is_best_of(network, cycle) { not is_unsolvable(network, visits[visits.size - 1].next) }
   } by {
@@ -170,7 +166,6 @@ proof fn start_stays_best(network: Network, visits: [Visit], best: Visit) {
 
   claim if has_stopped(network) { best.positions == positions_of(network) }
 
-  prove visits[1].positions == visits[0].next and is_visit(network, visits[1])
   prove every cycle: List<Visit> {
     if is_best_of(network, cycle) { best.positions == positions_of(network) }
   } by {
