@@ -17,6 +17,7 @@
 - A branch's reactance must be above 0, so series capacitors are refused. So is a negative demand in MW.
 - If the generators can't cover an island's demand, they stay within their limits, and every load on it is cut by the same fraction. The solution says how much demand wasn't served.
 - Demand doesn't depend on voltage. When it's cut, its MVAr are cut by the same fraction as its MW.
+- The search may miss a solution that exists, as README.md says of large, heavily loaded networks. That and the other limits named there are accepted, and stay written there.
 - A state past voltage collapse, where more current would deliver less power, isn't a solution, even though its power adds up.
 - The floor of 0.5 per unit is judged after any trips and cuts in demand, and changes none of them. It gives `low_voltage` before any tap moves, even if a tap could have raised the voltage, and `tap_steps` after a step. If the same solve fails in some other way too, that's the reason given.
 - If one island can't be solved, the whole grid has no solution, and the failure names a bus on that island.
@@ -31,6 +32,7 @@
 - If the taps' next steps lead to positions with no solution, whatever the cause, the grid has no solution, for `tap_steps`. That goes for solving, previews and outages alike, and every tap stays where it was before the call. If there's no solution before any tap moves, the reason is that solve's own.
 - `failed_check` is about the whole grid, so it names no bus. Nor does `tap_steps`, if that check is what the steps led to.
 - If the taps haven't come to rest after 1,024 rounds, they start again from the round that was nearest their targets. Once that finds none nearer, they stay there, and those that want to move are `held`.
+- A tap is only `held` there, or at the best point of a cycle. It's never held back from a step with no solution.
 - Transformers are ranked along with lines, so every closed branch is tried.
 - An outage is judged after the taps have come to rest.
 - Lost demand is measured against the live grid, so a town that's already dark doesn't count against an outage. An overload or a bad voltage does count, even if it was there before.

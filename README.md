@@ -75,7 +75,7 @@ Those times are from hosts/c/large.c, on one core.
 - A bus is live exactly when closed branches connect it to a running generator that can make MW.
 - No live bus is below 0.5 per unit.
 
-**Proved,** for every call that returns. The claims are in powergrid.stet and proved.stet, and their terms are in src/rules.stet and src/rules/.
+**Proved,** for every call that returns. The claims are in powergrid.stet and proved.stet, and their terms are in src/rules.stet, src/rules/ and src/taps/.
 
 The grid:
 - `new` accepts exactly the valid networks, and otherwise names a part that's at fault. A grid stays valid whatever is done to it.
@@ -110,7 +110,7 @@ The ranking that `rank_outages` returns:
 - The voltages and flows are right. They're compared with the published IEEE 14-bus solution, the two-bus formula, and random networks that are built from a known answer.
 - A state past voltage collapse isn't reported. The test for one goes by a determinant's sign, so two collapses in one island can hide each other.
 - The right generators trip, the rest share MW and MVAr as they should, and demand is only cut in a shortage, and evenly. The floor changes no trip or cut, and refuses nothing at or above 0.5.
-- Taps are left in their bands, or else at the best point of a cycle. The rules above say where their steps would lead, but not how far along those they're left.
+- Taps step until they're in their bands or at a limit, or else stop at the best point of a cycle. The rules above say that their steps would meet no failure, but not how many they take.
 - A refusal gives the right flaw, a refused action names the right part, and a failure to solve names the right island.
 - Every call returns, and extreme numbers cause no panic. A panic would abort the caller, unless it uses `powergrid_TRY`.
 - C sees the same answers, from several threads too.
