@@ -1,20 +1,26 @@
 # Notes
 
+## Open questions
+- Is a plan's "shedding order" the order in which its loads were shed? I took it to be, both for its list and for putting loads back. That can differ from the order of `shed_order` when there are several islands: one with no solution hides any trouble on the others, so its loads come first.
+
 ## Rules that must always hold
 1. Power adds up: what's generated is the demand served plus the losses, at every bus and in total.
 2. No running generator is outside its MW or MVAr limits.
 3. When no solution is found I'm told so, and I'm never shown old or half-finished numbers.
 4. An outage that cuts off a town, however small, or that can't be solved is never ranked as harmless, and no line is left out of the ranking.
-5. Asking what would happen leaves the live grid untouched, down to its tap positions.
+5. Asking what would happen, or for a shedding plan, leaves the live grid untouched, down to its tap positions.
 6. Taps stay within their range and don't hunt: if I change nothing, they don't move again.
 7. A network or an action that makes no sense is refused with a reason, and changes nothing.
 8. An outage is only said to lose demand, or to go beyond limits, when it does so by the margins in README.md.
 9. If a tap's step finds no solution, I'm told that there's none, and such an outage is never ranked as harmless.
 10. No solution has a live bus below 0.5 per unit.
 11. Of two generators at one bus whose ranges both include 0, one never gives MVAr while the other absorbs it.
+12. If I apply my actions and a plan's disconnections, and then solve, I get exactly the plan's solution, and no island is in trouble.
+13. A plan never sheds a protected load, or one that could be put back by itself without trouble.
+14. Solving and previews never shed a load by themselves.
 
 ## Other rules
-- A branch's reactance must be above 0, so series capacitors are refused. So is a negative demand in MW.
+- A branch's reactance must be above 0, so series capacitors are refused. So is a negative demand in MW, or a negative `shed_order`, even on a load that's off.
 - If the generators can't cover an island's demand, they stay within their limits, and every load on it is cut by the same fraction. The solution says how much demand wasn't served.
 - Demand doesn't depend on voltage. When it's cut, its MVAr are cut by the same fraction as its MW.
 - The search may miss a solution that exists, as README.md says of large, heavily loaded networks. That and the other limits named there are accepted, and stay written there.
@@ -38,3 +44,7 @@
 - Lost demand is measured against the live grid, so a town that's already dark doesn't count against an outage. An overload or a bad voltage does count, even if it was there before.
 - Cutting off a town whose own generator keeps it supplied is at least `isolates`.
 - There's no ranking while the live grid has no solution.
+- When a try for a plan has no solution, the only island in trouble is the one that it names, since the others have no numbers to judge. If it names no bus, they all are.
+- A load that was already off, or that my actions disconnect, doesn't count as shed. So it doesn't put a dark island in trouble, and isn't in `shed_mw`.
+- A plan may shed every load on an island, and leave it dark. A load that wants 0 MW is shed like any other, so a plan of 0 MW needn't be empty.
+- An `unsolved` outage has the `shed_mw` of the plan for opening its branch. That includes what the plan sheds for trouble that was there before, on any island, and it's none if that trouble has no plan.
