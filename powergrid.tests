@@ -410,3 +410,19 @@ test "a town that's left just above 0.5 per unit is served, and is beyond its li
   expect ranking(grid) == [(0, :beyond_limits)]
   expect (grid.rank_outages()[0].impact?.stress else 0.0).is_near(484.2, 0.05)
 }
+
+test "a negative shed_order is refused, even on a load that's off" {
+  var network = ieee_14()
+  network.loads[3].shed_order = each(-1, Int.min_value())
+  network.loads[3].is_off = each(false, true)
+  expect Grid.new(network) fails Invalid { part: :load, index: 3, flaw: :bad_shed_order }
+}
+
+test "a snapshot keeps each shed_order, whatever is done to the load" {
+  var network = ieee_14()
+  network.loads[1].shed_order = Int.max_value()
+  var grid = Grid.new(network)
+  grid.apply([:disconnect_load(1), :set_demand(Demand { load: 1, mw: 5.0, mvar: 1.0 })])
+  _ = grid.solve()
+  expect grid.snapshot().loads[..2].map(load => load.shed_order) == [0, Int.max_value()]
+}

@@ -64,7 +64,14 @@ pub data Generator {
 }
 
 // The demand of a town or a factory, which doesn't depend on its voltage.
-pub data Load { bus: Int, mw: F64, mvar: F64, is_off: Bool = false }
+pub data Load {
+  bus: Int,
+  mw: F64,
+  mvar: F64,
+  is_off: Bool = false,
+  // A plan sheds the lowest first, and a tie goes to the earlier load. 0 means protected.
+  shed_order: Int = 0,
+}
 
 pub data Network {
   base_mva: F64 = 100.0,
@@ -76,6 +83,7 @@ pub data Network {
 
 pub type Part = network | bus | branch | generator | load
 
+// C has these by their positions, so a new one goes last.
 pub table Flaw   | explanation: Str {
   unknown        | "there's no such part"
   no_tap         | "it's a line, so it has no tap"
@@ -92,6 +100,7 @@ pub table Flaw   | explanation: Str {
   bad_mw         | "it needs 0 <= min_mw <= scheduled_mw <= max_mw"
   bad_mvar       | "min_mvar can't be above max_mvar"
   bad_demand     | "its demand in MW can't be negative"
+  bad_shed_order | "shed_order can't be negative"
 }
 
 // Why a network or an action was refused. `index` is the position of the part in its list.
@@ -177,5 +186,6 @@ fn Load.flaw(self, bus_count: Size) -> Flaw? {
   if not 0 <= @bus < bus_count { return :unknown_bus }
   if not are_usable([@mw, @mvar]) { return :bad_number }
   if @mw < 0.0 { return :bad_demand }
+  if @shed_order < 0 { return :bad_shed_order }
   none
 }

@@ -81,5 +81,9 @@ pub spec fn is_valid_generator(unit: Generator, bus_count: Int) -> Bool {
 }
 
 pub spec fn is_valid_load(load: Load, bus_count: Int) -> Bool {
-  0 <= load.bus < bus_count and is_usable(load.mw) and is_usable(load.mvar) and load.mw >= 0.0
+  0 <= load.bus < bus_count
+    and is_usable(load.mw)
+    and is_usable(load.mvar)
+    and load.mw >= 0.0
+    and load.shed_order >= 0
 }
