@@ -1,6 +1,7 @@
 // Tries losing each closed branch in turn, and ranks the consequences.
 
-import ./network { Bus, Network }
+import ./margins { demand_margin_mw, is_outside, is_overloaded }
+import ./network { Network }
 import ./rules
 import ./solution { BranchResult, BusResult, NoSolution, Solution }
 import ./taps
@@ -33,11 +34,6 @@ pub data Reading { index: Int, value: F64 }
 
 // An unsolved outage has no impact, since zeros would make it look harmless.
 pub data Outage { branch: Int, severity: Severity, impact: Impact? }
-
-// A solution's numbers are only nearly exact, so harm counts once it's beyond these margins.
-const demand_margin_mw = 0.001
-const voltage_margin = 0.00001
-const loading_margin = 0.00001
 
 // Each of these adds 1 to the stress. Twice as much adds 4, so one bad problem outweighs a few
 // slight ones.
@@ -227,14 +223,6 @@ fn is_beyond_limits(network: Network, solution: Solution) -> Bool {
 
   solution.branches.any(is_overloaded)
 }
-
-fn is_outside(limits: Bus, bus: BusResult) -> Bool {
-  (lowest, highest) = (limits.min_voltage - voltage_margin, limits.max_voltage + voltage_margin)
-  bus.is_live and not lowest <= bus.voltage <= highest
-}
-
-// It's written so that a NaN can't pass for a safe loading.
-fn is_overloaded(branch: BranchResult) -> Bool { not branch.loading <= 1.0 + loading_margin }
 
 fn impact_of(network: Network, before: Solution, after: Solution) -> Impact {
   proved require rules.fits(network, before), rules.fits(network, after)
