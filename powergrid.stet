@@ -5,6 +5,7 @@ import ./src/flow
 import ./src/network { Invalid, Network }
 import ./src/outages { Outage }
 import ./src/rules
+import ./src/shedding { NoPlan, Plan }
 import ./src/solution { NoSolution, Solution }
 import ./src/taps
 
@@ -85,6 +86,12 @@ export fn Grid.preview(self, actions: [Action]) -> Solution fails Invalid | NoSo
   claim if actions.is_empty() { succeeds == (taps.settle(@network) succeeds) }
 
   taps.settle(applied(@network, actions)).solution
+}
+
+// Says which loads to disconnect after the actions, so that no island is in trouble. It leaves the
+// grid untouched, and works even if that has no solution.
+export fn Grid.plan_shedding(self, actions: [Action]) -> Plan fails Invalid | NoPlan {
+  shedding.plan(applied(@network, actions))
 }
 
 // Previews the loss of each closed line and transformer, and returns them with the worst first. It

@@ -2,7 +2,7 @@ import ./src/actions { Demand, TapSetting }
 import ./src/network { Branch, Bus, Generator, Load, Transformer }
 import ./src/outages { Severity }
 import ./src/planted { plant_network }
-import ./src/samples { feeder, ieee_14, regulator, substation }
+import ./src/samples { feeder, ieee_14, lossless, plant_at, regulator, substation }
 import ./src/solution { GeneratorResult }
 
 test "an invalid network gives no grid" {
@@ -297,15 +297,7 @@ test "throughout a lesson, trips and cuts have a cause, and the work is shared" 
   }
 }
 
-fn lossless(from: Int, to: Int, transformer: Transformer? = none) -> Branch {
-  Branch { from, to, resistance: 0.0, reactance: 0.1, rating_mva: 200.0, transformer }
-}
-
 fn coarse_tap(position: i8) -> Transformer { Transformer { ..regulator(), step: 0.0125, position } }
-
-fn plant_at(bus: Int) -> Generator {
-  Generator { bus, scheduled_mw: 100.0, max_mw: 200.0, min_mvar: -100.0, max_mvar: 100.0 }
-}
 
 // Two lines and then two transformers lead from a plant to a city. Only branch 2's tap is
 // automatic, so as it climbs, MVAr go around the pair, and the plant has to make them up.

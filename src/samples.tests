@@ -11,6 +11,14 @@ pub fn plant(bus: Int) -> Generator {
   Generator { bus, scheduled_mw: 0.0, max_mw: 10_000.0, min_mvar: -10_000.0, max_mvar: 10_000.0 }
 }
 
+pub fn lossless(from: Int, to: Int, transformer: Transformer? = none) -> Branch {
+  Branch { from, to, resistance: 0.0, reactance: 0.1, rating_mva: 200.0, transformer }
+}
+
+pub fn plant_at(bus: Int) -> Generator {
+  Generator { bus, scheduled_mw: 100.0, max_mw: 200.0, min_mvar: -100.0, max_mvar: 100.0 }
+}
+
 // Holds its bus within 1% of nominal, with 16 steps of 0.625% each way.
 pub fn regulator() -> Transformer {
   Transformer {
