@@ -3,6 +3,7 @@
 import ./margins { demand_margin_mw, is_outside, is_overloaded }
 import ./network { Network }
 import ./rules
+import ./shedding
 import ./solution { BranchResult, BusResult, NoSolution, Solution }
 import ./taps
 
@@ -32,8 +33,15 @@ pub data Impact {
 // A value, and the position of the branch or the bus that has it.
 pub data Reading { index: Int, value: F64 }
 
-// An unsolved outage has no impact, since zeros would make it look harmless.
-pub data Outage { branch: Int, severity: Severity, impact: Impact? }
+pub data Outage {
+  branch: Int,
+  severity: Severity,
+  // An unsolved outage has none, since zeros would make it look harmless.
+  impact: Impact?,
+  // What the plan for an unsolved outage sheds. It's none if there's no plan, and for any other
+  // outage.
+  shed_mw: F64? = none,
+}
 
 // Each of these adds 1 to the stress. Twice as much adds 4, so one bad problem outweighs a few
 // slight ones.
@@ -41,7 +49,7 @@ const overload_unit = 0.1
 const voltage_unit = 0.02
 
 // Returns the worst first: by severity, then by lost demand, stress, highest loading and
-// position.
+// position. Of the unsolved, those with no plan are worst, and then those that shed the most.
 pub fn rank(network: Network) -> List<Outage> fails NoSolution {
   proved require rules.is_valid(network)
 
@@ -95,7 +103,11 @@ fn sort_worst_first(edit outages: List<Outage>) {
 
   outages.sort_by(outage => {
     severity = Int(outage.severity)
-    impact = outage.impact else return (severity, 0.0, 0.0, 0.0, outage.branch)
+    impact = outage.impact else {
+      mw = outage.shed_mw else return (severity, 0.0, 0.0, 0.0, outage.branch)
+      return (severity, 1.0, -(mw * 1e3).round(), 0.0, outage.branch)
+    }
+
     loading = impact.highest_loading?.value else 0.0
 
     // The figures are rounded, or their last digits would settle what the next figure should.
@@ -111,7 +123,8 @@ fn sort_worst_first(edit outages: List<Outage>) {
 
 // None of the numbers that it's sorted by is NaN.
 spec fn is_comparable(outage: Outage) -> Bool {
-  impact = outage.impact else return outage.severity is :unsolved
+  impact =
+    outage.impact else return outage.severity is :unsolved and (outage.shed_mw else 0.0) >= 0.0
   outage.severity is not :unsolved
     and impact.lost_mw >= 0.0
     and impact.stress >= 0.0
@@ -144,8 +157,10 @@ fn try_outage(network: Network, before: Solution, branch: Int) -> Outage {
   claim rules.is_taken_seriously(result, network, before)
   claim is_judged_by_trial(result, network, before)
 
-  after = solve_without(network, branch)
-    else return Outage { branch, severity: :unsolved, impact: none }
+  after = solve_without(network, branch) else {
+    shed_mw = shed_mw_without(network, branch)
+    return Outage { branch, severity: :unsolved, impact: none, shed_mw }
+  }
 
   proof rules.only_a_last_path_separates(network, branch, before)
   severity = severity_of(network, branch, before, after)
@@ -166,11 +181,26 @@ fn solve_without(network: Network, branch: Int) -> Solution? {
 
   claim if result is none { taps.settle(rules.without(network, branch)) fails _ }
 
+  settled = taps.settle(opened(network, branch)) catch _ { return none }
+  settled.solution
+}
+
+// What the plan for an unsolved outage sheds, if there is one.
+fn shed_mw_without(network: Network, branch: Int) -> F64? {
+  proved require rules.is_valid(network)
+
+  // With nothing to shed, planning would only repeat the solve that has just failed.
+  if not network.loads.any(shedding.can_shed) { return none }
+  plan = shedding.plan(opened(network, branch)) catch _ { return none }
+  plan.shed_mw
+}
+
+fn opened(network: Network, branch: Int) -> Network {
+  claim identical(result, rules.without(network, branch))
+
   var reduced = copy network
   reduced.branches[branch].is_open = true
-  prove identical(reduced, rules.without(network, branch))
-  settled = taps.settle(reduced) catch _ { return none }
-  settled.solution
+  reduced
 }
 
 fn severity_of(network: Network, branch: Int, before: Solution, after: Solution) -> Severity {

@@ -177,3 +177,18 @@ test "a plan comes true, sheds nothing that it needn't, and leaves the grid unto
   grid.apply(followed_by(actions, plan.loads))
   expect grid.solve() == plan.solution
 }
+
+test "an unsolved outage reports its plan's MW, and shed_order changes nothing else" (seed: Int) {
+  var network = random_question(seed).network
+  grid = Grid.new(network)
+  ranked = grid.rank_outages() catch _ { return }
+  unsolved = ranked.count(outage => outage.severity is :unsolved)
+  for outage in ranked[..unsolved] {
+    shed: List<Int>? = model_plan(grid, [:open_branch(outage.branch)]) catch NoPlan(_) { none }
+    expect outage.shed_mw == shed.map(loads => loads.sum(load => network.loads[load].mw))
+  }
+
+  for edit load in network.loads { load.shed_order = 0 }
+  expect ranked[unsolved..] == Grid.new(network).rank_outages()[unsolved..]
+  expect grid.preview([]) == Grid.new(network).preview([])
+}

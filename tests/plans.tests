@@ -186,3 +186,61 @@ test "of two loads that could each return, the one that was shed later does" {
   loads = [town(1, 40.0, 0), town(1, 15.0, 2), town(1, 15.0, 1), town(1, 30.0, Int.max_value())]
   expect shed(narrow(loads), []) == ([2, 3], 45.0)
 }
+
+// Buses 1 to 3 each have a strong line, and then one that can't carry 70 MW alone.
+fn spokes() -> Network {
+  Network {
+    buses: List.filled(4, Bus {}),
+    branches: List.filled_by(6, i => Branch {
+      ..lossless(0, 1 + i / 2),
+      reactance: [0.2, 0.8][i % 2],
+    }),
+    generators: [Generator { ..plant_at(0), max_mw: 400.0 }],
+    loads: [
+      town(1, 30.0, 0),
+      town(1, 40.0, 1),
+      town(2, 20.0, 0),
+      town(2, 50.0, 1),
+      town(3, 70.0, 0),
+    ],
+  }
+}
+
+// The three outages that have no solution.
+fn worst_of(network: Network) -> List<(Int, F64?)> {
+  outages = Grid.new(network).rank_outages()
+  expect outages[..3].all(outage => outage.severity is :unsolved and outage.impact is none)
+  expect outages[3..].all(outage => outage.severity is not :unsolved and outage.shed_mw is none)
+  outages[..3].map(outage => (outage.branch, outage.shed_mw))
+}
+
+test "unsolved outages with no plan come first, and then those that shed the most" {
+  var network = spokes()
+  expect worst_of(network) == [(4, none), (2, 50.0), (0, 40.0)]
+  for edit load in network.loads { load.shed_order = 0 }
+  expect worst_of(network) == [(0, none), (2, none), (4, none)]
+}
+
+test "plans that shed the same, to the kilowatt, are ranked by branch" {
+  var network = spokes()
+  network.loads[3].mw = 50.0004
+  network.loads[1].mw = 49.9996
+  expect worst_of(network) == [(4, none), (0, 49.9996), (2, 50.0004)]
+  network.loads[3].mw = 50.0006
+  expect worst_of(network) == [(4, none), (2, 50.0006), (0, 49.9996)]
+}
+
+test "a plan that sheds only MVAr isn't ranked as having no plan" {
+  var network = spokes()
+  network.loads[1] = Load { ..town(1, 0.0, 1), mvar: 30.0 }
+  network.buses[1].min_voltage = 0.9
+  expect worst_of(network) == [(4, none), (2, 50.0), (0, 0.0)]
+}
+
+test "there can be a plan while the live grid has no solution" {
+  var grid = Grid.new(spokes())
+  grid.apply([:open_branch(0)])
+  expect grid.solve() fails _
+  plan = grid.plan_shedding([])
+  expect plan.loads == [1] and plan.solution.buses[1].voltage.is_near(0.9688, 0.00005)
+}

@@ -26,8 +26,8 @@ pub spec fn is_worst_first(outages: [Outage]) -> Bool {
 // goes to the earlier branch.
 pub spec fn is_worse(a: Outage, b: Outage) -> Bool {
   if a.severity != b.severity { return gravity(a.severity) > gravity(b.severity) }
-  first = a.impact else return a.branch < b.branch
-  second = b.impact else return a.branch < b.branch
+  first = a.impact else return is_harder_to_save(a, b)
+  second = b.impact else return is_harder_to_save(a, b)
   kilowatts = ((first.lost_mw * 1e3).round(), (second.lost_mw * 1e3).round())
   if kilowatts.0 != kilowatts.1 { return kilowatts.0 > kilowatts.1 }
   stresses = ((first.stress * 1e4).round(), (second.stress * 1e4).round())
@@ -38,6 +38,14 @@ pub spec fn is_worse(a: Outage, b: Outage) -> Bool {
   )
   if loadings.0 != loadings.1 { return loadings.0 > loadings.1 }
   a.branch < b.branch
+}
+
+// Of two unsolved outages, one with no plan is worse. Then they go by shed MW to 3 decimal places.
+spec fn is_harder_to_save(a: Outage, b: Outage) -> Bool {
+  first = a.shed_mw else return b.shed_mw is not none or a.branch < b.branch
+  second = b.shed_mw else return false
+  kilowatts = ((first * 1e3).round(), (second * 1e3).round())
+  if kilowatts.0 != kilowatts.1 { kilowatts.0 > kilowatts.1 } else { a.branch < b.branch }
 }
 
 // It doesn't go by the order in which the severities are declared, as the code does.
