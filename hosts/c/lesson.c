@@ -9,6 +9,9 @@ static const char *branch_names[] = {
     "Dam line A",    "Dam line B",    "City line A",  "City line B", "Long line",
     "Transformer A", "Transformer B", "Village spur", "Gas line",
 };
+static const char *load_names[] = {
+    "City center", "Village", "Mill", "Feeder 1", "Feeder 2", "Feeder 3", "Feeder 4", "Feeder 5",
+};
 static const char *severity_names[] = {
     [powergrid_Severity_unsolved] = "NO SOLUTION",
     [powergrid_Severity_loses_demand] = "loses demand",
@@ -28,7 +31,7 @@ static void refuse(const powergrid_Invalid *invalid) {
   exit(1);
 }
 
-static void show(powergrid_Solution *solution) {
+static void print_solution(const powergrid_Solution *solution) {
   printf("  %.1f MW generated = %.1f served + %.1f lost, with %.1f unserved\n",
          solution->generation_mw, solution->served_mw, solution->loss_mw, solution->unserved_mw);
   for (size_t i = 0; i < solution->branches.size; i++) {
@@ -41,6 +44,10 @@ static void show(powergrid_Solution *solution) {
     printf("%s%s %.3f", i == 0 ? "  " : ", ", bus_names[i], solution->buses.data[i].voltage);
   }
   puts("");
+}
+
+static void show(powergrid_Solution *solution) {
+  print_solution(solution);
   powergrid_drop_Solution(solution);
 }
 
@@ -86,6 +93,24 @@ static void rank(const powergrid_Grid *grid) {
   powergrid_drop_OutageList(&ranked.ok);
 }
 
+static void plan(const powergrid_Grid *grid, const char *title, powergrid_ActionSlice actions) {
+  printf("%s\n", title);
+  powergrid_PlanOrInvalidOrNoPlan answer = powergrid_Grid_plan_shedding(grid, actions);
+  if (answer.kind != powergrid_PlanOrInvalidOrNoPlan_ok) {
+    if (answer.failed.kind == powergrid_InvalidOrNoPlan_Invalid) refuse(&answer.failed.Invalid);
+    else say(powergrid_NoPlan_message(&answer.failed.NoPlan));
+    return;
+  }
+
+  printf("  Shed %.0f MW", answer.ok.shed_mw);
+  for (size_t i = 0; i < answer.ok.loads.size; i++) {
+    printf("%s%s", i == 0 ? ": " : ", ", load_names[answer.ok.loads.data[i]]);
+  }
+  puts("");
+  print_solution(&answer.ok.solution);
+  powergrid_drop_Plan(&answer.ok);
+}
+
 int main(void) {
   powergrid_Network network = valley();
   powergrid_GridOrInvalid made = powergrid_Grid_new(&network);
@@ -98,5 +123,12 @@ int main(void) {
   act(grid, "\n15:10  City line A is opened for maintenance", open_branch(CITY_A));
   rank(grid);
   ask(grid, "\nWhat if City line B were opened too?", open_branch(CITY_B));
+
+  powergrid_GridOrInvalid split = with_feeders(grid);
+  if (split.kind != powergrid_GridOrInvalid_ok) refuse(&split.failed);
+  powergrid_Action failure = open_branch(CITY_B);
+  plan(&split.ok, "\nWhat should be shed to relieve City line B?", (powergrid_ActionSlice){NULL, 0});
+  plan(&split.ok, "\nAnd if City line B were opened too?", (powergrid_ActionSlice){&failure, 1});
+  powergrid_drop_Grid(&split.ok);
   powergrid_drop_Grid(grid);
 }

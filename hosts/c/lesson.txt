@@ -58,3 +58,31 @@ Which failure would hurt most?
 
 What if City line B were opened too?
   No solution was found for the part of the grid with bus 0: its generators can't hold the voltage within their MVAr limits.
+
+What should be shed to relieve City line B?
+  Shed 30 MW: Feeder 1
+  280.9 MW generated = 275.0 served + 5.9 lost, with 0.0 unserved
+  Dam line A       56%
+  Dam line B       56%
+  City line A       0%
+  City line B      85%
+  Long line        66%
+  Transformer A    57%  tap +11
+  Transformer B    57%  tap +11
+  Village spur     39%
+  Gas line         45%
+  Dam 1.040, Junction 1.015, City 230 0.979, City 69 1.025, Village 1.022, Gas plant 1.000
+
+And if City line B were opened too?
+  Shed 135 MW: Feeder 1, Feeder 2, Feeder 3, Feeder 4, Village
+  173.8 MW generated = 170.0 served + 3.8 lost, with 0.0 unserved
+  Dam line A       14%
+  Dam line B       14%
+  City line A       0%
+  City line B       0%
+  Long line        95%
+  Transformer A    30%  tap +5
+  Transformer B    30%  tap +5
+  Village spur     26%
+  Gas line         34%
+  Dam 1.040, Junction 1.034, City 230 1.004, City 69 1.026, Village 1.036, Gas plant 1.020

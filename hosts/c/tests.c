@@ -136,6 +136,100 @@ static void questions_from_several_threads_leave_the_grid_untouched(void) {
   powergrid_drop_Grid(&grid);
 }
 
+static void flaws_keep_their_values(void) {
+  assert(powergrid_Flaw_unknown == 0 && powergrid_Flaw_bad_demand == 14 && powergrid_Flaw_bad_shed_order == 15);
+}
+
+static void a_negative_shed_order_is_refused(void) {
+  powergrid_Load loads[] = {FEEDER(1), FEEDER(-1)};
+  powergrid_Network network = valley();
+  network.loads = (powergrid_LoadList)LIST(loads);
+  powergrid_GridOrInvalid made = powergrid_Grid_new(&network);
+  assert(made.kind == powergrid_GridOrInvalid_failed);
+  expect_text(powergrid_Invalid_message(&made.failed), "Invalid load 1: shed_order can't be negative.");
+}
+
+// The lesson's grid at 15:10, with its feeders.
+static powergrid_Grid new_afternoon(void) {
+  powergrid_Grid grid = new_valley();
+  powergrid_Action day[] = {city_demand(150, 40), city_demand(250, 70), open_branch(CITY_A)};
+  for (size_t i = 0; i < COUNT(day); i++) {
+    apply(&grid, (powergrid_ActionSlice){&day[i], 1});
+    powergrid_Solution solution = solve(&grid);
+    powergrid_drop_Solution(&solution);
+  }
+  powergrid_GridOrInvalid split = with_feeders(&grid);
+  assert(split.kind == powergrid_GridOrInvalid_ok && live_tap(&split.ok) == 14);
+  powergrid_drop_Grid(&grid);
+  return split.ok;
+}
+
+static powergrid_Plan plan(const powergrid_Grid *grid, powergrid_ActionSlice actions) {
+  powergrid_PlanOrInvalidOrNoPlan answer = powergrid_Grid_plan_shedding(grid, actions);
+  assert(answer.kind == powergrid_PlanOrInvalidOrNoPlan_ok);
+  return answer.ok;
+}
+
+static void *ask_for_plans(void *grid) {
+  for (int round = 0; round < 20; round++) {
+    powergrid_Plan now = plan(grid, (powergrid_ActionSlice){NULL, 0});
+    powergrid_BranchResult *branches = now.solution.branches.data;
+    assert(now.loads.size == 1 && now.loads.data[0] == 3 && now.shed_mw == 30);
+    assert(fabs(branches[CITY_B].loading - 0.8528) < 0.00005);
+    assert(branches[TRANSFORMER_A].tap_position == 11 && branches[TRANSFORMER_B].tap_position == 11);
+    powergrid_drop_Plan(&now);
+
+    powergrid_Action failure[] = {open_branch(CITY_B)};
+    int64_t expected[] = {3, 4, 5, 6, 1};
+    powergrid_Plan then = plan(grid, ACTIONS(failure));
+    branches = then.solution.branches.data;
+    assert(then.loads.size == COUNT(expected) && memcmp(then.loads.data, expected, sizeof expected) == 0);
+    assert(then.shed_mw == 135 && fabs(branches[LONG_LINE].loading - 0.9463) < 0.00005);
+    assert(branches[TRANSFORMER_A].tap_position == 5 && branches[TRANSFORMER_B].tap_position == 5);
+    powergrid_drop_Plan(&then);
+
+    powergrid_OutageListOrNoSolution ranked = powergrid_Grid_rank_outages(grid);
+    assert(ranked.kind == powergrid_OutageListOrNoSolution_ok && !ranked.ok.data[1].shed_mw.is_some);
+    powergrid_Outage worst = ranked.ok.data[0];
+    assert(worst.branch == CITY_B && worst.shed_mw.is_some && worst.shed_mw.value == 135);
+    powergrid_drop_OutageList(&ranked.ok);
+  }
+  return NULL;
+}
+
+static void plans_from_several_threads_leave_the_grid_untouched(void) {
+  powergrid_Grid grid = new_afternoon();
+  pthread_t threads[4];
+  for (size_t i = 0; i < COUNT(threads); i++) assert(pthread_create(&threads[i], NULL, ask_for_plans, &grid) == 0);
+  for (size_t i = 0; i < COUNT(threads); i++) assert(pthread_join(threads[i], NULL) == 0);
+
+  powergrid_Network network = powergrid_Grid_snapshot(&grid);
+  assert(network.branches.data[TRANSFORMER_A].transformer.value.position == 14);
+  assert(network.branches.data[TRANSFORMER_B].transformer.value.position == 14);
+  assert(network.loads.size == 8 && network.loads.data[VILLAGE_LOAD].shed_order == 4);
+  for (size_t i = 0; i < network.loads.size; i++) assert(!network.loads.data[i].is_off);
+  powergrid_drop_Network(&network);
+  powergrid_drop_Grid(&grid);
+}
+
+static void no_plan_is_said_plainly(void) {
+  powergrid_Grid grid = new_afternoon();
+  powergrid_Action actions[] = {city_demand(400, 100)};
+  powergrid_PlanOrInvalidOrNoPlan answer = powergrid_Grid_plan_shedding(&grid, ACTIONS(actions));
+  assert(answer.kind == powergrid_PlanOrInvalidOrNoPlan_failed && answer.failed.kind == powergrid_InvalidOrNoPlan_NoPlan);
+  expect_text(powergrid_NoPlan_message(&answer.failed.NoPlan),
+              "Shedding in the given order doesn't save the part of the grid with bus 0.");
+  powergrid_drop_Grid(&grid);
+}
+
+static void an_empty_plan_sheds_0_mw(void) {
+  powergrid_Grid grid = new_valley();
+  powergrid_Plan empty = plan(&grid, (powergrid_ActionSlice){NULL, 0});
+  assert(empty.loads.size == 0 && empty.shed_mw == 0 && !signbit(empty.shed_mw));
+  powergrid_drop_Plan(&empty);
+  powergrid_drop_Grid(&grid);
+}
+
 int main(void) {
   a_bad_network_is_refused();
   a_bad_action_changes_nothing();
@@ -145,4 +239,9 @@ int main(void) {
   a_failure_of_the_taps_says_how_to_stop_it();
   a_collapsed_voltage_is_said_plainly();
   questions_from_several_threads_leave_the_grid_untouched();
+  flaws_keep_their_values();
+  a_negative_shed_order_is_refused();
+  plans_from_several_threads_leave_the_grid_untouched();
+  no_plan_is_said_plainly();
+  an_empty_plan_sheds_0_mw();
 }

@@ -20,6 +20,7 @@ enum { CITY_LOAD, VILLAGE_LOAD, MILL_LOAD };
   {.from = a, .to = b, .resistance = 0.002, .reactance = 0.06, .rating_mva = 220,                 \
    .transformer = {true, {.ratio = 1, .step = 0.00625, .min_position = -16, .max_position = 16,   \
                           .is_automatic = true, .target_voltage = 1.02, .deadband = 0.008}}}
+#define FEEDER(order) {.bus = CITY_69, .mw = 30, .mvar = 8.4, .shed_order = order}
 
 static powergrid_Network valley(void) {
   static powergrid_Bus buses[] = {BUS, BUS, BUS, BUS, BUS, BUS};
@@ -56,4 +57,20 @@ static powergrid_Action open_branch(int branch) {
 static powergrid_Action city_demand(double mw, double mvar) {
   return (powergrid_Action){.kind = powergrid_Action_set_demand,
                             .set_demand = {.load = CITY_LOAD, .mw = mw, .mvar = mvar}};
+}
+
+// A copy of the grid as it stands, with a shedding order. The city's 250 MW are split into a
+// protected center and five feeders.
+static inline powergrid_GridOrInvalid with_feeders(const powergrid_Grid *grid) {
+  static powergrid_Load loads[] = {
+      [CITY_LOAD] = {.bus = CITY_69, .mw = 100, .mvar = 28},
+      [VILLAGE_LOAD] = {.bus = VILLAGE, .mw = 15, .mvar = 5, .shed_order = 4},
+      [MILL_LOAD] = {.bus = JUNCTION, .mw = 40, .mvar = 15, .shed_order = 1},
+      FEEDER(2), FEEDER(2), FEEDER(3), FEEDER(3), FEEDER(4),
+  };
+  powergrid_Network snapshot = powergrid_Grid_snapshot(grid), network = snapshot;
+  network.loads = (powergrid_LoadList)LIST(loads);
+  powergrid_GridOrInvalid made = powergrid_Grid_new(&network);
+  powergrid_drop_Network(&snapshot);
+  return made;
 }
