@@ -1,4 +1,4 @@
-// Solves and ranks a large grid, and prints how long that took. Usage: large SIDE
+// Solves, ranks and plans for a large grid, and prints how long that took. Usage: large SIDE
 //
 // The grid is a SIDE x SIDE mesh, with some lines missing. Every sixth bus has a plant, and every
 // third feeds a town through a transformer with an automatic tap.
@@ -55,6 +55,33 @@ static powergrid_Network mesh(int side) {
   return network;
 }
 
+// Times the plan for when town 0 overloads its transformer. Each town that's earlier in the order
+// is shed for nothing, and has to be put back.
+static void time_plan(const powergrid_Network *network, const char *title) {
+  powergrid_GridOrInvalid made = powergrid_Grid_new(network);
+  assert(made.kind == powergrid_GridOrInvalid_ok);
+  powergrid_Action surge = {.kind = powergrid_Action_set_demand, .set_demand = {.load = 0, .mw = 90, .mvar = 12}};
+
+  double start = seconds();
+  powergrid_PlanOrInvalidOrNoPlan plan = powergrid_Grid_plan_shedding(&made.ok, (powergrid_ActionSlice){&surge, 1});
+  assert(plan.kind == powergrid_PlanOrInvalidOrNoPlan_ok && plan.ok.solution.unserved_mw == 0);
+  assert(plan.ok.loads.size == 1 && plan.ok.loads.data[0] == 0 && plan.ok.shed_mw == 90);
+  printf("  planned for the %s town in order in %.3f s\n", title, seconds() - start);
+
+  powergrid_drop_Plan(&plan.ok);
+  powergrid_drop_Grid(&made.ok);
+}
+
+// Every other town can be shed, in seven groups that are each scattered over the grid.
+static void time_plans(const powergrid_Grid *grid) {
+  powergrid_Network network = powergrid_Grid_snapshot(grid);
+  for (size_t i = 0; i < network.loads.size; i += 2) network.loads.data[i].shed_order = 1 + i % 7;
+  time_plan(&network, "first");
+  network.loads.data[0].shed_order = 8;
+  time_plan(&network, "last");
+  powergrid_drop_Network(&network);
+}
+
 int main(int argc, char **argv) {
   assert(argc == 2 && atoi(argv[1]) >= 4);
   powergrid_Network network = mesh(atoi(argv[1]));
@@ -80,6 +107,7 @@ int main(int argc, char **argv) {
     }
   }
 
+  time_plans(&made.ok);
   powergrid_drop_OutageList(&ranked.ok);
   powergrid_drop_Solution(&solved.ok);
   powergrid_drop_Grid(&made.ok);
