@@ -91,6 +91,39 @@ export fn Grid.preview(self, actions: [Action]) -> Solution fails Invalid | NoSo
 // Says which loads to disconnect after the actions, so that no island is in trouble. It leaves the
 // grid untouched, and works even if that has no solution.
 export fn Grid.plan_shedding(self, actions: [Action]) -> Plan fails Invalid | NoPlan {
+  claim if applied(@network, actions) fails refusal { fails Invalid(why) and why == refusal }
+  claim if applied(@network, actions) returns changed {
+    if succeeds {
+      identical(result, shedding.plan(changed))
+    } else {
+      fails NoPlan(_) and shedding.plan(changed) fails _
+    }
+  }
+
+  // It ends the trouble, and sheds no load that's protected, or that could be put back by itself.
+  claim if succeeds {
+    changed = applied(@network, actions)
+    shedding.is_plan_for(changed, result) and shedding.needs_each(changed, result.loads)
+  }
+
+  // With no trouble at the start, the plan is empty.
+  claim if applied(@network, actions) returns changed and shedding.ends_trouble(changed, []) {
+    succeeds and result.loads.is_empty() and result.shed_mw == 0.0
+  }
+
+  // It doesn't pass off a blackout as a cure, or move the strain somewhere else.
+  claim if succeeds {
+    reduced = rules.after_shedding(applied(@network, actions), result.loads)
+    rules.leaves_no_neighbor_dark(reduced, result.loads, result.solution)
+      and rules.leaves_nothing_strained(reduced, result.solution)
+  } by {
+    rules.no_trouble_is_no_harm(
+      rules.after_shedding(applied(@network, actions), result.loads),
+      result.loads,
+      result.solution,
+    )
+  }
+
   shedding.plan(applied(@network, actions))
 }
 
@@ -122,15 +155,28 @@ export fn Grid.rank_outages(self) -> List<Outage> fails NoSolution {
       (if @preview(opening) returns after { rules.is_fair(outage, @network, now, after) })
         and if @preview(opening) fails _ { rules.is_fair(outage, @network, now, none) }
     }
-  } by {
-    // That preview is never refused, and solves the same network as the ranking's trial.
-    prove every branch in 0..@network.branches.size {
-      rules.can_take(@network, [Action.open_branch(branch)])
-        and identical(
-          rules.after_all(@network, [Action.open_branch(branch)]),
-          rules.without(@network, branch),
-        )
+  }
+
+  // An unsolved one reports what the plan for opening its branch sheds, and no other reports any.
+  claim if succeeds {
+    every outage in result {
+      opening = [Action.open_branch(outage.branch)]
+      if outage.severity is :unsolved {
+        (if @plan_shedding(opening) returns plan { identical(outage.shed_mw, plan.shed_mw) })
+          and if @plan_shedding(opening) fails _ { outage.shed_mw is none }
+      } else {
+        outage.shed_mw is none
+      }
     }
+  }
+
+  // Opening a branch is never refused, and gives the same network as the ranking's trial.
+  prove every branch in 0..@network.branches.size {
+    rules.can_take(@network, [Action.open_branch(branch)])
+      and identical(
+        rules.after_all(@network, [Action.open_branch(branch)]),
+        rules.without(@network, branch),
+      )
   }
 
   outages.rank(@network)

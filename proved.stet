@@ -4,6 +4,7 @@
 import ./powergrid { Grid }
 import ./src/actions { Action }
 import ./src/network { Invalid }
+import ./src/rules
 import ./src/solution { NoSolution, Solution }
 
 type Answer = solved(Solution) | refused(Invalid) | unsolved(NoSolution)
@@ -25,6 +26,19 @@ pub fn preview_comes_true(edit grid: Grid, actions: [Action]) -> ProofOnly<Bool>
   }
 
   proof_only(identical(previewed, Answer.solved(solution)))
+}
+
+// Taking the actions, disconnecting the plan's loads and solving gives the plan's solution.
+pub fn plan_comes_true(edit grid: Grid, actions: [Action]) -> ProofOnly<Bool> {
+  claim result
+
+  plan = grid.plan_shedding(actions) catch _ { return proof_only(true) }
+  grid.apply(actions) catch _ { return proof_only(false) }
+  disconnections = plan.loads.map(load => Action.disconnect_load(load))
+  proof rules.disconnecting_sheds(grid.snapshot(), plan.loads, disconnections)
+  grid.apply(disconnections) catch _ { return proof_only(false) }
+  solution = grid.solve() catch _ { return proof_only(false) }
+  proof_only(identical(solution, plan.solution))
 }
 
 // If nothing has changed, solving again moves no tap and gives the same solution.

@@ -67,6 +67,10 @@ pub fn rank(network: Network) -> List<Outage> fails NoSolution {
     every outage in result { rules.is_taken_seriously(outage, network, now) }
   }
 
+  claim if succeeds {
+    every outage in result { reports_its_plan(outage, network) }
+  }
+
   before = taps.settle(network).solution
   var outages = List<Outage>()
   for index, branch in network.branches {
@@ -80,6 +84,7 @@ pub fn rank(network: Network) -> List<Outage> fails NoSolution {
     // Each has been judged fairly, and they're ready to be sorted.
     invariant every outage in outages { is_judged_by_trial(outage, network, before) }
     invariant every outage in outages { rules.is_taken_seriously(outage, network, before) }
+    invariant every outage in outages { reports_its_plan(outage, network) }
     invariant every outage in outages { is_comparable(outage) }
     invariant every j, later in outages {
       every i in 0..j { outages[i].branch < later.branch }
@@ -148,6 +153,20 @@ pub spec fn is_judged_by_trial(outage: Outage, network: Network, before: Solutio
   }
 }
 
+// Only an unsolved outage has a `shed_mw`, which is that of the plan with its branch open.
+pub spec fn reports_its_plan(outage: Outage, network: Network) -> Bool {
+  if outage.severity is not :unsolved { return outage.shed_mw is none }
+  is_planned_mw(outage.shed_mw, rules.without(network, outage.branch))
+}
+
+spec fn is_planned_mw(shed_mw: F64?, trial: Network) -> Bool {
+  opaque
+
+  rules.is_valid(trial)
+    and (if shedding.plan(trial) returns plan { identical(shed_mw, plan.shed_mw) })
+    and if shedding.plan(trial) fails _ { shed_mw is none }
+}
+
 fn try_outage(network: Network, before: Solution, branch: Int) -> Outage {
   proved require rules.is_valid(network), rules.fits(network, before)
   proved require rules.has_true_connections(network, before), 0 <= branch < network.branches.size
@@ -156,6 +175,7 @@ fn try_outage(network: Network, before: Solution, branch: Int) -> Outage {
   claim result.branch == branch and is_comparable(result)
   claim rules.is_taken_seriously(result, network, before)
   claim is_judged_by_trial(result, network, before)
+  claim reports_its_plan(result, network)
 
   after = solve_without(network, branch) else {
     shed_mw = shed_mw_without(network, branch)
@@ -188,6 +208,10 @@ fn solve_without(network: Network, branch: Int) -> Solution? {
 // What the plan for an unsolved outage sheds, if there is one.
 fn shed_mw_without(network: Network, branch: Int) -> F64? {
   proved require rules.is_valid(network)
+  proved require taps.settle(rules.without(network, branch)) fails _
+
+  claim is_planned_mw(result, rules.without(network, branch))
+  claim if result is some(mw) { mw >= 0.0 }
 
   // With nothing to shed, planning would only repeat the solve that has just failed.
   if not network.loads.any(shedding.can_shed) { return none }

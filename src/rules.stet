@@ -1,7 +1,7 @@
 // The terms that the claims are written in. They come from NOTES.md's rules, and call nothing of
 // the code that they judge.
 
-part rules/branches, rules/connections, rules/impact, rules/ranking
+part rules/branches, rules/connections, rules/impact, rules/plans, rules/ranking
 part rules/stepping, rules/switching, rules/validity
 
 import ./actions { Action, Demand, Schedule, TapSetting }

@@ -36,7 +36,44 @@ type Outcome = saved(Plan) | troubled(List<Bool>)
 pub fn plan(network: Network) -> Plan fails NoPlan {
   proved require rules.is_valid(network)
 
+  claim if succeeds {
+    is_plan_for(network, result) and needs_each(network, result.loads)
+  }
+
+  claim if ends_trouble(network, []) { succeeds and result.loads.is_empty() }
+  claim if not network.loads.any(can_shed) and taps.settle(network) fails _ { fails }
+
   put_back(network, shed_until_saved(network))
+}
+
+// Without these loads the network has a solution, in which no island is in trouble.
+pub spec fn ends_trouble(network: Network, shed: [Int]) -> Bool {
+  opaque
+
+  reduced = rules.after_shedding(network, shed)
+  rules.is_valid(reduced)
+    and taps.settle(reduced) returns settled
+    and rules.has_no_trouble(reduced, shed, settled.solution)
+}
+
+// It sheds only what it may, that ends the trouble, and its numbers are those of doing so.
+pub spec fn is_plan_for(network: Network, found: Plan) -> Bool {
+  opaque
+
+  reduced = rules.after_shedding(network, found.loads)
+  rules.may_shed(network, found.loads)
+    and identical(found.shed_mw, rules.demand_mw(network, found.loads))
+    and rules.fits(reduced, found.solution)
+    and rules.has_true_connections(reduced, found.solution)
+    and rules.has_no_trouble(reduced, found.loads, found.solution)
+    and rules.is_valid(reduced)
+    and taps.settle(reduced) returns settled
+    and identical(found.solution, settled.solution)
+}
+
+// None of them could be put back by itself without trouble.
+pub spec fn needs_each(network: Network, shed: [Int]) -> Bool {
+  every i in 0..shed.size { not ends_trouble(network, shed.without(i)) }
 }
 
 pub fn can_shed(load: Load) -> Bool { load.shed_order > 0 and not load.is_off }
@@ -44,8 +81,15 @@ pub fn can_shed(load: Load) -> Bool { load.shed_order > 0 and not load.is_off }
 fn shed_until_saved(network: Network) -> Plan fails NoPlan {
   proved require rules.is_valid(network)
 
+  claim if succeeds { is_plan_for(network, result) }
+  claim if ends_trouble(network, []) { succeeds and result.loads.is_empty() }
+
   var left = in_order(network.loads), shed = List<Int>()
   loop {
+    invariant rules.may_shed(network, shed) and rules.may_shed(network, left)
+    invariant every load in left { not shed.has(load) }
+    invariant shed.is_empty() or not ends_trouble(network, [])
+
     match try_shedding(network, shed) {
       :saved(found) => return found
       :troubled(is_troubled) => {
@@ -60,8 +104,18 @@ fn shed_until_saved(network: Network) -> Plan fails NoPlan {
 
 // The positions of the loads that can be shed, with the first to go first.
 fn in_order(loads: [Load]) -> List<Int> {
+  claim every i in result { 0 <= i < loads.size and can_shed(loads[i]) }
+  claim every j, later in result {
+    every i in 0..j { result[i] != later }
+  }
+
   var order = List<Int>()
   for i, load in loads {
+    invariant every j in order { 0 <= j < i and can_shed(loads[j]) }
+    invariant every j, later in order {
+      every k in 0..j { order[k] != later }
+    }
+
     if can_shed(load) { order.push(i) }
   }
 
@@ -71,11 +125,23 @@ fn in_order(loads: [Load]) -> List<Int> {
 
 // One load's return can make room for another's, so it goes on until a pass puts none back.
 fn put_back(network: Network, take best: Plan) -> Plan {
-  proved require rules.is_valid(network)
+  proved require rules.is_valid(network), is_plan_for(network, best)
+
+  claim is_plan_for(network, result) and needs_each(network, result.loads)
+  claim result.loads.size <= (old best).loads.size
 
   loop {
+    invariant is_plan_for(network, best) and best.loads.size <= (old best).loads.size
+
     count = best.loads.size
     for i in reverse 0..count {
+      invariant is_plan_for(network, best) and i <= best.loads.size <= count
+
+      // Until this pass puts a load back, each one that it has tried is needed.
+      invariant if best.loads.size == count {
+        every j in i..count { not ends_trouble(network, best.loads.without(j)) }
+      }
+
       var fewer = copy best.loads
       fewer.remove(i)
       if try_shedding(network, fewer) is :saved(better) { best = better }
@@ -87,14 +153,22 @@ fn put_back(network: Network, take best: Plan) -> Plan {
 
 // Every try starts with the taps where `network` has them.
 fn try_shedding(network: Network, shed: [Int]) -> Outcome {
-  proved require rules.is_valid(network)
+  proved require rules.is_valid(network), rules.may_shed(network, shed)
 
-  var reduced = copy network
-  for load in shed { reduced.loads[load].is_off = true }
+  claim (result is :saved(_)) == ends_trouble(network, shed)
+  claim if result is :saved(found) { found.loads == shed and is_plan_for(network, found) }
+
+  var reduced = copy network, shed_mw = 0.0
+  for i, load in shed {
+    invariant identical(reduced, rules.after_shedding(network, shed[..i]))
+    invariant identical(shed_mw, rules.demand_mw(network, shed[..i]))
+
+    reduced.loads[load].is_off = true
+    shed_mw += network.loads[load].mw
+  }
+
   settled = taps.settle(reduced) catch why { return :troubled(trouble.in_failure(reduced, why)) }
   is_troubled = trouble.in_solution(reduced, shed, settled.solution)
   if is_troubled.has(true) { return :troubled(is_troubled) }
-
-  shed_mw = shed.sum(load => network.loads[load].mw)
   :saved(Plan { loads: shed, shed_mw, solution: settled.solution })
 }
