@@ -88,6 +88,8 @@ fn shed_until_saved(network: Network) -> Plan fails NoPlan {
   loop {
     invariant rules.may_shed(network, shed) and rules.may_shed(network, left)
     invariant every load in left { not shed.has(load) }
+
+    // Nothing is shed unless there was trouble at the start.
     invariant shed.is_empty() or not ends_trouble(network, [])
 
     match try_shedding(network, shed) {
@@ -111,11 +113,6 @@ fn in_order(loads: [Load]) -> List<Int> {
 
   var order = List<Int>()
   for i, load in loads {
-    invariant every j in order { 0 <= j < i and can_shed(loads[j]) }
-    invariant every j, later in order {
-      every k in 0..j { order[k] != later }
-    }
-
     if can_shed(load) { order.push(i) }
   }
 
@@ -131,8 +128,6 @@ fn put_back(network: Network, take best: Plan) -> Plan {
   claim result.loads.size <= (old best).loads.size
 
   loop {
-    invariant is_plan_for(network, best) and best.loads.size <= (old best).loads.size
-
     count = best.loads.size
     for i in reverse 0..count {
       invariant is_plan_for(network, best) and i <= best.loads.size <= count

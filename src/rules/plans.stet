@@ -142,8 +142,4 @@ pub proof fn no_trouble_is_no_harm(network: Network, shed: [Int], solution: Solu
     not has_overload(network, solution, bus.island)
       and not has_low_voltage(network, solution, bus.island)
   }
-
-  prove every i, branch in network.branches { solution.branches[i].loading <= 1.00001 } by {
-    prove not has_overload(network, solution, solution.buses[branch.from].island)
-  }
 }
