@@ -2,6 +2,7 @@
 
 ## Open questions
 - Is a plan's "shedding order" the order in which its loads were shed? I took it to be, both for its list and for putting loads back. That can differ from the order of `shed_order` when there are several islands: one with no solution hides any trouble on the others, so its loads come first.
+- Should a plan be allowed to black out a whole island? By the ticket's rule it is, since a dark island with no connected load isn't in trouble, and I kept that. But if nothing on an island is protected, and the load at fault is late in the order, the plan can shed everything where that one load would do. README.md has an example that sheds 75 towns for one overload.
 
 ## Rules that must always hold
 1. Power adds up: what's generated is the demand served plus the losses, at every bus and in total.

@@ -1,5 +1,5 @@
 # powergrid
-A library for a grid operators' training simulator in C. It solves the AC power flow within the generators' limits, steps automatic transformer taps, and ranks which single line failure would hurt most.
+A library for a grid operators' training simulator in C. It solves the AC power flow within the generators' limits, steps automatic transformer taps, ranks which single line failure would hurt most, and says which loads to shed to save the grid.
 
 ## Building and calling it
 ```sh
@@ -7,7 +7,7 @@ stet release powergrid.stet --lib c -o out
 cc -O2 -iquote out hosts/c/lesson.c out/libpowergrid.a -pthread -lm -o out/lesson
 out/lesson
 ```
-That plays a lesson in which a line is opened on a hot afternoon. hosts/c/lesson.txt is what it prints, and out/powergrid.h describes every field. This is a smaller caller, which builds the same way:
+That plays a lesson in which a line is opened on a hot afternoon, and ends with two shedding plans. hosts/c/lesson.txt is what it prints, and out/powergrid.h describes every field. This is a smaller caller, which builds the same way:
 ```c
 #include "powergrid.h"
 #include <stdio.h>
@@ -43,17 +43,18 @@ int main(void) {
 | `Grid_apply` | Switches branches, generators and loads, or sets demand, schedules and taps. It takes all of its actions or none |
 | `Grid_solve` | Steps the taps until they rest, and returns voltages, flows and loadings, or says that there's no solution |
 | `Grid_preview` | Returns what `apply` and `solve` would, and changes nothing |
+| `Grid_plan_shedding` | Takes actions as a preview does. Returns the loads to disconnect after them, their `shed_mw` and the solution afterward, or fails with `NoPlan`. It changes nothing |
 | `Grid_rank_outages` | Previews the loss of each closed branch, and returns them with the worst first |
 | `Grid_snapshot` | Returns the network as it stands, for `Grid_new` to restore |
-| `Invalid_message`, `NoSolution_message` | Put a failure into a sentence |
+| `Invalid_message`, `NoSolution_message`, `NoPlan_message` | Put a failure into a sentence |
 
-Power is in MW and MVAr, and voltages and impedances are per unit. Parts are named by their positions in the network's lists. Check each result's `kind`, and free its `ok` with the matching `powergrid_drop_…`. Threads may share a grid, except while `apply` or `solve` runs. An action's `kind` has to be one of the header's constants: any other aborts the caller, as a panic does.
+Power is in MW and MVAr, and voltages and impedances are per unit. Parts are named by their positions in the network's lists. A load's `shed_order` is 0 if its initializer leaves it out, so a caller that sets fields one by one has to set that too. Check each result's `kind`, and free its `ok` with the matching `powergrid_drop_…`. Threads may share a grid, except while `apply` or `solve` runs. An action's `kind` has to be one of the header's constants: any other aborts the caller, as a panic does.
 
 ## How it decides
 - **The method** is Newton-Raphson with sparse LU, one island at a time. There's no slack bus: generators share any imbalance in proportion to the room that each has left. One that reaches an MVAr limit lets its voltage go.
 - **The floor.** A state with a live bus below 0.5 per unit isn't a solution. The reason is `low_voltage`, or `tap_steps` if the taps led there.
 - **Taps** all take one step at a time, while their voltage is out of its band. If their positions ever repeat, they're left at the point of that cycle that's nearest their targets, and any that's out of its band is reported as `held`. If they step to positions with no solution, the grid has none, for `tap_steps`, and they stay where they were before the call.
-- **Outages** are ranked `unsolved`, `loses_demand`, `beyond_limits`, `isolates`, `harmless`. Within each, they go by lost MW, then stress, then highest loading, and a tie goes to the earlier branch. For the order alone, those are rounded to 0.001, 0.0001 and 0.00001. A 10% overload adds 1 to the stress, as does a voltage that's 0.02 outside its limits, and twice as much adds 4.
+- **Outages** are ranked `unsolved`, `loses_demand`, `beyond_limits`, `isolates`, `harmless`. An `unsolved` one reports the `shed_mw` of the plan for opening its branch. Those with no plan come first, and then the most MW. The other kinds go by lost MW, then stress, then highest loading. A tie goes to the earlier branch. For the order alone, MW are rounded to 0.001, stress to 0.0001 and loading to 0.00001. A 10% overload adds 1 to the stress, as does a voltage that's 0.02 outside its limits, and twice as much adds 4.
 - **Lost demand.** An outage is `loses_demand` if a connected town goes dark, even one that wants nothing, or if the loads lose more than 0.001 MW in all. What one load gains doesn't offset what another loses. Any other solved outage reports exactly 0 MW lost.
 - **Limits.** A voltage is outside its limits when it's more than 0.00001 per unit beyond one, and a branch is overloaded when its loading is above 1.00001. Anything nearer adds nothing to the stress. Anything further is measured from the limit itself.
 
@@ -66,6 +67,33 @@ Power is in MW and MVAr, and voltages and impedances are per unit. Parts are nam
 
 Those times are from hosts/c/large.c, on one core.
 
+## Shedding plans
+A load whose `shed_order` is 0 is protected. The rest go lowest first, and a tie goes to the earlier load. Loads are shed whole, and only if they're connected after the actions. Solving and previews never shed by themselves.
+
+Each try is a preview of the actions and then the disconnections so far, so its taps start from where the live grid has them. An island is in trouble if:
+- the try has no solution, and names that island or no bus;
+- a branch on it is overloaded, or a live bus is below its minimum, by the margins above;
+- it's live, and its connected loads lack more than 0.001 MW in all; or
+- it's dark, and has both a shed load and a connected one.
+
+High voltage isn't trouble, nor is a dark island with nothing shed. The loads are chosen like this:
+1. While there's trouble, shed the first load in order that's left on any island in trouble.
+2. If there's none left, fail with `NoPlan`, which names the first bus of the first island still in trouble.
+3. Once trouble ends, go back through the shed loads, from the last that was shed, and put back each whose return leaves no trouble. Repeat until a pass puts none back.
+
+**This can shed more than the least possible, and can miss a set that would work.** That matters most when the load at fault is late in the order. Shedding all that come before it can trip the plants, and then there's no plan, or one that sheds the whole island. On the 300-bus grid below with no town protected, the plan for one overloaded town that's last in order sheds all 75.
+
+| Buses | Loads that can be shed | Plan, if the first in order is at fault | If the last is |
+|-:|-:|-:|-:|
+| 108 | 14 of 27 | 3 ms | 0.03 s |
+| 300 | 38 of 75 | 12 ms | 0.4 s |
+| 1,045 | 131 of 261 | 70 ms | 10 s |
+| 2,133 | 267 of 533 | 270 ms | 68 s |
+
+Those are also from hosts/c/large.c, on a machine that takes about twice the times in the first table. A plan costs a preview for each load that it sheds, and another for each in every pass that puts loads back. A preview is far slower when so little demand is left that many plants trip. So that plan which sheds all 75 towns takes a minute, and at 1,045 buses each of the last tries can take over 10 s.
+
+The ranking makes a plan for each `unsolved` outage, which adds that plan's time, unless every load is protected. The grids in the first table have no such outage.
+
 ## What's proved, checked and tested
 **Checked on every call.** The solver's arithmetic isn't proved. Each answer is checked instead, and one that fails is reported as no solution. It's proved that `solve` and `preview` return nothing that breaks these rules:
 - Generation matches the demand served plus the losses to within 1 kW, and MW and MVAr balance as closely at every bus.
@@ -75,7 +103,7 @@ Those times are from hosts/c/large.c, on one core.
 - A bus is live exactly when closed branches connect it to a running generator that can make MW.
 - No live bus is below 0.5 per unit.
 
-**Proved,** for every call that returns. The claims are in powergrid.stet and proved.stet, and their terms are in src/rules.stet, src/rules/ and src/taps/.
+**Proved,** for every call that returns. The claims are in powergrid.stet and proved.stet, and their terms are in src/rules.stet, src/rules/, src/taps/ and src/shedding.stet.
 
 The grid:
 - `new` accepts exactly the valid networks, and otherwise names a part that's at fault. A grid stays valid whatever is done to it.
@@ -93,9 +121,17 @@ A solution:
 - Two buses have the same island exactly when closed branches connect them.
 - An open or dark branch carries nothing. Any other's loading is the current at its busier end, by the reported flows and voltages, and its tap's state fits the reported voltage.
 
+A plan:
+- Actions are refused exactly as a preview refuses them.
+- Applying the actions and the plan's disconnections, and then solving, gives exactly the plan's solution. No island is in trouble in it.
+- It leaves no branch overloaded and no live bus below its minimum, by the margins, and no connected load dark that has a path to a shed one.
+- Each of its loads is named once, isn't protected, is connected after the actions, and couldn't be put back by itself without trouble. `shed_mw` is their demand after the actions.
+- With no trouble at the start, there's a plan, which is empty and has 0 MW.
+
 The ranking that `rank_outages` returns:
 - There's one exactly when the live grid has a solution. It has every closed branch once, in the whole order given above.
 - Each outage is judged by what a preview of opening that branch gives, and is `unsolved` exactly when that finds no solution.
+- An `unsolved` outage has the `shed_mw` of the plan for opening its branch, or none if there's no plan. Any other has none.
 - A solved outage is `loses_demand` exactly when the rule above says so, and then reports what the loads lose. Any other reports 0 MW lost.
 - Failing that, it's `beyond_limits` exactly when a live bus's voltage or a branch's loading is past its limit by more than the margin. Failing that, it's `isolates` exactly when a live bus goes dark, or the branch was live and no other path joins its ends. Otherwise it's `harmless`.
 - Its stress, highest loading and lowest voltage are those of that preview. With nothing past a margin, the stress is exactly 0.
@@ -103,7 +139,7 @@ The ranking that `rank_outages` returns:
 - An outage that takes away a live bus's last path to any other bus is never `harmless`. This goes by the network's own branches.
 - One that leaves a live, connected town with no path to a generator that's on and can make MW is `loses_demand` or `unsolved`. This rests on the check of live buses above.
 
-`preview` and `rank_outages` can't change the grid, because the compiler gives them only read access to it.
+`preview`, `plan_shedding` and `rank_outages` can't change the grid, because the compiler gives them only read access to it.
 
 **Only tested:**
 - A solution is found when there is one. A solver that always gave up would keep every rule above.
@@ -111,6 +147,8 @@ The ranking that `rank_outages` returns:
 - A state past voltage collapse isn't reported. The test for one goes by a determinant's sign, so two collapses in one island can hide each other.
 - The right generators trip, the rest share MW and MVAr as they should, and demand is only cut in a shortage, and evenly. The floor changes no trip or cut, and refuses nothing at or above 0.5.
 - Taps step until they're in their bands or at a limit, or else stop at the best point of a cycle. The rules above say that their steps would meet no failure, but not how many they take.
+- A plan's loads are the ones that the three steps choose, in their order, and `NoPlan` comes only when they say, with the right bus. A planner that gave up at any trouble would keep every rule above. Plans are compared with a slow model on random grids.
+- `shed_order` makes no difference to a solution, or to a solved outage.
 - A refusal gives the right flaw, a refused action names the right part, and a failure to solve names the right island.
 - Every call returns, and extreme numbers cause no panic. A panic would abort the caller, unless it uses `powergrid_TRY`.
 - C sees the same answers, from several threads too.
