@@ -1,8 +1,7 @@
 # Notes
 
 ## Open questions
-- Is a plan's "shedding order" the order in which its loads were shed? I took it to be, both for its list and for putting loads back. That can differ from the order of `shed_order` when there are several islands: one with no solution hides any trouble on the others, so its loads come first.
-- Should a plan be allowed to black out a whole island? By the ticket's rule it is, since a dark island with no connected load isn't in trouble, and I kept that. But if nothing on an island is protected, and the load at fault is late in the order, the plan can shed everything where that one load would do. README.md has an example that sheds 75 towns for one overload.
+- What should a transformer do when it comes back, and its partner's position is outside its own range? Partners needn't have the same range, and rule 6 keeps a tap within its own. I have it go to the nearer end, which is as close to its partner as it can get: with positions -8 to 8 and a partner at 12, it goes to 8. It could instead stay where it is, or the action could be refused.
 
 ## Rules that must always hold
 1. Power adds up: what's generated is the demand served plus the losses, at every bus and in total.
@@ -19,6 +18,9 @@
 12. If I apply my actions and a plan's disconnections, and then solve, I get exactly the plan's solution, and no island is in trouble.
 13. A plan never sheds a protected load, or one that could be put back by itself without trouble.
 14. Solving and previews never shed a load by themselves.
+15. Closing or releasing a transformer moves no tap but its own.
+16. A tap that I set by hand stays where I put it until I release it.
+17. A preview gives exactly what applying its actions and then solving would.
 
 ## Other rules
 - A branch's reactance must be above 0, so series capacitors are refused. So is a negative demand in MW, or a negative `shed_order`, even on a load that's off.
@@ -36,6 +38,8 @@
 - A branch's loading goes by current, so the same MVA loads it more at a lower voltage. Nothing trips on overload.
 - A tap regulates its `to` bus, whichever way power flows. If it can't move that voltage, it runs to the end of its range.
 - Setting a tap by hand makes it manual until it's released.
+- A transformer that an action makes both closed and automatic takes its partner's position at once, or the nearest that it has. The partner is the earliest that qualifies, even if a later one's position would be in range.
+- Only the network at the end of a call has to be valid. So a tap that's set out of its range isn't refused if a later action in that call brings it back in, as releasing it beside a partner does.
 - If the taps' next steps lead to positions with no solution, whatever the cause, the grid has no solution, for `tap_steps`. That goes for solving, previews and outages alike, and every tap stays where it was before the call. If there's no solution before any tap moves, the reason is that solve's own.
 - `failed_check` is about the whole grid, so it names no bus. Nor does `tap_steps`, if that check is what the steps led to.
 - If the taps haven't come to rest after 1,024 rounds, they start again from the round that was nearest their targets. Once that finds none nearer, they stay there, and those that want to move are `held`.
@@ -47,5 +51,6 @@
 - There's no ranking while the live grid has no solution.
 - When a try for a plan has no solution, the only island in trouble is the one that it names, since the others have no numbers to judge. If it names no bus, they all are.
 - A load that was already off, or that my actions disconnect, doesn't count as shed. So it doesn't put a dark island in trouble, and isn't in `shed_mw`.
-- A plan may shed every load on an island, and leave it dark. A load that wants 0 MW is shed like any other, so a plan of 0 MW needn't be empty.
+- A plan's shedding order is the order in which its loads were shed, both for its list and for putting loads back. With several islands, that can differ from the order of `shed_order`.
+- A plan may shed every load on an island, and leave it dark, even where one load would do. A load that wants 0 MW is shed like any other, so a plan of 0 MW needn't be empty.
 - An `unsolved` outage has the `shed_mw` of the plan for opening its branch. That includes what the plan sheds for trouble that was there before, on any island, and it's none if that trouble has no plan.
