@@ -362,8 +362,15 @@ test "taps that step until there's no solution are left where they were, and can
   // Before any tap has moved, the reason is the solver's own.
   grid.apply([:set_tap(TapSetting { branch: 2, position: 7 })])
   expect grid.solve() fails NoSolution { reason: :mvar_limits, bus: 0 }
-  grid.apply([:release_tap(2)])
+
+  // With its partner out, it's released where it is.
+  grid.apply([:open_branch(3), :release_tap(2), :close_branch(3)])
   expect grid.solve() fails NoSolution { reason: :mvar_limits, bus: 0 }
+
+  // With its partner in, it starts from that one's 0, and climbs again.
+  grid.apply([:set_tap(TapSetting { branch: 2, position: 7 }), :release_tap(2)])
+  expect grid.solve() fails why and why == failure
+  expect grid.snapshot().branches[2].transformer?.position == 0
 }
 
 test "an outage is harmless if the plant has the MVAr for all of the tap's steps" {

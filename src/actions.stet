@@ -1,6 +1,6 @@
 // What the trainee or the scenario can do to the network.
 
-import ./network { Invalid, Network, Part, Transformer }
+import ./network { Branch, Invalid, Network, Part, Transformer }
 import ./rules
 
 pub data Demand { load: Int, mw: F64, mvar: F64 }
@@ -10,6 +10,7 @@ pub data TapSetting { branch: Int, position: i8 }
 // A case that holds a number holds the position of a branch, a generator or a load.
 pub type Action =
   | open_branch(Int)
+  // An automatic transformer that was open takes the tap position of its partner, if it has one.
   | close_branch(Int)
   | stop_generator(Int)
   | start_generator(Int)
@@ -19,7 +20,7 @@ pub type Action =
   | set_schedule(Schedule)
   // Moves a tap by hand, and keeps it there until `release_tap`.
   | set_tap(TapSetting)
-  // Makes a tap automatic.
+  // Makes a tap automatic. If it was manual and is closed, it takes its partner's position too.
   | release_tap(Int)
 
 // Returns the network as it would be after the actions, which are taken in order.
@@ -45,7 +46,10 @@ fn apply(edit network: Network, action: Action) fails Invalid {
 
   match action {
     :open_branch(index) => find(edit network.branches, :branch, index).is_open = true
-    :close_branch(index) => find(edit network.branches, :branch, index).is_open = false
+    :close_branch(index) => {
+      was_open = replace(edit find(edit network.branches, :branch, index).is_open, false)
+      if was_open { match_partner(edit network.branches, index) }
+    }
     :stop_generator(index) => find(edit network.generators, :generator, index).is_off = true
     :start_generator(index) => find(edit network.generators, :generator, index).is_off = false
     :disconnect_load(index) => find(edit network.loads, :load, index).is_off = true
@@ -65,8 +69,37 @@ fn apply(edit network: Network, action: Action) fails Invalid {
       transformer.position = setting.position
       transformer.is_automatic = false
     }
-    :release_tap(index) => find_transformer(edit network, index).is_automatic = true
+    :release_tap(index) => {
+      was_automatic = replace(edit find_transformer(edit network, index).is_automatic, true)
+      if not was_automatic { match_partner(edit network.branches, index) }
+    }
   }
+}
+
+// If the branch is closed and automatic, moves its tap to its partner's position.
+fn match_partner(edit branches: List<Branch>, index: Int) {
+  if branches[index].is_open { return }
+  position = partner_position(branches, index) else return
+  if edit branches[index].transformer is some(tap) and tap.is_automatic {
+    // The partner's range may be wider, and a tap never leaves its own.
+    tap.position = position.clamp(tap.min_position, tap.max_position)
+  }
+}
+
+// The partner is the earliest other closed transformer with the same ends, ratio and step.
+fn partner_position(branches: [Branch], index: Int) -> i8? {
+  branch = branches[index]
+  tap = try branch.transformer
+  for i, other in branches {
+    if i == index or other.is_open or other.from != branch.from or other.to != branch.to {
+      continue
+    }
+
+    other_tap = other.transformer else continue
+    if other_tap.ratio == tap.ratio and other_tap.step == tap.step { return other_tap.position }
+  }
+
+  none
 }
 
 fn find<T>(items: [T], part: Part, index: Int) -> edit T fails Invalid {

@@ -1,0 +1,106 @@
+// A transformer that comes back takes its partner's tap position.
+
+import ../powergrid { Grid }
+import ../src/actions { Action, TapSetting }
+import ../src/network { Branch, Bus, Invalid, Load, Network, Transformer }
+import ../src/samples { lossless, plant_at, regulator }
+
+fn tap_at(position: i8) -> Transformer { Transformer { ..regulator(), step: 0.0125, position } }
+fn with_tap(tap: Transformer?) -> Branch { Branch { ..lossless(0, 1, tap), rating_mva: 60.0 } }
+fn automatic(position: i8) -> Branch { with_tap(tap_at(position)) }
+
+fn manual(position: i8) -> Branch {
+  with_tap(Transformer { ..tap_at(position), is_automatic: false })
+}
+
+fn opened(branch: Branch) -> Branch { Branch { ..branch, is_open: true } }
+fn set_tap(branch: Int, position: i8) -> Action { :set_tap(TapSetting { branch, position }) }
+
+fn station(branches: [Branch]) -> Grid {
+  Grid.new(Network {
+    buses: [Bus {}, Bus {}],
+    branches,
+    generators: [plant_at(0)],
+    loads: [
+      Load { bus: 1, mw: 60.0, mvar: 20.0 },
+      Load { bus: 1, mw: 40.0, mvar: 0.0, shed_order: 1 },
+    ],
+  })
+}
+
+fn positions(grid: Grid) -> List<i8> {
+  grid.snapshot().branches.filter_map(branch => branch.transformer?.position)
+}
+
+fn after(branches: [Branch], actions: [Action]) -> List<i8> {
+  var grid = station(branches)
+  grid.apply(actions)
+  positions(grid)
+}
+
+test "a plan for closing a transformer matches its tap, and so sheds nothing" {
+  grid = station([opened(automatic(-4)), automatic(2)])
+  plan = grid.plan_shedding([:close_branch(0)])
+  expect plan.loads.is_empty() and positions(grid) == [-4, 2]
+  for branch in plan.solution.branches {
+    expect branch.tap_position == 1 and branch.loading.is_near(0.8594, 0.00005)
+  }
+}
+
+test "the partner is the earliest that's closed at that action, live or not" {
+  bank = [opened(automatic(-4)), opened(automatic(7)), manual(2), automatic(5)]
+  expect after(bank, [:close_branch(1)]) == [-4, 2, 2, 5]
+  expect after(bank, [:stop_generator(0), :close_branch(1)]) == [-4, 2, 2, 5]
+  expect after(bank, [:open_branch(2), :close_branch(1)]) == [-4, 5, 2, 5]
+  expect after(bank, [set_tap(2, 3), :close_branch(1)]) == [-4, 3, 3, 5]
+  expect after(bank, [:close_branch(1), set_tap(2, 3)]) == [-4, 2, 3, 5]
+}
+
+test "of two that are open, the second to close follows the first" {
+  pair = [opened(automatic(-4)), opened(automatic(7))]
+  expect after(pair, [:close_branch(0), :close_branch(1)]) == [-4, -4]
+  expect after(pair, [:close_branch(1), :close_branch(0)]) == [7, 7]
+}
+
+test "a line is no partner, nor is a transformer with another direction, ratio or step" {
+  other = each(
+    Branch { ..automatic(2), from: 1, to: 0 },
+    with_tap(Transformer { ..tap_at(2), ratio: 0.98 }),
+    with_tap(Transformer { ..tap_at(2), step: 0.00625 }),
+    with_tap(none),
+  )
+
+  expect after([opened(automatic(-4)), other], [:close_branch(0)])[0] == -4
+}
+
+test "one that's already closed and automatic isn't matched, by an action or a solve" {
+  var grid = station([automatic(-2), automatic(4)])
+  grid.apply([:close_branch(0), :release_tap(0)])
+  expect positions(grid) == [-2, 4]
+  _ = grid.solve()
+  expect positions(grid) == [-2, 4]
+}
+
+test "a transformer only comes back once it's both closed and automatic" {
+  expect after([automatic(-2), automatic(4)], [:open_branch(0), :close_branch(0)]) == [4, 4]
+  pair = [opened(manual(-2)), automatic(4)]
+  expect after(pair, [:release_tap(0)]) == [-2, 4]
+  expect after(pair, [:close_branch(0)]) == [-2, 4]
+  expect after(pair, [:release_tap(0), :close_branch(0)]) == [4, 4]
+  expect after(pair, [:close_branch(0), :release_tap(0)]) == [4, 4]
+}
+
+test "a tap that can't reach its partner stops at the end of its own range" {
+  narrow = opened(with_tap(Transformer { ..tap_at(0), min_position: -6, max_position: 8 }))
+  expect after([narrow, automatic(12)], [:close_branch(0)]) == [8, 12]
+  expect after([narrow, automatic(-12), automatic(3)], [:close_branch(0)]) == [-6, -12, 3]
+}
+
+test "a setting that's out of range is refused, unless the same call puts it right" {
+  pair = [opened(automatic(-4)), automatic(2)]
+  refusal = Invalid { part: :branch, index: 1, flaw: :bad_position }
+  expect after(pair, [set_tap(1, 99), :close_branch(0)]) fails why and why == refusal
+  expect after(pair, [set_tap(1, 99), :release_tap(1)]) fails why and why == refusal
+  expect after(pair, [set_tap(1, 99), :close_branch(0), set_tap(1, 3)]) == [16, 3]
+  expect after(pair, [:close_branch(0), set_tap(1, 99), :release_tap(1)]) == [2, 2]
+}
