@@ -230,6 +230,86 @@ static void an_empty_plan_sheds_0_mw(void) {
   powergrid_drop_Grid(&grid);
 }
 
+static powergrid_Action close_branch(int branch) {
+  return (powergrid_Action){.kind = powergrid_Action_close_branch, .close_branch = branch};
+}
+
+static bool has_taps(const powergrid_Grid *grid, int a, int b) {
+  return live_tap(grid) == a && live_branch(grid, TRANSFORMER_B).transformer.value.position == b;
+}
+
+static void settle(powergrid_Grid *grid) {
+  powergrid_Solution solution = solve(grid);
+  powergrid_drop_Solution(&solution);
+}
+
+// The lesson's grid at 09:00, solved before and after the actions.
+static powergrid_Grid morning_after(powergrid_ActionSlice actions) {
+  powergrid_Grid grid = new_valley();
+  settle(&grid);
+  assert(has_taps(&grid, 3, 3));
+  apply(&grid, actions);
+  settle(&grid);
+  return grid;
+}
+
+// Transformer A is out, and B's tap has moved on.
+static powergrid_Grid new_maintenance(void) {
+  powergrid_Action actions[] = {open_branch(TRANSFORMER_A), city_demand(200, 55)};
+  powergrid_Grid grid = morning_after(ACTIONS(actions));
+  assert(has_taps(&grid, 3, 9));
+  return grid;
+}
+
+static void a_transformer_is_closed_in_step_with_its_partner(void) {
+  powergrid_Grid grid = new_maintenance();
+  powergrid_Action closing[] = {close_branch(TRANSFORMER_A)};
+  apply(&grid, ACTIONS(closing));
+  assert(has_taps(&grid, 9, 9));
+
+  powergrid_Solution solution = solve(&grid);
+  assert(has_taps(&grid, 6, 6) && fabs(solution.buses.data[CITY_69].voltage - 1.0229) < 0.00005);
+  for (int i = TRANSFORMER_A; i <= TRANSFORMER_B; i++) {
+    powergrid_BranchResult found = solution.branches.data[i];
+    assert(fabs(found.loading - 0.5090) < 0.00005 && fabs(found.at_from.mvar - 31.99) < 0.005);
+  }
+  powergrid_drop_Solution(&solution);
+  powergrid_drop_Grid(&grid);
+}
+
+static void a_previewed_or_refused_closing_moves_no_live_tap(void) {
+  powergrid_Grid grid = new_maintenance();
+  powergrid_Action closing[] = {close_branch(TRANSFORMER_A)};
+  powergrid_SolutionOrInvalidOrNoSolution answer = powergrid_Grid_preview(&grid, ACTIONS(closing));
+  assert(answer.kind == powergrid_SolutionOrInvalidOrNoSolution_ok);
+  powergrid_BranchResult *branches = answer.ok.branches.data;
+  assert(branches[TRANSFORMER_A].tap_position == 6 && branches[TRANSFORMER_B].tap_position == 6);
+  assert(has_taps(&grid, 3, 9) && live_branch(&grid, TRANSFORMER_A).is_open);
+  powergrid_drop_Solution(&answer.ok);
+
+  powergrid_Action refused[] = {close_branch(TRANSFORMER_A), open_branch(99)};
+  assert(powergrid_Grid_apply(&grid, ACTIONS(refused)).kind == powergrid_NothingOrInvalid_failed);
+  assert(has_taps(&grid, 3, 9) && live_branch(&grid, TRANSFORMER_A).is_open);
+  powergrid_drop_Grid(&grid);
+}
+
+static void a_tap_set_by_hand_is_only_matched_once_released(void) {
+  powergrid_Action setting[] = {{.kind = powergrid_Action_set_tap, .set_tap = {.branch = TRANSFORMER_A, .position = -4}}};
+  powergrid_Grid grid = morning_after(ACTIONS(setting));
+  assert(has_taps(&grid, -4, 9));
+  powergrid_Action reclosing[] = {open_branch(TRANSFORMER_A), close_branch(TRANSFORMER_A)};
+  apply(&grid, ACTIONS(reclosing));
+  assert(has_taps(&grid, -4, 9));
+
+  powergrid_Action release[] = {{.kind = powergrid_Action_release_tap, .release_tap = TRANSFORMER_A}};
+  apply(&grid, ACTIONS(release));
+  assert(has_taps(&grid, 9, 9));
+  powergrid_Solution solution = solve(&grid);
+  assert(has_taps(&grid, 4, 4) && fabs(solution.buses.data[CITY_69].voltage - 1.0245) < 0.00005);
+  powergrid_drop_Solution(&solution);
+  powergrid_drop_Grid(&grid);
+}
+
 int main(void) {
   a_bad_network_is_refused();
   a_bad_action_changes_nothing();
@@ -244,4 +324,7 @@ int main(void) {
   plans_from_several_threads_leave_the_grid_untouched();
   no_plan_is_said_plainly();
   an_empty_plan_sheds_0_mw();
+  a_transformer_is_closed_in_step_with_its_partner();
+  a_previewed_or_refused_closing_moves_no_live_tap();
+  a_tap_set_by_hand_is_only_matched_once_released();
 }
