@@ -1,9 +1,11 @@
 // A transformer that comes back takes its partner's tap position.
 
+import random
 import ../powergrid { Grid }
 import ../src/actions { Action, TapSetting }
 import ../src/network { Branch, Bus, Invalid, Load, Network, Transformer }
 import ../src/samples { lossless, plant_at, regulator }
+import ../src/solution { Solution }
 
 fn tap_at(position: i8) -> Transformer { Transformer { ..regulator(), step: 0.0125, position } }
 fn with_tap(tap: Transformer?) -> Branch { Branch { ..lossless(0, 1, tap), rating_mva: 60.0 } }
@@ -103,4 +105,93 @@ test "a setting that's out of range is refused, unless the same call puts it rig
   expect after(pair, [set_tap(1, 99), :release_tap(1)]) fails why and why == refusal
   expect after(pair, [set_tap(1, 99), :close_branch(0), set_tap(1, 3)]) == [16, 3]
   expect after(pair, [:close_branch(0), set_tap(1, 99), :release_tap(1)]) == [2, 2]
+}
+
+// About half of these are alike, and each of the others differs in one way.
+fn random_branch(edit rng: random.Rng) -> Branch {
+  (low, high) = (-rng.below(17), rng.below(17))
+  tap = Transformer {
+    ..tap_at(i8(low + rng.below(high - low + 1))),
+    min_position: i8(low),
+    max_position: i8(high),
+    is_automatic: rng.below(3) > 0,
+  }
+
+  var branch = Branch { ..with_tap(tap), is_open: rng.below(2) == 0 }
+  match rng.below(14) {
+    0 => branch.from = 2
+    1 => branch.to = 2
+    2 => (branch.from, branch.to) = (1, 0)
+    3 => branch.reactance = 0.2
+    4 => branch.transformer = none
+    5 => branch.transformer = Transformer { ..tap, ratio: 0.98 }
+    6 => branch.transformer = Transformer { ..tap, step: 0.00625 }
+    7 => branch.transformer = Transformer { ..tap, target_voltage: 1.005 }
+    else => {}
+  }
+
+  branch
+}
+
+fn random_grid(edit rng: random.Rng) -> Grid {
+  var network = station([]).snapshot()
+  network.buses.push(Bus {})
+  for _ in 0..6 { network.branches.push(random_branch(edit rng)) }
+  Grid.new(network)
+}
+
+fn random_action(edit rng: random.Rng, branches: [Branch]) -> Action {
+  i = rng.below(branches.size)
+  tap = branches[i].transformer else return :close_branch(i)
+  match rng.below(6) {
+    0 => :open_branch(i)
+    1 => set_tap(i, tap.min_position + i8(rng.below(tap.max_position - tap.min_position + 1)))
+    2 | 3 => :close_branch(i)
+    else => :release_tap(i)
+  }
+}
+
+// Where README.md puts a tap that wasn't set by hand, given the branches around one action.
+fn model_position(before: [Branch], now: [Branch], i: Int) -> i8? {
+  (was, tap) = (try before[i].transformer, try now[i].transformer)
+  was_both = not before[i].is_open and was.is_automatic
+  if was_both or now[i].is_open or not tap.is_automatic { return was.position }
+
+  var goal = was.position
+  for j, other in reverse before {
+    theirs = other.transformer else continue
+    is_alike = (other.from, other.to, theirs.ratio, theirs.step)
+      == (now[i].from, now[i].to, tap.ratio, tap.step)
+    if j != i and not other.is_open and is_alike { goal = theirs.position }
+  }
+
+  var position = was.position
+  while position < goal and position < tap.max_position { position += 1 }
+  while position > goal and position > tap.min_position { position -= 1 }
+  position
+}
+
+test "taps go where the model puts them, in one call or several, and in a preview" (seed: Int) {
+  var rng = random.new(seed)
+  var at_once = random_grid(edit rng)
+  var grid = copy at_once, actions = List<Action>()
+  for _ in 0..12 {
+    before = grid.snapshot().branches
+    action = random_action(edit rng, before)
+    actions.push(action)
+    grid.apply([action])
+    now = grid.snapshot().branches
+    for i, branch in now {
+      expect branch.transformer?.position == match action {
+        :set_tap(setting) if setting.branch == i => setting.position
+        else => model_position(before, now, i)
+      }
+    }
+  }
+
+  previewed: Solution? = at_once.preview(actions) catch _ { none }
+  at_once.apply(actions)
+  expect at_once.snapshot() == grid.snapshot()
+  solved: Solution? = grid.solve() catch _ { none }
+  expect solved == previewed
 }
