@@ -36,6 +36,19 @@ export fn Grid.apply(edit self, actions: [Action]) fails Invalid {
   claim if succeeds { identical(rules.after_all(old @network, actions), @network) }
   claim if fails { identical(self, old self) }
 
+  // A tap that's set by hand, in this call or before it, stays there until it's released.
+  claim if succeeds {
+    every i in 0..@network.branches.size { rules.keeps_setting(old @network, actions, @network, i) }
+  }
+
+  prove every i in 0..@network.branches.size {
+    if rules.after_all(@network, actions) is some(after) {
+      rules.keeps_setting(@network, actions, after, i)
+    }
+  } by {
+    rules.settings_last(@network, actions, i)
+  }
+
   @network = applied(@network, actions)
 }
 

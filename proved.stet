@@ -50,3 +50,26 @@ pub fn taps_stay_still(edit grid: Grid) -> ProofOnly<Bool> {
   second = grid.solve() catch _ { return proof_only(false) }
   proof_only(identical(grid.snapshot(), rested) and identical(second, first))
 }
+
+// Closing or releasing a transformer changes no other branch, and so moves no other tap.
+pub fn other_taps_stay(edit grid: Grid, branch: Int, is_closing: Bool) -> ProofOnly<Bool> {
+  claim result
+
+  before = grid.snapshot().branches
+  action: Action = if is_closing { :close_branch(branch) } else { :release_tap(branch) }
+  grid.apply([action]) catch _ {}
+  after = grid.snapshot().branches
+  proof_only(
+    after.size == before.size
+      and every i, other in before { i == branch or identical(after[i], other) },
+  )
+}
+
+// A branch can always be closed, wherever its partner's tap is.
+pub fn closing_is_never_refused(edit grid: Grid, branch: Int) -> ProofOnly<Bool> {
+  claim result
+
+  exists = 0 <= branch < grid.snapshot().branches.size
+  grid.apply([:close_branch(branch)]) catch _ { return proof_only(not exists) }
+  proof_only(true)
+}

@@ -1,8 +1,8 @@
 // The terms that the claims are written in. They come from NOTES.md's rules, and call nothing of
 // the code that they judge.
 
-part rules/branches, rules/connections, rules/impact, rules/plans, rules/ranking
-part rules/stepping, rules/switching, rules/validity
+part rules/branches, rules/connections, rules/impact, rules/partners, rules/plans
+part rules/ranking, rules/stepping, rules/switching, rules/validity
 
 import ./actions { Action, Demand, Schedule, TapSetting }
 import ./network { Branch, Bus, Generator, Invalid, Load, Network, Transformer }

@@ -12,11 +12,12 @@ pub spec fn after_one(network: Network, action: Action) -> Network? {
   opaque
 
   match action {
-    :open_branch(i) | :close_branch(i) => {
-      with_branch(network, i, Branch {
-        ..try network.branches.get(i),
-        is_open: action is :open_branch(_),
-      })
+    :open_branch(i) => {
+      with_branch(network, i, Branch { ..try network.branches.get(i), is_open: true })
+    }
+    :close_branch(i) => {
+      closed = Branch { ..try network.branches.get(i), is_open: false }
+      with_branch(network, i, in_step(network.branches, i, closed))
     }
     :stop_generator(i) | :start_generator(i) => {
       with_generator(network, i, Generator {
@@ -48,7 +49,7 @@ pub spec fn after_one(network: Network, action: Action) -> Network? {
     :release_tap(i) => {
       branch = try network.branches.get(i)
       tap = Transformer { ..try branch.transformer, is_automatic: true }
-      with_branch(network, i, Branch { ..branch, transformer: tap })
+      with_branch(network, i, in_step(network.branches, i, Branch { ..branch, transformer: tap }))
     }
   }
 }
