@@ -81,11 +81,19 @@ pub fn rank(network: Network) -> List<Outage> fails NoSolution {
       outages.count(outage => outage.branch == i) == if network.branches[i].is_open { 0 } else { 1 }
     }
 
-    // Each has been judged fairly, and they're ready to be sorted.
+    // Each has been judged fairly.
     invariant every outage in outages { is_judged_by_trial(outage, network, before) }
+
+    // None that cuts off a town is harmless.
     invariant every outage in outages { rules.is_taken_seriously(outage, network, before) }
+
+    // Each unsolved one has its plan's MW.
     invariant every outage in outages { reports_its_plan(outage, network) }
+
+    // They're ready to be sorted.
     invariant every outage in outages { is_comparable(outage) }
+
+    // They're in order of branch, so none is there twice.
     invariant every j, later in outages {
       every i in 0..j { outages[i].branch < later.branch }
     }

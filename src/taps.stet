@@ -108,9 +108,11 @@ fn run_rounds(network: Network) -> Run fails NoSolution {
     invariant identical(current.solution, flow.solve(current.network))
     invariant every visit in visits { are_allowed(network, visit.positions) }
 
-    // The taps are where the rounds so far have led, and haven't been there before.
+    // The taps are where the rounds so far have led.
     invariant is_trail(network, visits)
     invariant positions_of(current.network) == (visits.last()?.next else positions_of(network))
+
+    // They haven't been there before.
     invariant every visit in visits { visit.positions != positions_of(current.network) }
 
     visit = visit_of(current)
