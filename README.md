@@ -67,6 +67,13 @@ Power is in MW and MVAr, and voltages and impedances are per unit. Parts are nam
 
 Those times are from hosts/c/large.c, on one core.
 
+## Bringing a transformer back
+A transformer comes back when `close_branch` or `release_tap` makes it both closed and automatic, and it wasn't both just before. Its tap then takes its partner's position at once, so a snapshot shows it before any solve. A tap that was set by hand stays where it is until it's released.
+
+Its partner is another closed transformer, automatic or manual, with exactly the same `from`, `to`, `ratio` and `step`. If there are several, it's the earliest branch. If there's none, the tap stays where it is. If the partner's position is outside the tap's own range, the tap goes to the nearer end of that range.
+
+All this is judged as the network stands at that action, so earlier actions in the same call count, and later ones don't. It makes no difference whether the buses are live. Previews and shedding plans take these actions in the same way. Nothing else matches taps: a new grid keeps the positions that it's given, and solving steps each tap by its own target and deadband.
+
 ## Shedding plans
 A load whose `shed_order` is 0 is protected. The rest go lowest first, and a tie goes to the earlier load. Loads are shed whole, and only if they're connected after the actions. Solving and previews never shed by themselves.
 
@@ -108,6 +115,9 @@ The ranking makes a plan for each `unsolved` outage, which adds that plan's time
 The grid:
 - `new` accepts exactly the valid networks, and otherwise names a part that's at fault. A grid stays valid whatever is done to it.
 - Each action changes just what it names. `apply` is refused exactly when an action names a part or a tap that isn't there, or the network would end up invalid.
+- A transformer that comes back takes its partner's position, or the nearest in its own range, by the rule above. Apart from that, `set_tap` is the only action that moves a tap.
+- Closing or releasing a transformer changes no other branch. Closing a branch that exists is never refused by itself, wherever its partner's tap is.
+- A tap that's set by hand stays manual and where it was last set until it's released, through any actions and solves.
 - A refused `apply`, or a `solve` that finds no solution, changes nothing.
 - `solve` changes nothing but the positions of automatic taps, and moves none out of its range.
 - Taps aren't stopped short of a collapse. If there's a solution, there's also one after each of the next 1,024 rounds of steps, both from where the taps were and from where they're left.
