@@ -104,13 +104,13 @@ The ranking makes a plan for each `unsolved` outage, which adds that plan's time
 ## What's proved, checked and tested
 **Checked on every call.** The solver's arithmetic isn't proved. Each answer is checked instead, and one that fails is reported as no solution. It's proved that `solve` and `preview` return nothing that breaks these rules:
 - Generation matches the demand served plus the losses to within 1 kW, and MW and MVAr balance as closely at every bus.
-- Every running generator is switched on and within its limits, and any other makes nothing.
+- A generator that's off or tripped makes nothing. Any other is running, and is within its MW and MVAr limits.
 - Of two generators at one bus whose MVAr ranges both include 0, one never gives MVAr while the other absorbs it.
 - No load gets more MW than it wants, and one that's off or dark gets none.
 - A bus is live exactly when closed branches connect it to a running generator that can make MW.
 - No live bus is below 0.5 per unit.
 
-**Proved,** for every call that returns. The claims are in powergrid.stet and proved.stet, and their terms are in src/rules.stet, src/rules/, src/taps/ and src/shedding.stet.
+**Proved,** for every call that returns. The claims are in powergrid.stet and proved.stet, and their terms are in src/rules.stet, src/rules/, src/taps/ and src/shedding.stet. In these rules, "a solution" is one that the solver finds. If it misses one, an outage can be `unsolved`, or a plan can shed loads, for no real cause.
 
 The grid:
 - `new` accepts exactly the valid networks, and otherwise names a part that's at fault. A grid stays valid whatever is done to it.
@@ -120,8 +120,8 @@ The grid:
 - A tap that's set by hand stays manual and where it was last set until it's released, through any actions and solves.
 - A refused `apply`, or a `solve` that finds no solution, changes nothing.
 - `solve` changes nothing but the positions of automatic taps, and moves none out of its range.
-- Taps aren't stopped short of a collapse. If there's a solution, there's also one after each of the next 1,024 rounds of steps, both from where the taps were and from where they're left.
-- `solve` only fails if the solver finds nothing with the taps where they are, which gives the solver's own reason, or after some rounds of steps, which gives `tap_steps`.
+- `solve` never returns a solution if the taps would step to positions with none within 1,024 rounds, either from where they were or from where they're left.
+- `solve` fails in only two cases. If there's no solution with the taps where they are, it gives the solver's own reason. If they step to positions with none, it gives `tap_steps`.
 - Solving again with nothing changed moves no tap, and gives the same solution.
 - A preview gives the very solution or failure that `apply` and then `solve` would.
 
@@ -136,17 +136,17 @@ A plan:
 - Applying the actions and the plan's disconnections, and then solving, gives exactly the plan's solution. No island is in trouble in it.
 - It leaves no branch overloaded and no live bus below its minimum, by the margins, and no connected load dark that has a path to a shed one.
 - Each of its loads is named once, isn't protected, is connected after the actions, and couldn't be put back by itself without trouble. `shed_mw` is their demand after the actions.
-- With no trouble at the start, there's a plan, which is empty and has 0 MW.
+- If the actions leave no island in trouble, there's a plan, which is empty and has 0 MW. An empty plan doesn't mean that all is well: a town can still be dark, or a voltage too high.
 
 The ranking that `rank_outages` returns:
 - There's one exactly when the live grid has a solution. It has every closed branch once, in the whole order given above.
 - Each outage is judged by what a preview of opening that branch gives, and is `unsolved` exactly when that finds no solution.
 - An `unsolved` outage has the `shed_mw` of the plan for opening its branch, or none if there's no plan. Any other has none.
-- A solved outage is `loses_demand` exactly when the rule above says so, and then reports what the loads lose. Any other reports 0 MW lost.
+- A solved outage is `loses_demand` exactly when a connected town goes dark or the loads lose more than 0.001 MW in all, and then reports what the loads lose. Any other reports 0 MW lost.
 - Failing that, it's `beyond_limits` exactly when a live bus's voltage or a branch's loading is past its limit by more than the margin. Failing that, it's `isolates` exactly when a live bus goes dark, or the branch was live and no other path joins its ends. Otherwise it's `harmless`.
 - Its stress, highest loading and lowest voltage are those of that preview. With nothing past a margin, the stress is exactly 0.
 - An outage is `unsolved` if the taps would then step to positions with no solution, within 1,024 rounds.
-- An outage that takes away a live bus's last path to any other bus is never `harmless`. This goes by the network's own branches.
+- An outage that splits a live island in two is never `harmless`.
 - One that leaves a live, connected town with no path to a generator that's on and can make MW is `loses_demand` or `unsolved`. This rests on the check of live buses above.
 
 `preview`, `plan_shedding` and `rank_outages` can't change the grid, because the compiler gives them only read access to it.
@@ -155,8 +155,9 @@ The ranking that `rank_outages` returns:
 - A solution is found when there is one. A solver that always gave up would keep every rule above.
 - The voltages and flows are right. They're compared with the published IEEE 14-bus solution, the two-bus formula, and random networks that are built from a known answer.
 - A state past voltage collapse isn't reported. The test for one goes by a determinant's sign, so two collapses in one island can hide each other.
+- A generator holds its target voltage until it reaches an MVAr limit, and its `state` says which it's doing.
 - The right generators trip, the rest share MW and MVAr as they should, and demand is only cut in a shortage, and evenly. The floor changes no trip or cut, and refuses nothing at or above 0.5.
-- Taps step until they're in their bands or at a limit, or else stop at the best point of a cycle. The rules above say that their steps would meet no failure, but not how many they take.
+- Taps step until they're in their bands or at a limit, or else stop at the best point of a cycle. Taps that never moved could keep the rules above.
 - A plan's loads are the ones that the three steps choose, in their order, and `NoPlan` comes only when they say, with the right bus. A planner that gave up at any trouble would keep every rule above. Plans are compared with a slow model on random grids.
 - `shed_order` makes no difference to a solution, or to a solved outage.
 - A refusal gives the right flaw, a refused action names the right part, and a failure to solve names the right island.
