@@ -27,3 +27,26 @@ Two bugs, both seen from C in a release build. The base is 100 MVA throughout.
 - 60,000 copies of the lesson's grid with extreme numbers, and random actions, plans and rankings on the 35,000 that were accepted. None panicked or was slow.
 - Deadbands down to 0, and demand from 15% to 160%, on meshes of up to 300 buses. No ranking that I timed took over 1.5 s. At 1,045 buses and 15% demand, one `solve` takes 9 s to find no solution.
 - A returning tap whose partner is out of its range goes to its nearer end, as NOTES.md says.
+
+## 2027-01-06, at d8c3df8
+A second look, where the review above didn't go. The code hasn't changed, so its two bugs stand. I found one more, through the C interface of a release build. The base is 100 MVA throughout.
+
+### Bug
+**Both plants trip and the grid goes dark, at a demand that one of them can serve.**
+- Input: a line from bus 0 to bus 1, with a resistance of 0.01, a reactance of 0.05 and a rating of 500. The plant at bus 0 makes 180 to 300 MW and ±150 MVAr, and is scheduled at 200. The one at bus 1 makes 200 to 500 MW and ±250 MVAr, and is scheduled at 300. Both hold 1.02. Bus 1 wants 199.5 MW and 20 MVAr.
+- Right answer: only the plant at bus 1 trips, since only its minimum ends the surplus. The other then makes 203.6 MW and serves the whole town at 0.985, as it does if the plant at bus 1 is stopped by hand.
+- What it did: both trip, and `solve` succeeds with nothing served. The plan is empty, and losing the line is `harmless`. The town is served in full at 199 MW and at 200 MW, so a demand that ramps between them gets a blackout from 199.12 to just under 200.
+- It differs from bug 2 above: the plant at bus 0 is the smaller by either meaning of "smallest".
+
+### Named gaps that could hurt, for the owner to decide
+- **A tiny stranded plant leaves the whole grid with no solution.** To the lesson's grid add bus 6, on a line from Junction with a reactance of 0.05. Beyond it add bus 7, on a line with a resistance of 0.0125, a reactance of 0.1 and charging of 0.05. Bus 7 has a plant of 0 to 5 MW and ±2 MVAr that holds 1.02, and neither has a load. Open the line from Junction, and `solve` fails with `mvar_limits`, with no plan and no ranking, though all 205 MW on the main island could be served. Beforehand that outage ranks worst, above cutting off the village. With a minimum of 0.1 MW the plant trips, and the rest solves. A 1 MW plant with no MVAr range at the village does the same when the spur is opened.
+- **One unsolved outage can make a ranking take a minute.** On `mesh(15)`, which has 300 buses, multiply each load's MW and MVAr by 1.43, and solve. With every load protected the ranking takes 2 s. With every `shed_order` at 1 it takes 56 s, for a single unsolved outage, whose plan sheds all 4,376 MW.
+- **Earlier trouble can erase the order of the unsolved outages.** On `mesh(10)` at 1.5 times the demand, three transformers are up to 4% overloaded. With every `shed_order` at 1, all six unsolved outages report the whole 2,013 MW, so they go by branch number. With those three towns first in order, they report from 232.5 to 2,013 MW.
+- **In a shortage, a little more loss outranks an overload.** In the lesson's grid, limit the dam to 180 MW, and set the city to 200 MW and 55 MVAr. All nine outages are `loses_demand`. The only two that overload a branch come last, since they lose 0.5 MW and the next lose 0.6.
+- **Between equal minimums, the list's order decides which plant trips.** In bug 2 above, have the small plant make 50 to 60 MW, scheduled at 50, and the town want 95. It gets 60 MW if the large plant is listed first, and all 95 otherwise. NOTES.md gives no rule for that tie.
+
+### What else I tried
+- 40,000 random networks with step-up transformers, parallel automatic taps, trips and shortages. Each was solved again with its buses renumbered, on a base of 1,000 MVA, and with each load split in two. No answer changed. Reversing the list of plants changed whether there's a solution, or over 5 MW served, in 27.
+- 1,500 meshes of up to 533 buses, with mixed targets and small plants of little or no MVAr range. Renumbering changed no answer, and none lost its solution when its limited plants' targets were moved further out of reach. 2,000 copies of the lesson's grid with the dam split into units behind breakers, with mixed targets, all solved.
+- An empty network, and limits up to 1e150. A star, a chain and a set of islands, each with 20,000 towns, solved in under 0.5 s.
+- From C: overwriting the caller's arrays after `Grid_new`, rounding upward, floating-point traps, and 6,000 short threads, four at a time on one grid, whose results another thread freed. The answers were the same, and memory didn't grow over those or over 9,000 plans and previews.
