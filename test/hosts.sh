@@ -16,3 +16,6 @@ dist/tests
 
 compile large
 dist/large 15
+
+compile breakers
+dist/breakers
