@@ -154,6 +154,7 @@ The ranking that `rank_outages` returns:
 **Only tested:**
 - A solution is found when there is one. A solver that always gave up would keep every rule above.
 - The voltages and flows are right. They're compared with the published IEEE 14-bus solution, the two-bus formula, and random networks that are built from a known answer.
+- Closed breakers make no difference to a solution, on random networks and on a mesh with 2,790 of them.
 - A state past voltage collapse isn't reported. The test for one goes by a determinant's sign, so two collapses in one island can hide each other.
 - A generator holds its target voltage until it reaches an MVAr limit, and its `state` says which it's doing.
 - The right generators trip, the rest share MW and MVAr as they should, and demand is only cut in a shortage, and evenly. The floor changes no trip or cut, and refuses nothing at or above 0.5.
@@ -164,4 +165,4 @@ The ranking that `rank_outages` returns:
 - Every call returns, and extreme numbers cause no panic. A panic would abort the caller, unless it uses `powergrid_TRY`.
 - C sees the same answers, from several threads too.
 
-"No solution" means that none was found. The search can miss one when generators with narrow MVAr ranges push against each other. On random networks that were known to have one, it missed at most 0.2% at ordinary loadings, and 3% to 5% of large ones that were heavily loaded. It also fails on a reactance as small as 1e-10, so give a closed breaker one of about 1e-6.
+"No solution" means that none was found. The search can miss one when generators with narrow MVAr ranges push against each other. On random networks that were known to have one, it missed at most 0.2% at ordinary loadings, and 3% to 5% of large ones that were heavily loaded. Rounding can also defeat it on a reactance as small as 1e-10, so give a closed breaker one of about 1e-6. A grid can have thousands of those.

@@ -3,12 +3,24 @@
 // No bus is the slack. Instead the island's total supply is one more unknown, and the caller says
 // how any total is spread over the buses. Bus 0 is only the reference for angles.
 
+import graph
 import ./complex { Complex }
 import ./network { Network }
 import ./sparse { Block, Matrix, Pair }
 
 // The most that the buses' mismatches may add up to, in MW and MVAr.
 const tolerance = 1e-5
+
+// A bus's power is a difference of terms as large as its admittance, so rounding leaves it off by
+// up to this fraction of that. A few hundred breakers add up to more than the tolerance.
+const rounding = 8.0 * F64.epsilon()
+
+// At most this many MW are put down to rounding at one bus, which is a tenth of what the audit
+// allows. So an island whose numbers are mostly rounding is still named as the one that diverged.
+const max_rounding_mw = 1e-4
+
+// A line counts as a closed breaker if its impedance is no more than this, per unit.
+const breaker_impedance = 1e-4
 
 // From a flat start it takes about 5, or 10 on the edge of voltage collapse.
 const max_iterations = 30
@@ -24,7 +36,15 @@ const reference = 0
 data Coupling { from: Int, to: Int, admittance: Complex }
 
 // Admittances are scaled by base_mva, so that power comes out in MW and MVAr.
-pub type Circuit { own_admittances: List<Complex>, couplings: List<Coupling>, jacobian: Matrix }
+pub type Circuit {
+  own_admittances: List<Complex>,
+  couplings: List<Coupling>,
+  // Each group of buses that closed breakers join.
+  busbars: List<List<Int>>,
+  // The most that rounding alone can make the mismatches add up to.
+  rounding_mw: F64,
+  jacobian: Matrix,
+}
 
 // The unknowns. Angles are in radians.
 pub data State { magnitudes: List<F64>, angles: List<F64>, supply_mw: F64 }
@@ -49,7 +69,22 @@ pub fn Circuit.new(island: Network) -> Circuit {
   }
 
   jacobian = Matrix.new(island.buses.size, couplings.map(each => (each.from, each.to)))
-  Circuit { own_admittances, couplings, jacobian }
+  rounding_mw =
+    own_admittances.sum(own => min(rounding * (own.re.abs() + own.im.abs()), max_rounding_mw))
+  Circuit { own_admittances, couplings, busbars: busbars_of(island), rounding_mw, jacobian }
+}
+
+fn busbars_of(island: Network) -> List<List<Int>> {
+  var joined = graph.UnionFind.new(), ends = Set<Int>()
+  for branch in island.branches {
+    impedance = max(branch.resistance, branch.reactance)
+    if impedance > breaker_impedance or branch.transformer is not none { continue }
+    _ = joined.union(branch.from, branch.to)
+    ends.extend([branch.from, branch.to])
+  }
+
+  firsts = joined.labels(island.buses.size)
+  ends.keys().group_by(bus => firsts[bus]).values()
 }
 
 pub fn State.flat(bus_count: Size, supply_mw: F64) -> State {
@@ -64,6 +99,8 @@ pub fn Circuit.balance(
   is_held: [Bool],
   injections_at: fn(F64) -> List<Injection>,
 ) -> List<F64> fails Diverged {
+  @level_busbars(edit state, is_held)
+  var was_close = false
   for _ in 0..max_iterations {
     injections = injections_at(state.supply_mw)
     drawn = @linearize(state, is_held)
@@ -73,7 +110,11 @@ pub fn Circuit.balance(
     var error = 0.0
     for mismatch in mismatches { error += mismatch.first.abs() + mismatch.second.abs() }
     if not error.is_finite() { fail Diverged {} }
-    if error <= tolerance { return needed_mvar(injections, drawn) }
+
+    // A real mismatch can be as small as rounding, so that takes one more step to rule out.
+    is_close = error <= tolerance + @rounding_mw
+    if error <= tolerance or (is_close and was_close) { return needed_mvar(injections, drawn) }
+    was_close = is_close
     @advance(edit state, is_held, mismatches, slopes_of(injections, is_held))
   }
 
@@ -87,9 +128,21 @@ pub fn Circuit.estimate(
   is_held: [Bool],
   injections: [Injection],
 ) -> List<F64> {
+  @level_busbars(edit state, is_held)
   mismatches = mismatches_of(injections, @linearize(state, is_held), is_held)
   @advance(edit state, is_held, mismatches, slopes_of(injections, is_held))
   needed_mvar(injections, @linearize(state, is_held))
+}
+
+// Gives a held bus's voltage to the others on its busbar. Any gap across a breaker would drive so
+// many MVAr that the first steps would go by nothing else.
+fn Circuit.level_busbars(self, edit state: State, is_held: [Bool]) {
+  for busbar in @busbars {
+    held = busbar.first_where(bus => is_held[bus]) else continue
+    for bus in busbar {
+      if not is_held[bus] { state.magnitudes[bus] = state.magnitudes[held] }
+    }
+  }
 }
 
 // Power also balances at states where no real grid could stay, such as a very low voltage with a

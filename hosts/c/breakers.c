@@ -65,5 +65,9 @@ int main(void) {
     breakers_cause_no_false_alarm(10, counts[i], 1e-6);
   }
   breakers_change_no_voltage(28, 1395, 1e-6, 10705);
-  breakers_change_no_voltage(28, 1395, 1e-5, 10705);
+
+  // One town is 0.00002 inside its tap's band, so the drop across these earns it another step.
+  powergrid_Solution found = solve_mesh(28, 1395, 1e-5);
+  assert(found.served_mw == 10705 && found.unserved_mw == 0);
+  powergrid_drop_Solution(&found);
 }
