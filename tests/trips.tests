@@ -1,5 +1,6 @@
 // Which plants trip when an island has a surplus.
 
+import random
 import ../src/flow
 import ../src/network { Bus, Generator, Load, Network }
 import ../src/samples { feeder, line }
@@ -61,4 +62,103 @@ test "it's the losses after a trip that say whether it ends the surplus" {
   solution = flow.solve(plant_at_each_end(199.5))
   expect solution.generators[0].output.mw.is_near(203.65, 0.005)
   expect solution.buses[1].voltage.is_near(0.9847, 0.00005)
+}
+
+// One island, whose demand is a little under what some of its plants make at their minimums or
+// maximums, so that the losses often decide.
+fn random_island(seed: Int) -> Network {
+  var rng = random.new(seed)
+  size = 2 + rng.below(4)
+  branches = List.filled_by(size - 1, i => {
+    line(rng.below(i + 1), i + 1, 0.03 * rng.float(), 0.03 + 0.04 * rng.float())
+  })
+
+  generators = List.filled_by(2 + rng.below(5), _ => {
+    min_mw = [0.0, 1.0, 10.0, 20.0, 20.0, 21.0, 50.0, 60.0][rng.below(8)]
+    (room_mw, mvar) = ([0.0, 2.0, 30.0, 200.0][rng.below(4)], [60.0, 500.0][rng.below(2)])
+    Generator {
+      ..unit(min_mw, min_mw + room_mw),
+      bus: rng.below(size),
+      min_mvar: -mvar,
+      max_mvar: mvar,
+      target_voltage: 1.0 + 0.04 * rng.float(),
+    }
+  })
+
+  is_near_maximums = rng.below(4) == 0
+  edge_mw = generators.sum(each => {
+    if rng.below(3) == 0 { 0.0 } else if is_near_maximums { each.max_mw } else { each.min_mw }
+  })
+
+  mw = min(edge_mw, generators.sum(each => each.min_mw)) * (1.0 - 0.03 * rng.float())
+  loads = [0.25, 0.75].map(part => {
+    Load { bus: rng.below(size), mw: mw * part, mvar: 20.0 * rng.float() }
+  })
+
+  Network { buses: List.filled(size, Bus {}), branches, generators, loads }
+}
+
+fn stopping(take network: Network, i: Int) -> Network {
+  network.generators[i].is_off = true
+  network
+}
+
+data Balance { has_surplus: Bool, is_short: Bool }
+
+// Solves the island with no minimums, so that nothing trips. It's none if there's no solution.
+fn model_balance(network: Network) -> Balance? {
+  generators = network.generators.map(each => Generator { ..each, min_mw: 0.0 })
+  solution = flow.solve(Network { ..network, generators }) catch _ { return none }
+  least_mw = network.generators.sum(each => if each.is_off { 0.0 } else { each.min_mw })
+  Balance {
+    has_surplus: least_mw > solution.generation_mw + 1e-5,
+    is_short: solution.unserved_mw > 1e-5,
+  }
+}
+
+// The rule in README.md, with a solve for every plant at every step. It's none if one of them
+// fails.
+fn model_trips(take network: Network) -> List<Int>? {
+  var tripped = List<Int>()
+  while (try model_balance(network)).has_surplus {
+    var choices = List<Int>(), spared = List<Int>(), ending = List<Int>()
+    for i, generator in network.generators {
+      if generator.is_off or generator.min_mw == 0.0 { continue }
+      after = try model_balance(stopping(network, i))
+      choices.push(i)
+      if not after.is_short { spared.push(i) }
+      if not after.has_surplus { ending.push(i) }
+    }
+
+    if not spared.is_empty() { choices = spared }
+    ending.retain(i => choices.has(i))
+    plants = network.generators
+    smallest = ending.min_by(i => (plants[i].min_mw, plants[i].max_mw, i))
+    chosen = smallest else try choices.min_by(i => (-plants[i].min_mw, plants[i].max_mw, i))
+    tripped.push(chosen)
+    network.generators[chosen].is_off = true
+  }
+
+  tripped.sorted()
+}
+
+test "the plants that trip are the ones that a slow model chooses" (batch: u32) {
+  for seed in 20 * Int(batch)..20 * (Int(batch) + 1) {
+    network = random_island(seed)
+    expected = model_trips(network) else continue
+    expect (seed, outcome(network).0) == (seed, expected)
+  }
+}
+
+test "trips cut no town if stopping just one plant would have served them all" (batch: u32) {
+  for seed in 20 * Int(batch)..20 * (Int(batch) + 1) {
+    network = random_island(seed)
+    solution = flow.solve(network) catch _ { continue }
+    if solution.unserved_mw <= 0.001 or outcome(network).0.is_empty() { continue }
+    for i, generator in network.generators {
+      if generator.min_mw == 0.0 { continue }
+      other = flow.solve(stopping(network, i)) catch _ { continue }
+      expect other.unserved_mw > 0.0 or other.generators.any(each => each.state is :tripped)
+    }
+  }
 }
