@@ -1,7 +1,7 @@
 # Notes
 
 ## Open questions
-- What should a transformer do when it comes back, and its partner's position is outside its own range? Partners needn't have the same range, and rule 6 keeps a tap within its own. I have it go to the nearer end, which is as close to its partner as it can get: with positions -8 to 8 and a partner at 12, it goes to 8. It could instead stay where it is, or the action could be refused.
+- Should a plant be passed over if its trip leaves no solution? Sparing goes by MW alone, so the island can "spare" the only plant that has the MVAr. Take plants of 50 to 500 MW and 100 MVAr, and of 60 to 200 MW and 1 MVAr, and a town of 109 MW and 10 MVAr. The first trips and the answer is `mvar_limits`, though tripping the second would serve the town. I follow the choice as it's given, and read rule 18 as being about cuts in a solution.
 
 ## Rules that must always hold
 1. Power adds up: what's generated is the demand served plus the losses, at every bus and in total.
@@ -21,6 +21,7 @@
 15. Closing or releasing a transformer moves no tap but its own.
 16. A tap that I set by hand stays where I put it until I release it.
 17. A preview gives exactly what applying its actions and then solving would.
+18. Trips never cut a town's supply when tripping just one plant would have served its whole island.
 
 ## Other rules
 - A branch's reactance must be above 0, so series capacitors are refused. So is a negative demand in MW, or a negative `shed_order`, even on a load that's off.
@@ -31,8 +32,9 @@
 - The floor of 0.5 per unit is judged after any trips and cuts in demand, and changes none of them. It gives `low_voltage` before any tap moves, even if a tap could have raised the voltage, and `tap_steps` after a step. If the same solve fails in some other way too, that's the reason given.
 - If one island can't be solved, the whole grid has no solution, and the failure names a bus on that island.
 - An island is dark unless a running generator on it can make MW. A condenser can't keep one live.
-- If an island's generators can't turn down to its demand, they trip one at a time: the smallest whose minimum covers the surplus, or else the largest. On an island with no load, all that have a minimum above 0 trip.
+- If an island's generators can't turn down to its demand, they trip one at a time, chosen as README.md says. On an island with no load, all that have a minimum above 0 trip.
 - Losses count as demand for that. If the island has no solution until something trips, they're taken from a solution without MVAr limits. If there's none of those either, a generator trips only if the minimums come to more than twice the demand.
+- If a plant's trip would leave no solution, the losses after it are taken from a solution without MVAr limits. Failing that they're the losses before it, or 0 if those aren't known either.
 - Trips and cuts in demand aren't remembered. They're worked out again at each solve, so they end when their cause does.
 - Generators at one bus hold the highest of their target voltages. Each running one starts from the point of its MVAr range that's nearest 0. What the bus needs beyond the sum of those points, up or down, is shared in proportion to the room that each has left in that direction. A huge number stands for no limit.
 - A branch's loading goes by current, so the same MVA loads it more at a lower voltage. Nothing trips on overload.

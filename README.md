@@ -67,6 +67,16 @@ Power is in MW and MVAr, and voltages and impedances are per unit. Parts are nam
 
 Those times are from hosts/c/large.c, on one core.
 
+## Which plants trip
+An island has a surplus when its running plants' minimums come to more than its demand and losses. While it has one, plants with a minimum above 0 trip one at a time, and each is chosen like this:
+1. The island can spare a plant if the others' maximums cover its demand and losses. Choose among those that it can spare, or among all if it can spare none.
+2. Of those whose trip ends the surplus, take the one with the smallest minimum. If no trip ends it, take the largest minimum.
+3. A tie goes to the smaller maximum, and then to the earlier generator.
+
+**This can miss a better set.** With fixed plants of 50, 30 and 30 MW, tripping both small ones would serve a town of 50 MW. But the large one trips first, and then a small one, and the town gets 30. The rule also goes by MW alone, so it can trip a plant whose MVAr were needed, and leave no solution.
+
+The losses that count are those after the trip. On an island with up to six plants that could trip, they're found by solving without each. With more, generous estimates rule most plants out first. On random islands, those changed the choice in 1 of 100,000, or 1 of 400 with very lossy lines. If the trips then cut a town, it looks again for one trip that would serve the whole island. Each trip costs about one more solve of the island, and the estimates about ten in all at 80 plants.
+
 ## Bringing a transformer back
 A transformer comes back when `close_branch` or `release_tap` makes it both closed and automatic, and it wasn't both just before. Its tap then takes its partner's position at once, so a snapshot shows it before any solve. A tap that was set by hand stays where it is until it's released.
 
@@ -157,7 +167,8 @@ The ranking that `rank_outages` returns:
 - Closed breakers make no difference to a solution, on random networks and on a mesh with 2,790 of them.
 - A state past voltage collapse isn't reported. The test for one goes by a determinant's sign, so two collapses in one island can hide each other.
 - A generator holds its target voltage until it reaches an MVAr limit, and its `state` says which it's doing.
-- The right generators trip, the rest share MW and MVAr as they should, and demand is only cut in a shortage, and evenly. The floor changes no trip or cut, and refuses nothing at or above 0.5.
+- The right generators trip, as a slow model chooses them on random islands. Trips cut no town if tripping just one plant would have served its whole island.
+- The running generators share MW and MVAr as they should, and demand is only cut in a shortage, and evenly. The floor changes no trip or cut, and refuses nothing at or above 0.5.
 - Taps step until they're in their bands or at a limit, or else stop at the best point of a cycle. Taps that never moved could keep the rules above.
 - A plan's loads are the ones that the three steps choose, in their order, and `NoPlan` comes only when they say, with the right bus. A planner that gave up at any trouble would keep every rule above. Plans are compared with a slow model on random grids.
 - `shed_order` makes no difference to a solution, or to a solved outage.

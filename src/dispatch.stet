@@ -33,23 +33,6 @@ fn total_at(generators: [Generator], level: Level) -> F64 {
 
 pub fn capacity_mw(generators: [Generator]) -> F64 { total_at(generators, :maximum) }
 
-// Rounding can leave a supply this far out of reach.
-pub const margin_mw = 1e-5
-
-// Returns a generator that has to stop, if they can't all turn down as far as `supply_mw`. It's the
-// smallest whose minimum covers the surplus, or else the largest.
-pub fn generator_to_trip(generators: [Generator], supply_mw: F64) -> Int? {
-  surplus = total_at(generators, :minimum) - supply_mw
-  if surplus <= margin_mw { return none }
-  generators.find_min_by(generator => {
-    if generator.min_mw >= surplus - margin_mw {
-      (0, generator.min_mw)
-    } else {
-      (1, -generator.min_mw)
-    }
-  })
-}
-
 // The outputs and the demand that's cut always add up to `supply_mw`, since Newton's method needs a
 // slope wherever it looks. So a supply that's out of reach gives outputs that are beyond their
 // limits, or a fraction below 0, and the caller has to test the one that it settles on.

@@ -31,11 +31,3 @@ test "outputs and cuts add up to the supply" (sizes: List<(u8, u8, u8)>, demand:
   expect total.is_near(F64(supply), 1e-6)
   expect (outputs_mw.sum(output => output.slope) - served.slope * F64(demand)).is_near(1.0, 1e-9)
 }
-
-test "the smallest generator that covers a surplus trips, or else the largest" {
-  generators = [20.0, 50.0, 10.0, 30.0].map(mw => unit(mw, mw, 100.0))
-  expect generator_to_trip(generators, 110.0) is none
-  expect generator_to_trip(generators, 100.0) == 2
-  expect generator_to_trip(generators, 85.0) == 3
-  expect generator_to_trip(generators, 40.0) == 1
-}

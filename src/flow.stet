@@ -5,12 +5,12 @@
 
 import ./audit
 import ./complex { Complex }
-import ./island_flow
 import ./islands
 import ./network { Branch, Network }
 import ./rules
 import ./solution { BranchResult, BusResult, GeneratorResult, NoSolution, Power, Solution }
 import ./tap_changer
+import ./trips
 
 // No town runs on less than this, per unit.
 const voltage_floor = 0.5
@@ -51,7 +51,7 @@ fn solve_islands(network: Network) -> Solution fails NoSolution {
 
   var parts = islands.split(network, numbers)
   for edit island in parts {
-    found = island_flow.solve(edit island) catch reason {
+    found = trips.solve(edit island) catch reason {
       fail NoSolution { reason, bus: island.buses[0] }
     }
 

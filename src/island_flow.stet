@@ -2,7 +2,6 @@
 
 import ./complex { Complex }
 import ./dispatch { Dispatch }
-import ./islands { Island }
 import ./network { Network }
 import ./newton { Circuit, Injection, State }
 import ./solution { GeneratorResult, Power, Reason }
@@ -12,67 +11,61 @@ const no_mvar_limit = 1e150
 
 pub data IslandFlow {
   state: State,
+  stations: Map<Int, Station>,
   generators: List<GeneratorResult>,
   // The fraction of each load that's served.
   served: F64,
+  limits: MvarLimits = :kept,
 }
 
-// Removes generators from the island until the rest can turn down far enough. Returns none if the
-// island is dark, because none that can make MW is left.
-pub fn solve(edit island: Island) -> IslandFlow? fails Reason {
-  // With no load, a plant that can't idle has to trip, whatever the losses.
-  if island.loads.is_empty() {
-    while dispatch.generator_to_trip(island.network.generators, 0.0) is some(i) {
-      trip(edit island, i)
-    }
-  }
+pub type MvarLimits = kept | lifted
 
-  while dispatch.capacity_mw(island.network.generators) > 0.0 {
-    flow = find_flow(island.network) catch reason {
-      // The cause may be a plant that would have tripped.
-      i = surplus_generator(island.network) else fail reason
-      trip(edit island, i)
-      continue
-    }
-
-    i = dispatch.generator_to_trip(island.network.generators, flow.state.supply_mw) else return flow
-    trip(edit island, i)
-  }
-
-  none
-}
-
-fn trip(edit island: Island, generator: Int) {
-  island.generators.remove(generator)
-  island.network.generators.remove(generator)
-}
-
-// Returns a generator that has to trip, in an island that has no solution while it runs.
-fn surplus_generator(island: Network) -> Int? {
-  demand_mw = island.loads.sum(load => load.mw)
-  suspect = try dispatch.generator_to_trip(island.generators, demand_mw)
-
-  // The losses may take up the surplus, so find them with the MVAr limits lifted.
-  var unlimited = stations.of(island.generators)
-  for _, edit station in unlimited {
-    (station.min_mvar, station.max_mvar) = (-no_mvar_limit, no_mvar_limit)
-  }
-
-  flow = settle_stations(island, unlimited, :all_at_once) catch _ {
-    // A trip mustn't hide a collapse, so allow for losses as large as the demand.
-    _ = try dispatch.generator_to_trip(island.generators, 2.0 * demand_mw)
-    return suspect
-  }
-
-  dispatch.generator_to_trip(island.generators, flow.state.supply_mw)
-}
-
-fn find_flow(island: Network) -> IslandFlow fails Reason {
+// Some generator on the island has to be able to make MW. If they can't turn down to the supply,
+// their outputs don't add up to it, and the caller has to trip one.
+pub fn solve(island: Network) -> IslandFlow fails Reason {
   // Holding a target that's far out of a station's reach may have no solution, though the island
   // has one with that station at its limit.
   settle_from_targets(island) catch reason {
     settle_stations(island, guess_modes(island), :all_at_once) catch _ { fail reason }
   }
+}
+
+pub fn solve_without_mvar_limits(island: Network) -> IslandFlow fails Reason {
+  flow = settle_stations(island, stations_of(island, :lifted), :all_at_once)
+  IslandFlow { ..flow, limits: :lifted }
+}
+
+// Estimates the island's demand and losses, from a flow in which it had one more generator. It
+// takes one step for each change of modes, and returns none if those don't settle.
+pub fn estimate_supply(island: Network, before: IslandFlow, edit circuit: Circuit) -> F64? {
+  if dispatch.capacity_mw(island.generators) == 0.0 { return none }
+  demand_mw = island.loads.sum(load => load.mw)
+  var state = copy before.state, by_bus = stations_of(island, before.limits)
+  var tried = Set<List<Mode>>()
+  for bus, edit station in by_bus {
+    station.mode = before.stations.get(bus)?.mode else panic("a trip adds no station")
+  }
+
+  while tried.add(by_bus.map((_, station) => station.mode)) {
+    is_held = hold_targets(edit state, by_bus)
+    shares = dispatch.spread(island.generators, demand_mw, state.supply_mw)
+    needed_mvar = circuit.estimate(edit state, is_held, injections(island, by_bus, shares))
+    if stations.adjust(edit by_bus, state.magnitudes, needed_mvar, :all_at_once) { continue }
+    losses_mw = circuit.losses_mw(state)
+    return if losses_mw.is_finite() { demand_mw + losses_mw } else { none }
+  }
+
+  none
+}
+
+fn stations_of(island: Network, limits: MvarLimits) -> Map<Int, Station> {
+  var by_bus = stations.of(island.generators)
+  if limits is :kept { return by_bus }
+  for _, edit station in by_bus {
+    (station.min_mvar, station.max_mvar) = (-no_mvar_limit, no_mvar_limit)
+  }
+
+  by_bus
 }
 
 fn settle_from_targets(island: Network) -> IslandFlow fails Reason {
@@ -143,7 +136,7 @@ fn settle_stations(island: Network, take by_bus: Map<Int, Station>, pace: Pace) 
     }
 
     generators = generator_results(island, by_bus, shares, needed_mvar)
-    return IslandFlow { state, generators, served: shares.served.value }
+    return IslandFlow { state, stations: by_bus, generators, served: shares.served.value }
   }
 
   fail Reason.mvar_limits

@@ -134,6 +134,18 @@ pub fn Circuit.estimate(
   needed_mvar(injections, @linearize(state, is_held))
 }
 
+pub fn Circuit.losses_mw(self, state: State) -> F64 {
+  var losses = 0.0
+  for bus, own in @own_admittances { losses += own.re * state.magnitudes[bus].powi(2) }
+  for coupling in @couplings {
+    Coupling { from, to, admittance } = coupling
+    across = state.angles[from] - state.angles[to]
+    losses += 2.0 * admittance.re * state.magnitudes[from] * state.magnitudes[to] * across.cos()
+  }
+
+  losses
+}
+
 // Gives a held bus's voltage to the others on its busbar. Any gap across a breaker would drive so
 // many MVAr that the first steps would go by nothing else.
 fn Circuit.level_busbars(self, edit state: State, is_held: [Bool]) {

@@ -24,6 +24,18 @@ fn feed(generators: [Generator], mw: F64) -> (List<Int>, F64) {
   outcome(Network { ..feeder(mw, 10.0), branches: [line(0, 1, 0.0, 0.05)], generators })
 }
 
+test "the smallest minimum that ends a surplus trips, or else the largest" {
+  plants = [20.0, 50.0, 10.0, 30.0].map(min_mw => unit(min_mw, 100.0))
+  expect feed(plants, 110.0) == ([], 110.0)
+  expect feed(plants, 100.0) == ([2], 100.0)
+  expect feed(plants, 85.0) == ([3], 85.0)
+  expect feed(plants, 40.0) == ([0, 1], 40.0)
+}
+
+test "a plant with no maximum can be spared like any other" {
+  expect feed([unit(50.0, 1e150), unit(60.0, 70.0)], 65.0) == ([0], 65.0)
+}
+
 test "a plant that the island can spare trips before one that it needs" {
   plants = [unit(50.0, 500.0), unit(60.0, 70.0)]
   expect feed(plants, 110.0) == ([], 110.0)
@@ -47,6 +59,10 @@ test "if no plant can be spared, one trips all the same" {
   expect feed([unit(60.0, 80.0), unit(60.0, 70.0)], 100.0) == ([1], 80.0)
 }
 
+test "the rule can miss a better set, as README.md says" {
+  expect feed([50.0, 30.0, 30.0].map(mw => unit(mw, mw)), 50.0) == ([0, 1], 30.0)
+}
+
 fn plant_at_each_end(mw: F64) -> Network {
   far = Generator { ..unit(180.0, 300.0), scheduled_mw: 200.0, max_mvar: 150.0 }
   near = Generator { ..unit(200.0, 500.0), bus: 1, scheduled_mw: 300.0, max_mvar: 250.0 }
@@ -64,16 +80,32 @@ test "it's the losses after a trip that say whether it ends the surplus" {
   expect solution.buses[1].voltage.is_near(0.9847, 0.00005)
 }
 
+test "with many plants, one whose trip multiplies the losses is still found" {
+  // Without the last, bus 1 is held at 0.95, and the MVAr that flow to it lose 25 MW in the line.
+  fixed = Generator { ..unit(20.0, 21.0), min_mvar: -999.0, max_mvar: 999.0 }
+  var generators = List.filled(6, Generator { ..fixed, bus: 1, target_voltage: 0.95 })
+  generators.push(Generator { ..fixed, min_mw: 0.0, scheduled_mw: 0.0, max_mw: 0.0 })
+  generators.push(Generator { ..unit(1.0, 1.0), bus: 1 })
+  network = Network { ..feeder(96.0, 0.0), branches: [line(0, 1, 0.01, 0.01)], generators }
+  expect outcome(network) == ([7], 96.0)
+}
+
+test "a plant whose trip leaves no solution is still ranked, by an estimate of the losses" {
+  weak = Generator { ..unit(60.0, 200.0), max_mvar: 1.0 }
+  expect feed([unit(50.0, 500.0), weak], 109.0) fails why and why.reason is :mvar_limits
+  expect feed([unit(50.0, 500.0), Generator { ..weak, max_mw: 70.0 }], 109.0) == ([1], 109.0)
+}
+
 // One island, whose demand is a little under what some of its plants make at their minimums or
 // maximums, so that the losses often decide.
-fn random_island(seed: Int) -> Network {
+fn random_island(seed: Int, plant_count: Size) -> Network {
   var rng = random.new(seed)
   size = 2 + rng.below(4)
   branches = List.filled_by(size - 1, i => {
     line(rng.below(i + 1), i + 1, 0.03 * rng.float(), 0.03 + 0.04 * rng.float())
   })
 
-  generators = List.filled_by(2 + rng.below(5), _ => {
+  generators = List.filled_by(plant_count, _ => {
     min_mw = [0.0, 1.0, 10.0, 20.0, 20.0, 21.0, 50.0, 60.0][rng.below(8)]
     (room_mw, mvar) = ([0.0, 2.0, 30.0, 200.0][rng.below(4)], [60.0, 500.0][rng.below(2)])
     Generator {
@@ -139,20 +171,34 @@ fn model_trips(take network: Network) -> List<Int>? {
     network.generators[chosen].is_off = true
   }
 
+  // Condensers can't run by themselves.
+  if network.generators.all(each => each.is_off or each.max_mw == 0.0) {
+    return List.filled_by(network.generators.size, i => i)
+  }
+
   tripped.sorted()
 }
 
+fn expect_model_trips(network: Network) {
+  expected = model_trips(network) else return
+  expect outcome(network).0 == expected
+}
+
 test "the plants that trip are the ones that a slow model chooses" (batch: u32) {
-  for seed in 20 * Int(batch)..20 * (Int(batch) + 1) {
-    network = random_island(seed)
-    expected = model_trips(network) else continue
-    expect (seed, outcome(network).0) == (seed, expected)
+  for i in 0..20 {
+    expect_model_trips(random_island(20 * Int(batch) + i, 2 + i % 5))
   }
 }
 
+// The seeds are fixed, since README.md allows the estimates a rare miss.
+test "with many plants, the estimates lead to the model's choice" {
+  plant_count = each(7, 9, 12)
+  for seed in 0..300 { expect_model_trips(random_island(seed, plant_count)) }
+}
+
 test "trips cut no town if stopping just one plant would have served them all" (batch: u32) {
-  for seed in 20 * Int(batch)..20 * (Int(batch) + 1) {
-    network = random_island(seed)
+  for draw in 0..20 {
+    network = random_island(20 * Int(batch) + draw, 2 + draw % 10)
     solution = flow.solve(network) catch _ { continue }
     if solution.unserved_mw <= 0.001 or outcome(network).0.is_empty() { continue }
     for i, generator in network.generators {

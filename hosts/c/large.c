@@ -39,6 +39,23 @@ static void time_plans(const powergrid_Grid *grid) {
   powergrid_drop_Network(&network);
 }
 
+// Times a solve with so few MW wanted that about a fifth of the plants trip.
+static void time_trips(int side) {
+  powergrid_Network network = mesh(side);
+  for (size_t i = 0; i < network.loads.size; i++) network.loads.data[i].mw *= 0.19;
+  powergrid_GridOrInvalid made = powergrid_Grid_new(&network);
+  assert(made.kind == powergrid_GridOrInvalid_ok);
+
+  double start = seconds();
+  powergrid_SolutionOrNoSolution solved = powergrid_Grid_solve(&made.ok);
+  assert(solved.kind == powergrid_SolutionOrNoSolution_ok && solved.ok.unserved_mw == 0);
+  printf("  solved with many trips in %.3f s\n", seconds() - start);
+
+  powergrid_drop_Solution(&solved.ok);
+  powergrid_drop_Grid(&made.ok);
+  free_mesh(network);
+}
+
 int main(int argc, char **argv) {
   assert(argc == 2 && atoi(argv[1]) >= 4);
   powergrid_Network network = mesh(atoi(argv[1]));
@@ -65,6 +82,7 @@ int main(int argc, char **argv) {
   }
 
   time_plans(&made.ok);
+  time_trips(atoi(argv[1]));
   powergrid_drop_OutageList(&ranked.ok);
   powergrid_drop_Solution(&solved.ok);
   powergrid_drop_Grid(&made.ok);
