@@ -106,3 +106,36 @@ pub fn ieee_14() -> Network {
   generators = [Generator { ..plant(0), target_voltage: 1.06 }].list() + fixed
   Network { buses, branches: lines + transformers, generators, loads }
 }
+
+// The lesson's grid, as in hosts/c/valley.h.
+pub fn valley() -> Network {
+  tap = Transformer { ..regulator(), target_voltage: 1.02, deadband: 0.008 }
+  transformer = Branch { ..line(2, 3, 0.002, 0.06), rating_mva: 220.0, transformer: tap }
+  Network {
+    buses: List.filled(6, Bus { max_voltage: 1.06 }),
+    branches: [
+      overhead(0, 1, 0.08, 150.0),
+      overhead(0, 1, 0.08, 150.0),
+      overhead(1, 2, 0.1, 150.0),
+      overhead(1, 2, 0.1, 150.0),
+      overhead(0, 2, 0.3, 100.0),
+      transformer,
+      transformer,
+      overhead(3, 4, 0.2, 40.0),
+      overhead(5, 2, 0.04, 150.0),
+    ],
+    generators: [
+      (0, 170.0, 30.0, 400.0, -100.0, 200.0, 1.04),
+      (5, 40.0, 20.0, 70.0, -20.0, 45.0, 1.02),
+    ].map(((bus, scheduled_mw, min_mw, max_mw, min_mvar, max_mvar, target_voltage)) => {
+      Generator { bus, scheduled_mw, min_mw, max_mw, min_mvar, max_mvar, target_voltage }
+    }),
+    loads: [(3, 150.0, 40.0), (4, 15.0, 5.0), (1, 40.0, 15.0)].map(((bus, mw, mvar)) => {
+      Load { bus, mw, mvar }
+    }),
+  }
+}
+
+fn overhead(from: Int, to: Int, reactance: F64, rating_mva: F64) -> Branch {
+  Branch { from, to, resistance: reactance / 8.0, reactance, charging: reactance / 2.0, rating_mva }
+}

@@ -1,0 +1,68 @@
+// An island with no connected load goes dark if it can't be solved.
+
+import ../powergrid { Grid }
+import ../src/network { Branch, Bus, Generator, Load, Network }
+import ../src/samples { line, valley }
+import ../src/solution { NoSolution }
+
+const village_spur = 7
+const from_junction = 9
+const to_plant = 10
+
+fn tiny_plant(bus: Int) -> Generator {
+  Generator {
+    bus,
+    scheduled_mw: 0.0,
+    max_mw: 5.0,
+    min_mvar: -2.0,
+    max_mvar: 2.0,
+    target_voltage: 1.02,
+  }
+}
+
+// The plant at bus 7 can't absorb the charging of its line from bus 6.
+fn with_spur() -> Network {
+  var network = valley()
+  network.buses.extend([Bus {}, Bus {}])
+  network.branches.push(Branch { ..line(1, 6, 0.0, 0.05), rating_mva: 500.0 })
+  network.branches.push(Branch { ..line(6, 7, 0.0125, 0.1), charging: 0.05, rating_mva: 500.0 })
+  network.generators.push(tiny_plant(7))
+  network
+}
+
+test "a stranded plant that can't hold its voltage trips, and the rest of the grid is served" {
+  var grid = Grid.new(with_spur())
+  ranked = grid.rank_outages()
+  expect ranked[0].branch == village_spur
+  expect ranked.first_where(outage => outage.branch == from_junction)?.severity == :isolates
+
+  grid.apply([:open_branch(from_junction)])
+  solution = grid.solve()
+  expect solution.generators[2].state is :tripped and solution.served_mw == 205.0
+  expect not solution.buses[6].is_live and not solution.buses[7].is_live
+  expect grid.rank_outages().size == 10
+
+  grid.apply([:close_branch(from_junction)])
+  expect grid.solve().generators[2].state is not :tripped
+}
+
+test "a stranded plant that can hold its voltage stays live" {
+  bus = Grid.new(with_spur()).preview([:open_branch(to_plant)]).buses[7]
+  expect bus.is_live and bus.voltage == 1.02
+}
+
+test "with any connected load there's still no solution, and the plan sheds just that load" {
+  var network = with_spur()
+  network.loads.push(Load { bus: 7, mw: each(1.0, 0.0), mvar: 0.0, shed_order: 1 })
+  grid = Grid.new(network)
+  expect grid.preview([:open_branch(from_junction)]) fails NoSolution(why)
+    and why == NoSolution { reason: :mvar_limits, bus: 6 }
+  expect grid.plan_shedding([:open_branch(from_junction)]).loads == [3]
+}
+
+test "a plant with no load trips if it would be below the floor" {
+  buses = [Bus { shunt_mvar: -20.0 }]
+  var grid = Grid.new(Network { buses, branches: [], generators: [tiny_plant(0)], loads: [] })
+  solution = grid.solve()
+  expect solution.generators[0].state is :tripped and not solution.buses[0].is_live
+}
