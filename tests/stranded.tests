@@ -1,8 +1,9 @@
 // An island with no connected load goes dark if it can't be solved.
 
+import random
 import ../powergrid { Grid }
-import ../src/network { Branch, Bus, Generator, Load, Network }
-import ../src/samples { line, valley }
+import ../src/network { Branch, Bus, Generator, Load, Network, Transformer }
+import ../src/samples { line, regulator, valley }
 import ../src/solution { NoSolution }
 
 const village_spur = 7
@@ -65,4 +66,67 @@ test "a plant with no load trips if it would be below the floor" {
   var grid = Grid.new(Network { buses, branches: [], generators: [tiny_plant(0)], loads: [] })
   solution = grid.solve()
   expect solution.generators[0].state is :tripped and not solution.buses[0].is_live
+}
+
+// Adds an island with no connected load, which can fail in any of the ways that an island can.
+fn add_unloaded_island(edit network: Network, seed: Int) {
+  var rng = random.new(seed)
+  (first, size) = (network.buses.size, 1 + rng.below(3))
+  for i in 0..size {
+    network.buses.push(Bus { shunt_mvar: [0.0, 0.0, -30.0, 30.0][rng.below(4)] * rng.float() })
+    if i == 0 { continue }
+    reactance = [0.1, 0.1, 0.1, 5.0, 1e-12, 1e-20][rng.below(6)]
+    var branch = line(first + rng.below(i), first + i, reactance * F64(rng.below(2)), reactance)
+    branch.charging = 0.05 * rng.float()
+    if rng.below(3) == 0 {
+      branch.transformer = Transformer {
+        ..regulator(),
+        step: 0.05,
+        target_voltage: 0.3 + rng.float(),
+      }
+    }
+
+    network.branches.push(branch)
+  }
+
+  for _ in 0..=rng.below(2) {
+    mvar = [0.0, 2.0, 20.0, 500.0][rng.below(4)]
+    network.generators.push(Generator {
+      ..tiny_plant(first + rng.below(size)),
+      max_mw: [0.0, 0.001, 5.0, 500.0][rng.below(4)],
+      min_mvar: -mvar,
+      max_mvar: mvar,
+      target_voltage: [1.0, 1.0, 1.02, 0.4][rng.below(4)],
+    })
+  }
+
+  network.loads.push(Load { bus: first, mw: 1.0, mvar: 0.0, is_off: true })
+}
+
+test "islands with no load make no difference to the rest of the grid, or to each other" (
+  batch: u32,
+) {
+  var network = valley(), expected = voltages(valley())
+  for seed in 10 * Int(batch)..10 * (Int(batch) + 1) {
+    var alone = Network { buses: [], branches: [], generators: [], loads: [] }
+    add_unloaded_island(edit alone, seed)
+    add_unloaded_island(edit network, seed)
+    expected.extend(voltages(alone))
+  }
+
+  // Taps that hunt on several islands can rest at other positions than they would alone.
+  found = voltages(network)
+  expect found[..6] == expected[..6]
+  expect found.map(voltage => voltage > 0.0) == expected.map(voltage => voltage > 0.0)
+}
+
+test "the small errors of many islands with no load don't add up to no solution" {
+  seed = each(0..40)
+  var network = valley()
+  for _ in 0..1000 { add_unloaded_island(edit network, seed) }
+  expect voltages(network)[..6] == voltages(valley())
+}
+
+fn voltages(network: Network) -> List<F64> {
+  Grid.new(network).preview([]).buses.map(bus => bus.voltage)
 }
