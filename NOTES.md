@@ -22,6 +22,7 @@
 16. A tap that I set by hand stays where I put it until I release it.
 17. A preview gives exactly what applying its actions and then solving would.
 18. Trips never cut a town's supply when tripping just one plant would have served its whole island.
+19. An island with no connected load never leaves the rest of the grid without a solution.
 
 ## Other rules
 - A branch's reactance must be above 0, so series capacitors are refused. So is a negative demand in MW, or a negative `shed_order`, even on a load that's off.
@@ -30,7 +31,9 @@
 - The search may miss a solution that exists, as README.md says of large, heavily loaded networks. That and the other limits named there are accepted, and stay written there.
 - A state past voltage collapse, where more current would deliver less power, isn't a solution, even though its power adds up.
 - The floor of 0.5 per unit is judged after any trips and cuts in demand, and changes none of them. It gives `low_voltage` before any tap moves, even if a tap could have raised the voltage, and `tap_steps` after a step. If the same solve fails in some other way too, that's the reason given.
-- If one island can't be solved, the whole grid has no solution, and the failure names a bus on that island.
+- If an island with a connected load, even one of 0 MW, can't be solved, the whole grid has no solution, and the failure names a bus on that island.
+- An island with no connected load goes dark if it can't be solved, is below the floor or fails the check of its answer. All its running generators trip, condensers too. That counts as a solution, so if its taps stepped there, they stay there and it isn't `tap_steps`.
+- If the whole grid only passes that check without its unloaded islands, they all go dark. It takes about a hundred of them for their errors to add up so far.
 - An island is dark unless a running generator on it can make MW. A condenser can't keep one live.
 - If an island's generators can't turn down to its demand, they trip one at a time, chosen as README.md says. On an island with no load, all that have a minimum above 0 trip.
 - Losses count as demand for that. If the island has no solution until something trips, they're taken from a solution without MVAr limits. If there's none of those either, a generator trips only if the minimums come to more than twice the demand.

@@ -53,6 +53,7 @@ Power is in MW and MVAr, and voltages and impedances are per unit. Parts are nam
 ## How it decides
 - **The method** is Newton-Raphson with sparse LU, one island at a time. There's no slack bus: generators share any imbalance in proportion to the room that each has left. One that reaches an MVAr limit lets its voltage go.
 - **The floor.** A state with a live bus below 0.5 per unit isn't a solution. The reason is `low_voltage`, or `tap_steps` if the taps led there.
+- **An island with no connected load** stays live if it can be solved. If it can't, or is below the floor, all its generators trip and it's dark, and the rest of the grid is solved.
 - **Taps** all take one step at a time, while their voltage is out of its band. If their positions ever repeat, they're left at the point of that cycle that's nearest their targets, and any that's out of its band is reported as `held`. If they step to positions with no solution, the grid has none, for `tap_steps`, and they stay where they were before the call.
 - **Outages** are ranked `unsolved`, `loses_demand`, `beyond_limits`, `isolates`, `harmless`. An `unsolved` one reports the `shed_mw` of the plan for opening its branch. Those with no plan come first, and then the most MW. The other kinds go by lost MW, then stress, then highest loading. A tie goes to the earlier branch. For the order alone, MW are rounded to 0.001, stress to 0.0001 and loading to 0.00001. A 10% overload adds 1 to the stress, as does a voltage that's 0.02 outside its limits, and twice as much adds 4.
 - **Lost demand.** An outage is `loses_demand` if a connected town goes dark, even one that wants nothing, or if the loads lose more than 0.001 MW in all. What one load gains doesn't offset what another loses. Any other solved outage reports exactly 0 MW lost.
@@ -168,6 +169,7 @@ The ranking that `rank_outages` returns:
 - A state past voltage collapse isn't reported. The test for one goes by a determinant's sign, so two collapses in one island can hide each other.
 - A generator holds its target voltage until it reaches an MVAr limit, and its `state` says which it's doing.
 - The right generators trip, as a slow model chooses them on random islands. Trips cut no town if tripping just one plant would have served its whole island.
+- An island with no connected load never leaves the rest of the grid without a solution.
 - The running generators share MW and MVAr as they should, and demand is only cut in a shortage, and evenly. The floor changes no trip or cut, and refuses nothing at or above 0.5.
 - Taps step until they're in their bands or at a limit, or else stop at the best point of a cycle. Taps that never moved could keep the rules above.
 - A plan's loads are the ones that the three steps choose, in their order, and `NoPlan` comes only when they say, with the right bus. A planner that gave up at any trouble would keep every rule above. Plans are compared with a slow model on random grids.

@@ -261,14 +261,19 @@ fn expect_fair_dispatch(network: Network, solution: Solution, island: Int) {
     }
   }
 
-  var wanted_mw = 0.0, served_mw = 0.0
+  var wanted_mw = 0.0, served_mw = 0.0, has_load = false
   for i, load in network.loads {
     if load.is_off or solution.buses[load.bus].island != island { continue }
+    has_load = true
     wanted_mw += load.mw
     served_mw += solution.served[i].mw
   }
 
-  if has_tripped { expect all_min_mw > wanted_mw }
+  // Without a surplus, generators only trip all together, on an island with no load.
+  if has_tripped {
+    expect all_min_mw > wanted_mw or (not has_load and running.is_empty())
+  }
+
   if served_mw < wanted_mw { expect efforts.all(effort => effort == 1.0) }
   for i, load in network.loads {
     if solution.buses[load.bus].island != island { continue }

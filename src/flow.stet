@@ -5,10 +5,11 @@
 
 import ./audit
 import ./complex { Complex }
-import ./islands
+import ./island_flow { IslandFlow }
+import ./islands { Island }
 import ./network { Branch, Network }
 import ./rules
-import ./solution { BranchResult, BusResult, GeneratorResult, NoSolution, Power, Solution }
+import ./solution { BranchResult, BusResult, GeneratorResult, NoSolution, Power, Reason, Solution }
 import ./tap_changer
 import ./trips
 
@@ -20,8 +21,12 @@ pub fn solve(network: Network) -> Solution fails NoSolution {
 
   claim if succeeds { rules.is_solution(network, result) }
 
-  solution = solve_islands(network)
-  if not audit.is_sound(network, solution) { fail NoSolution { reason: :failed_check } }
+  var solution = solve_islands(network)
+  if not audit.is_sound(network, solution) {
+    // Each island with no load passed by itself, but the errors of hundreds can add up.
+    solution = solve_islands(network, skips_unloaded: true)
+    if not audit.is_sound(network, solution) { fail NoSolution { reason: :failed_check } }
+  }
 
   // The floor is judged last, so that it changes no trip, no cut and no other failure.
   if solution.buses.first_where(is_collapsed) is some(low) {
@@ -35,7 +40,7 @@ pub fn solve(network: Network) -> Solution fails NoSolution {
 // It's written so that a NaN can't pass for a safe voltage.
 fn is_collapsed(bus: BusResult) -> Bool { bus.is_live and not bus.voltage >= voltage_floor }
 
-fn solve_islands(network: Network) -> Solution fails NoSolution {
+fn solve_islands(network: Network, skips_unloaded: Bool = false) -> Solution fails NoSolution {
   proved require rules.is_valid(network)
 
   claim if succeeds { rules.has_true_totals(network, result) }
@@ -51,22 +56,44 @@ fn solve_islands(network: Network) -> Solution fails NoSolution {
 
   var parts = islands.split(network, numbers)
   for edit island in parts {
-    found = trips.solve(edit island) catch reason {
+    if skips_unloaded and island.loads.is_empty() { continue }
+    found = solve_island(edit island) catch reason {
       fail NoSolution { reason, bus: island.buses[0] }
     }
 
     flow = found else continue
-    for i, bus in island.buses {
-      (voltage, angle_degrees) = (flow.state.magnitudes[i], flow.state.angles[i].to_degrees())
-      buses[bus] = BusResult { ..buses[bus], is_live: true, voltage, angle_degrees }
-    }
-
+    for i, bus in island.buses { buses[bus] = live_bus(flow, i, buses[bus].island) }
     for i, generator in island.generators { generators[generator] = flow.generators[i] }
     for i, load in island.network.loads {
       served[island.loads[i]] = Power { mw: load.mw, mvar: load.mvar } * flow.served
     }
   }
 
+  solution_of(network, buses, generators, served)
+}
+
+// Returns none if the island is dark. One with no load goes dark in place of any failure.
+fn solve_island(edit island: Island) -> IslandFlow? fails Reason {
+  if not island.loads.is_empty() { return trips.solve(edit island) }
+
+  flow = try (trips.solve(edit island) catch _ { none })
+  buses = List.filled_by(island.buses.size, i => live_bus(flow, i, 0))
+  alone = solution_of(island.network, buses, flow.generators, [])
+  if alone.buses.any(is_collapsed) or not audit.is_sound(island.network, alone) { return none }
+  flow
+}
+
+fn live_bus(flow: IslandFlow, i: Int, island: Int) -> BusResult {
+  (voltage, angle_degrees) = (flow.state.magnitudes[i], flow.state.angles[i].to_degrees())
+  BusResult { island, is_live: true, voltage, angle_degrees }
+}
+
+fn solution_of(
+  network: Network,
+  take buses: List<BusResult>,
+  take generators: List<GeneratorResult>,
+  take served: List<Power>,
+) -> Solution {
   branches = network.branches.map(branch => branch_result(branch, buses, network.base_mva))
   served_mw = served.sum(power => power.mw)
   Solution {

@@ -426,6 +426,7 @@ test "the generators at a bus give the MVAr that it needs, however wide their ra
 
 test "a bus can be live at 0.5 per unit, and no lower" {
   var network = feeder(0.0, 0.0)
+  network.loads[0].bus = 0
   network.generators[0].target_voltage = 0.5
   network.branches[0].is_open = true
   expect solve(network).buses.map(bus => bus.voltage) == [0.5, 0.0]
@@ -439,7 +440,7 @@ test "a voltage that has collapsed is named by the first bus of its island" {
     buses: [Bus {}, Bus {}, Bus { shunt_mvar: -1500.0 }],
     branches: [line(1, 2, 0.0)],
     generators: [plant(0), plant(1)],
-    loads: [],
+    loads: [Load { bus: 2, mw: 0.0, mvar: 0.0 }],
   }
 
   expect solve(network) fails NoSolution { reason: :low_voltage, bus: 1 }

@@ -34,7 +34,8 @@ pub data BranchResult {
 
 pub type GeneratorState =
   | off
-  // It's switched on, but its island has too little demand for it, or nothing that makes MW.
+  // It's switched on, but its island has too little demand for it, or nothing that makes MW, or no
+  // load and no solution.
   | tripped
   | holding_voltage
   // It can give no more, so its bus is below its target.

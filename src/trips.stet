@@ -23,6 +23,7 @@ data Trial {
   // After a failure, this is the flow without MVAr limits, which is only good for its losses.
   flow: IslandFlow? = none,
   has_surplus: Bool = false,
+  serves_all: Bool = false,
 }
 
 // A plant that could trip, and what the others could then make.
@@ -58,7 +59,7 @@ fn end_surplus(edit island: Island, start: Trial) -> Trial {
 
   // An estimate may have passed over a plant, and that must never cost a town its supply.
   trip_count = whole.generators.size - island.generators.size
-  if trip_count == 1 or now.failure is not none or now.serves_all() { return now }
+  if trip_count == 1 or now.failure is not none or now.serves_all { return now }
   (i, after) = single_trip(whole.network, start, edit circuit) else return now
   island = whole
   trip(edit island, i)
@@ -79,11 +80,15 @@ fn without(island: Network, generator: Int) -> Network {
 fn demand_of(island: Network) -> F64 { island.loads.sum(load => load.mw) }
 
 fn try_island(island: Network) -> Trial {
-  if dispatch.capacity_mw(island.generators) == 0.0 { return Trial {} }
+  max_mw = dispatch.capacity_mw(island.generators)
+  if max_mw == 0.0 { return Trial {} }
+
+  // Losses only ever add to the demand, though rounding can leave a supply just under it.
   min_mw = island.generators.sum(generator => generator.min_mw)
+  is_above_demand = exceeds(min_mw, demand_of(island))
   flow = island_flow.solve(island) catch failure {
     // The cause may be a plant that would have tripped, unless the losses take up the surplus.
-    if not exceeds(min_mw, demand_of(island)) { return Trial { failure } }
+    if not is_above_demand { return Trial { failure } }
     lifted = island_flow.solve_without_mvar_limits(island) catch _ {
       // A trip mustn't hide a collapse, so allow for losses as large as the demand.
       return Trial { failure, has_surplus: exceeds(min_mw, 2.0 * demand_of(island)) }
@@ -92,11 +97,9 @@ fn try_island(island: Network) -> Trial {
     return Trial { failure, has_surplus: exceeds(min_mw, lifted.state.supply_mw), flow: lifted }
   }
 
-  Trial { has_surplus: exceeds(min_mw, flow.state.supply_mw), flow }
-}
-
-fn Trial.serves_all(self) -> Bool {
-  @failure is none and not @has_surplus and @flow?.served == 1.0
+  has_surplus = is_above_demand and exceeds(min_mw, flow.state.supply_mw)
+  serves_all = not has_surplus and not exceeds(flow.state.supply_mw, max_mw)
+  Trial { has_surplus, serves_all, flow }
 }
 
 fn exceeds(mw: F64, limit_mw: F64) -> Bool { mw - limit_mw > margin_mw }
@@ -194,7 +197,7 @@ fn single_trip(island: Network, now: Trial, edit circuit: Circuit) -> (Int, Tria
     }
 
     after = try_island(without(island, candidate.index))
-    if after.serves_all() { return (candidate.index, after) }
+    if after.serves_all { return (candidate.index, after) }
   }
 
   none

@@ -103,9 +103,7 @@ fn add_unloaded_island(edit network: Network, seed: Int) {
   network.loads.push(Load { bus: first, mw: 1.0, mvar: 0.0, is_off: true })
 }
 
-test "islands with no load make no difference to the rest of the grid, or to each other" (
-  batch: u32,
-) {
+fn expect_no_difference(batch: u32) {
   var network = valley(), expected = voltages(valley())
   for seed in 10 * Int(batch)..10 * (Int(batch) + 1) {
     var alone = Network { buses: [], branches: [], generators: [], loads: [] }
@@ -120,10 +118,22 @@ test "islands with no load make no difference to the rest of the grid, or to eac
   expect found.map(voltage => voltage > 0.0) == expected.map(voltage => voltage > 0.0)
 }
 
+test "islands with no load make no difference to the rest, or to each other" (batch: u32) {
+  expect_no_difference(batch)
+}
+
+test "losses that rounding takes below 0 aren't a surplus" { expect_no_difference(1024) }
+
 test "the small errors of many islands with no load don't add up to no solution" {
-  seed = each(0..40)
+  charging = 0.0002 * F64(each(1..=10))
   var network = valley()
-  for _ in 0..1000 { add_unloaded_island(edit network, seed) }
+  for _ in 0..1000 {
+    bus = network.buses.size
+    network.buses.extend([Bus {}, Bus {}])
+    network.branches.push(Branch { ..line(bus, bus + 1, 0.3, 0.1), charging })
+    network.generators.push(Generator { ..tiny_plant(bus), target_voltage: 1.0 })
+  }
+
   expect voltages(network)[..6] == voltages(valley())
 }
 
