@@ -1,5 +1,6 @@
 // A state past voltage collapse is never shown, however many towns are in one.
 
+import random
 import ../src/flow
 import ../src/network { Bus, Generator, Load, Network }
 import ../src/samples { line }
@@ -47,4 +48,50 @@ test "towns with large capacitors are at their stable voltage, or have no soluti
   network = star(target_voltage, List.filled(each(1..=4), town))
   shown = flow.solve(network).buses[1..].map(bus => bus.voltage) catch _ { List<F64>() }
   expect shown.all(voltage => voltage.is_near(stable, 0.0005))
+}
+
+// A town balances at two voltages. This is the higher, by the two-bus formula, if it has any.
+fn stable_voltage(source: F64, town: Town) -> F64? {
+  (r, x, b) = (town.resistance, town.reactance, town.capacitor_mvar / 100.0)
+  (p, q, squared) = (town.mw / 100.0, town.mvar / 100.0, r * r + x * x)
+  leading = 1.0 - 2.0 * x * b + squared * b * b
+  half = source * source / 2.0 - r * p - x * q + squared * q * b
+  discriminant = half * half - leading * squared * (p * p + q * q)
+  if discriminant < 0.0 { none } else { ((half + discriminant.sqrt()) / leading).sqrt() }
+}
+
+// A weak line and a large capacitor, with which the lower of its two voltages is often near 1.
+fn random_town(edit rng: random.Rng) -> Town {
+  loop {
+    reactance = 0.3 + 0.4 * rng.float()
+    town = Town {
+      resistance: reactance * 0.3 * rng.float(),
+      reactance,
+      mw: (30.0 + 60.0 * rng.float()) / reactance,
+      mvar: 40.0 * rng.float() / reactance,
+      capacitor_mvar: (35.0 + 25.0 * rng.float()) / reactance,
+    }
+
+    if stable_voltage(1.05, town) is not none { return town }
+  }
+}
+
+test "every town that's shown is at the higher of its two voltages" (batch: u32) {
+  var rng = random.new(batch)
+  for _ in 0..50 {
+    towns = List.filled_by(1 + rng.below(5), _ => random_town(edit rng))
+    var network = star(1.05, towns, hub: rng.below(towns.size + 1))
+
+    // The first town may have a small plant, which shares the imbalance but holds no voltage.
+    bus = network.loads[0].bus
+    local = Generator { bus, scheduled_mw: 0.0, max_mw: 5.0, min_mvar: 0.0, max_mvar: 0.0 }
+    network.generators.push(Generator { ..local, is_off: rng.below(2) == 0 })
+
+    solution = flow.solve(network) catch _ { continue }
+    for i, town in towns {
+      mw = town.mw - if i == 0 { solution.generators[1].output.mw } else { 0.0 }
+      stable = stable_voltage(1.05, Town { ..town, mw }) else panic("it has just been solved")
+      expect solution.buses[network.loads[i].bus].voltage.is_near(stable, 0.001)
+    }
+  }
 }
