@@ -166,7 +166,7 @@ The ranking that `rank_outages` returns:
 - A solution is found when there is one. A solver that always gave up would keep every rule above.
 - The voltages and flows are right. They're compared with the published IEEE 14-bus solution, the two-bus formula, and random networks that are built from a known answer.
 - Closed breakers make no difference to a solution, on random networks and on a mesh with 2,790 of them.
-- A state past voltage collapse isn't reported. The test for one goes by a determinant's sign, so two collapses in one island can hide each other.
+- A state past voltage collapse isn't reported, however many towns are in one. Random stars of towns are compared with the two-bus formula.
 - A generator holds its target voltage until it reaches an MVAr limit, and its `state` says which it's doing.
 - The right generators trip, as a slow model chooses them on random islands. Trips cut no town if tripping just one plant would have served its whole island.
 - An island with no connected load never leaves the rest of the grid without a solution.
@@ -179,3 +179,7 @@ The ranking that `rank_outages` returns:
 - C sees the same answers, from several threads too.
 
 "No solution" means that none was found. The search can miss one when generators with narrow MVAr ranges push against each other. On random networks that were known to have one, it missed at most 0.2% at ordinary loadings, and 3% to 5% of large ones that were heavily loaded. Rounding can also defeat it on a reactance as small as 1e-10, so give a closed breaker one of about 1e-6. A grid can have thousands of those.
+
+With large capacitors on weak lines, the search can end past voltage collapse though a stable state exists. It then reports no solution. It tells by counting the negative pivots of its equations, which is a close guide and no proof. Two collapses could still hide each other if both fell on one bus's pivot, and a stable state could be refused, most likely on very resistive lines or at very low voltages.
+
+Plants at opposing MVAr limits can allow more than one solution, and those can be over 0.1 per unit apart. The same network always gives the same one, and nothing says that there's another.

@@ -158,20 +158,31 @@ fn Circuit.level_busbars(self, edit state: State, is_held: [Bool]) {
 }
 
 // Power also balances at states where no real grid could stay, such as a very low voltage with a
-// very large current. They lie past the most that the lines can carry, which is where the
-// determinant of the equations turns negative.
+// very large current. Each part of the island that's past the most that its lines can carry turns
+// one pivot of the equations negative. They're counted, since two would cancel in the determinant.
 pub fn Circuit.is_past_collapse(
   edit self,
   state: State,
   is_held: [Bool],
   injections: [Injection],
 ) -> Bool {
-  _ = @linearize(state, is_held)
-  @jacobian.factor()
+  slopes = slopes_of(injections, is_held)
+  for slack, slope in slopes {
+    if slope.first <= 0.0 and not is_held[slack] { continue }
+    _ = @linearize(state, is_held, slack)
+    @jacobian.factor()
+    count = @jacobian.count_negative_pivots()
 
-  // With the supply in place of the reference's free MW, the determinant is multiplied by this.
-  factor = @jacobian.solve(slopes_of(injections, is_held))[reference].first
-  @jacobian.has_negative_determinant() != (factor < 0.0)
+    // With the supply in place of the slack's free MW, the determinant is multiplied by this.
+    factor = @jacobian.solve(slopes)[slack].first
+    if (count % 2 == 1) != (factor < 0.0) { return true }
+    if count == 0 { return false }
+
+    // The signs cancel. That's either a pair of collapses, or just a bus that makes a poor slack,
+    // as one behind a resistive line can. So the others get a turn.
+  }
+
+  true
 }
 
 fn needed_mvar(injections: [Injection], drawn: [Complex]) -> List<F64> {
@@ -194,9 +205,14 @@ fn equations(power: Complex, is_held: Bool) -> Pair {
 // Returns the power that the circuit draws from each bus, and fills in the Jacobian.
 //
 // A bus's two unknowns are its angle and the fraction by which its voltage changes. Where one is
-// fixed, its column stands for the power that's free instead: MW at the reference, or MVAr at a
+// fixed, its column stands for the power that's free instead: MW at the slack, or MVAr at a
 // held bus. So every block is 2x2, and the matrix has the shape of the grid.
-fn Circuit.linearize(edit self, state: State, is_held: [Bool]) -> List<Complex> {
+fn Circuit.linearize(
+  edit self,
+  state: State,
+  is_held: [Bool],
+  slack: Int = reference,
+) -> List<Complex> {
   voltages =
     List.filled_by(is_held.size, bus => { Complex.polar(state.magnitudes[bus], state.angles[bus]) })
 
@@ -206,14 +222,14 @@ fn Circuit.linearize(edit self, state: State, is_held: [Bool]) -> List<Complex> 
     for (near, far) in [(coupling.from, coupling.to), (coupling.to, coupling.from)] {
       power = voltages[near] * (coupling.admittance * voltages[far]).conjugate()
       drawn[near] += power
-      @jacobian.add(near, far, derivatives(-power, power, far, is_held[far]))
+      @jacobian.add(near, far, derivatives(-power, power, far == slack, is_held[far]))
     }
   }
 
   for bus, magnitude in state.magnitudes {
     own = @own_admittances[bus].conjugate() * (magnitude * magnitude)
-    var block = derivatives(drawn[bus], drawn[bus] + own * 2.0, bus, is_held[bus])
-    if bus == reference { block.left.first = 1.0 }
+    var block = derivatives(drawn[bus], drawn[bus] + own * 2.0, bus == slack, is_held[bus])
+    if bus == slack { block.left.first = 1.0 }
     if is_held[bus] { block.right.second = 1.0 }
     @jacobian.add(bus, bus, block)
     drawn[bus] += own
@@ -224,9 +240,9 @@ fn Circuit.linearize(edit self, state: State, is_held: [Bool]) -> List<Complex> 
 
 // The block for a power in which `turned` turns with a bus's angle, and `scaled` grows with its
 // voltage.
-fn derivatives(turned: Complex, scaled: Complex, bus: Int, is_held: Bool) -> Block {
+fn derivatives(turned: Complex, scaled: Complex, is_slack: Bool, is_held: Bool) -> Block {
   Block {
-    left: if bus == reference { Pair {} } else { Pair { first: -turned.im, second: turned.re } },
+    left: if is_slack { Pair {} } else { Pair { first: -turned.im, second: turned.re } },
     right: if is_held { Pair {} } else { Pair { first: scaled.re, second: scaled.im } },
   }
 }

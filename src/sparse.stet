@@ -131,8 +131,8 @@ pub fn Matrix.solve(self, wanted: [Pair]) -> List<Pair> {
 }
 
 // Call `factor` first.
-pub fn Matrix.has_negative_determinant(self) -> Bool {
-  @rows.count(row => @blocks[row.diagonal].determinant() < 0.0) % 2 == 1
+pub fn Matrix.count_negative_pivots(self) -> Int {
+  @rows.count(row => @blocks[row.diagonal].determinant() < 0.0)
 }
 
 fn Matrix.row_times(self, start: Int, end: Int, x: [Pair]) -> Pair {

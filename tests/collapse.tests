@@ -2,7 +2,7 @@
 
 import random
 import ../src/flow
-import ../src/network { Bus, Generator, Load, Network }
+import ../src/network { Branch, Bus, Generator, Load, Network }
 import ../src/samples { line }
 
 // A town on a line of its own from the plant.
@@ -94,4 +94,22 @@ test "every town that's shown is at the higher of its two voltages" (batch: u32)
       expect solution.buses[network.loads[i].bus].voltage.is_near(stable, 0.001)
     }
   }
+}
+
+test "a stable state isn't refused because its first plant makes a poor slack" {
+  var network = star(1.011, [], hub: 2)
+  network.buses = [Bus {}, Bus { shunt_mvar: 6.8 }, Bus {}]
+  network.branches = [
+    Branch { ..line(0, 1, 0.296, 0.085), charging: 0.045 },
+    Branch { ..line(1, 2, 0.759, 0.2), charging: 0.028 },
+  ]
+
+  local = Generator { bus: 1, scheduled_mw: 54.0, max_mw: 76.0, min_mvar: -20.0, max_mvar: 20.0 }
+  network.generators.push(local)
+  network.loads = [Load { bus: 0, mw: 12.0, mvar: 11.6 }, Load { bus: 1, mw: 21.0, mvar: 20.5 }]
+  before = flow.solve(network).buses[0].voltage
+
+  // Past collapse, less demand would lower the voltage.
+  network.loads[0].mw = 11.0
+  expect flow.solve(network).buses[0].voltage > before
 }
