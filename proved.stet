@@ -41,6 +41,21 @@ pub fn plan_comes_true(edit grid: Grid, actions: [Action]) -> ProofOnly<Bool> {
   proof_only(identical(solution, plan.solution))
 }
 
+// Actions that are refused are still refused, whatever follows them in the call.
+pub fn nothing_covers_a_refusal(edit grid: Grid, actions: [Action], count: Size) -> ProofOnly<Bool> {
+  require count <= actions.size
+
+  claim result
+
+  proof rules.refusal_is_final(grid.snapshot(), actions, count)
+  grid.apply(actions[..count]) catch _ {
+    grid.apply(actions) catch _ { return proof_only(true) }
+    return proof_only(false)
+  }
+
+  proof_only(true)
+}
+
 // If nothing has changed, solving again moves no tap and gives the same solution.
 pub fn taps_stay_still(edit grid: Grid) -> ProofOnly<Bool> {
   claim result

@@ -25,6 +25,8 @@ pub type Action =
 
 // Returns the network as it would be after the actions, which are taken in order.
 pub fn applied(network: Network, actions: [Action]) -> Network fails Invalid {
+  proved require rules.is_valid(network)
+
   claim succeeds == rules.can_take(network, actions)
   claim if succeeds {
     rules.is_valid(result) and identical(rules.after_all(network, actions), result)

@@ -1,8 +1,9 @@
 // A call is refused at its first senseless action, with that action's reason.
 
+import random
 import ../powergrid { Grid }
-import ../src/actions { Action, Demand, TapSetting }
-import ../src/network { Invalid }
+import ../src/actions { Action, Demand, Schedule, TapSetting }
+import ../src/network { Invalid, Transformer }
 import ../src/samples { valley }
 
 const transformer_a = 5
@@ -30,4 +31,46 @@ test "a demand of NaN is refused, whatever follows" {
   refusal = Invalid { part: :load, index: 0, flaw: :bad_number }
   expect_refused(Grid.new(valley()), [city_demand(F64.nan())], refusal)
   expect_refused(Grid.new(valley()), [city_demand(F64.nan()), next], refusal)
+}
+
+// They name few parts, so a later action often undoes an earlier one.
+fn random_action(edit rng: random.Rng) -> Action {
+  (branch, other) = ([0, 5, 5, 5, 6, 8, 99][rng.below(7)], [0, 0, 0, 1, -1][rng.below(5)])
+  mw = [50.0, 60.0, 70.0, -1.0, 1e200, F64.nan()][rng.below(6)]
+  match rng.below(13) {
+    0 => :open_branch(branch)
+    1 => :close_branch(branch)
+    2 => :stop_generator(other)
+    3 => :start_generator(other)
+    4 => :disconnect_load(other)
+    5 => :connect_load(other)
+    6 | 7 => :set_demand(Demand { load: other, mw, mvar: 0.0 })
+    8 | 9 => :set_schedule(Schedule { generator: other, mw, target_voltage: 1.0 })
+    10 | 11 => set_tap(branch, i8([0, 3, 99][rng.below(3)]))
+    else => :release_tap(branch)
+  }
+}
+
+test "a call is refused just as its actions would be, one at a time" (seed: Int) {
+  // Branch 8 has no tap changer, so releasing it is senseless.
+  var rng = random.new(seed), network = valley()
+  network.branches[8].transformer = Transformer {}
+  for _ in 0..20 {
+    actions = List.filled_by(1 + rng.below(5), _ => random_action(edit rng))
+    var singly = Grid.new(network), at_once = Grid.new(network)
+    if first_refusal(edit singly, actions) is some(refusal) {
+      expect_refused(at_once, actions, refusal)
+    } else {
+      at_once.apply(actions)
+      expect at_once.snapshot() == singly.snapshot()
+    }
+  }
+}
+
+fn first_refusal(edit grid: Grid, actions: [Action]) -> Invalid? {
+  for action in actions {
+    grid.apply([action]) catch why { return why }
+  }
+
+  none
 }

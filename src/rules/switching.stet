@@ -57,7 +57,7 @@ pub spec fn after_one(network: Network, action: Action) -> Network? {
 pub proof fn refusal_is_final(network: Network, actions: [Action], count: Int) {
   require 0 <= count <= actions.size
 
-  claim if after_all(network, actions[..count]) is none { after_all(network, actions) is none }
+  claim if not can_take(network, actions[..count]) { not can_take(network, actions) }
 
   if count < actions.size {
     refusal_is_final(network, actions[..actions.size - 1], count)
@@ -76,7 +76,9 @@ spec fn with_load(network: Network, i: Int, load: Load) -> Network {
   Network { ..network, loads: network.loads.with_item_at(i, load) }
 }
 
-// Only the network at the end has to be valid, so one action can put right what another did.
+// Each action makes sense in its turn: it names what's there, and leaves the network valid.
 pub spec fn can_take(network: Network, actions: [Action]) -> Bool {
-  after_all(network, actions) is some(after) and is_valid(after)
+  after_all(network, actions) is some(after)
+    and is_valid(after)
+    and (actions.is_empty() or can_take(network, actions[..actions.size - 1]))
 }
