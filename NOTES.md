@@ -10,7 +10,7 @@
 4. An outage that cuts off a town, however small, or that can't be solved is never ranked as harmless, and no line is left out of the ranking.
 5. Asking what would happen, or for a shedding plan, leaves the live grid untouched, down to its tap positions.
 6. Taps stay within their range and don't hunt: if I change nothing, they don't move again.
-7. A network or an action that makes no sense is refused with a reason, and changes nothing.
+7. A network or an action that makes no sense is refused with a reason, and changes nothing. A call is refused at its first senseless action, with that action's reason, whatever follows it.
 8. An outage is only said to lose demand, or to go beyond limits, when it does so by the margins in README.md.
 9. If a tap's step finds no solution, I'm told that there's none, and such an outage is never ranked as harmless.
 10. No solution has a live bus below 0.5 per unit.
@@ -44,7 +44,6 @@
 - A tap regulates its `to` bus, whichever way power flows. If it can't move that voltage, it runs to the end of its range.
 - Setting a tap by hand makes it manual until it's released.
 - A transformer that an action makes both closed and automatic takes its partner's position at once, or the nearest that it has. The partner is the earliest that qualifies, even if a later one's position would be in range.
-- Only the network at the end of a call has to be valid. So a tap that's set out of its range isn't refused if a later action in that call brings it back in, as releasing it beside a partner does.
 - If the taps' next steps lead to positions with no solution, whatever the cause, the grid has no solution, for `tap_steps`. That goes for solving, previews and outages alike, and every tap stays where it was before the call. If there's no solution before any tap moves, the reason is that solve's own.
 - `failed_check` is about the whole grid, so it names no bus. Nor does `tap_steps`, if that check is what the steps led to.
 - If the taps haven't come to rest after 1,024 rounds, they start again from the round that was nearest their targets. Once that finds none nearer, they stay there, and those that want to move are `held`.

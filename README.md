@@ -40,7 +40,7 @@ int main(void) {
 | `powergrid_…` | What it does |
 |-|-|
 | `Grid_new` | Checks a network, and makes a grid from a copy of it |
-| `Grid_apply` | Switches branches, generators and loads, or sets demand, schedules and taps. It takes all of its actions or none |
+| `Grid_apply` | Switches branches, generators and loads, or sets demand, schedules and taps. It takes all of its actions, or is refused at the first that makes no sense and takes none |
 | `Grid_solve` | Steps the taps until they rest, and returns voltages, flows and loadings, or says that there's no solution |
 | `Grid_preview` | Returns what `apply` and `solve` would, and changes nothing |
 | `Grid_plan_shedding` | Takes actions as a preview does. Returns the loads to disconnect after them, their `shed_mw` and the solution afterward, or fails with `NoPlan`. It changes nothing |
@@ -125,7 +125,7 @@ The ranking makes a plan for each `unsolved` outage, which adds that plan's time
 
 The grid:
 - `new` accepts exactly the valid networks, and otherwise names a part that's at fault. A grid stays valid whatever is done to it.
-- Each action changes just what it names. `apply` is refused exactly when an action names a part or a tap that isn't there, or the network would end up invalid.
+- Each action changes just what it names. `apply` is refused exactly when an action names a part or a tap that isn't there, or would leave the network invalid, whatever follows it in the call. So are previews and plans.
 - A transformer that comes back takes its partner's position, or the nearest in its own range, by the rule above. Apart from that, `set_tap` is the only action that moves a tap.
 - Closing or releasing a transformer changes no other branch. Closing a branch that exists is never refused by itself, wherever its partner's tap is.
 - A tap that's set by hand stays manual and where it was last set until it's released, through any actions and solves.
@@ -174,7 +174,7 @@ The ranking that `rank_outages` returns:
 - Taps step until they're in their bands or at a limit, or else stop at the best point of a cycle. Taps that never moved could keep the rules above.
 - A plan's loads are the ones that the three steps choose, in their order, and `NoPlan` comes only when they say, with the right bus. A planner that gave up at any trouble would keep every rule above. Plans are compared with a slow model on random grids.
 - `shed_order` makes no difference to a solution, or to a solved outage.
-- A refusal gives the right flaw, a refused action names the right part, and a failure to solve names the right island.
+- A refusal gives the right flaw, a refused call gives the part and the flaw of its first senseless action, and a failure to solve names the right island.
 - Every call returns, and extreme numbers cause no panic. A panic would abort the caller, unless it uses `powergrid_TRY`.
 - C sees the same answers, from several threads too.
 

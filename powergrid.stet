@@ -30,7 +30,8 @@ export fn Grid.snapshot(self) -> Network {
   @network
 }
 
-// Takes the actions in order, or none of them if it fails. Call `solve` to see what they did.
+// Takes the actions in order, or none of them if one makes no sense, and then gives the first such
+// one's reason. Call `solve` to see what they did.
 export fn Grid.apply(edit self, actions: [Action]) fails Invalid {
   claim succeeds == rules.can_take(old @network, actions)
   claim if succeeds { identical(rules.after_all(old @network, actions), @network) }

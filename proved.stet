@@ -42,7 +42,11 @@ pub fn plan_comes_true(edit grid: Grid, actions: [Action]) -> ProofOnly<Bool> {
 }
 
 // Actions that are refused are still refused, whatever follows them in the call.
-pub fn nothing_covers_a_refusal(edit grid: Grid, actions: [Action], count: Size) -> ProofOnly<Bool> {
+pub fn nothing_covers_a_refusal(
+  edit grid: Grid,
+  actions: [Action],
+  count: Size,
+) -> ProofOnly<Bool> {
   require count <= actions.size
 
   claim result

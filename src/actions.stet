@@ -23,7 +23,8 @@ pub type Action =
   // Makes a tap automatic. If it was manual and is closed, it takes its partner's position too.
   | release_tap(Int)
 
-// Returns the network as it would be after the actions, which are taken in order.
+// Returns the network as it would be after the actions, which are taken in order. It fails at the
+// first that makes no sense.
 pub fn applied(network: Network, actions: [Action]) -> Network fails Invalid {
   proved require rules.is_valid(network)
 
@@ -34,12 +35,29 @@ pub fn applied(network: Network, actions: [Action]) -> Network fails Invalid {
 
   var draft = copy network
   for i, action in actions {
+    invariant rules.can_take(network, actions[..i])
+    invariant identical(rules.after_all(network, actions[..i]), draft)
+
     proof rules.refusal_is_final(network, actions, i + 1)
     apply(edit draft, action)
+
+    // The rest was valid and hasn't changed, so a long call needn't check it again and again.
+    (part, index) = subject_of(action)
+    draft.validate_part(part, index)
   }
 
-  draft.validate()
   draft
+}
+
+fn subject_of(action: Action) -> (Part, Int) {
+  match action {
+    :open_branch(index) | :close_branch(index) | :release_tap(index) => (:branch, index)
+    :stop_generator(index) | :start_generator(index) => (:generator, index)
+    :disconnect_load(index) | :connect_load(index) => (:load, index)
+    :set_demand(demand) => (:load, demand.load)
+    :set_schedule(schedule) => (:generator, schedule.generator)
+    :set_tap(setting) => (:branch, setting.branch)
+  }
 }
 
 fn apply(edit network: Network, action: Action) fails Invalid {

@@ -121,12 +121,24 @@ pub fn Network.validate(self) fails Invalid {
   claim succeeds == rules.is_valid(self)
   claim if fails why { rules.is_at_fault(self, why) }
 
-  if not are_usable([@base_mva]) { fail Invalid { part: :network, index: 0, flaw: :bad_number } }
-  if @base_mva <= 0.0 { fail Invalid { part: :network, index: 0, flaw: :bad_base } }
+  @validate_part(:network, 0)
   validate_each(:bus, @buses, bus => bus.flaw())
   validate_each(:branch, @branches, branch => branch.flaw(@buses.size))
   validate_each(:generator, @generators, generator => generator.flaw(@buses.size))
   validate_each(:load, @loads, load => load.flaw(@buses.size))
+}
+
+// Fails with the flaw of one part, which has to exist.
+pub fn Network.validate_part(self, part: Part, index: Int) fails Invalid {
+  found = match part {
+    :network => @base_flaw()
+    :bus => @buses[index].flaw()
+    :branch => @branches[index].flaw(@buses.size)
+    :generator => @generators[index].flaw(@buses.size)
+    :load => @loads[index].flaw(@buses.size)
+  }
+
+  if found is some(flaw) { fail Invalid { part, index, flaw } }
 }
 
 fn validate_each<T>(part: Part, items: [T], flaw_of: fn(T) -> Flaw?) fails Invalid {
@@ -137,6 +149,12 @@ fn validate_each<T>(part: Part, items: [T], flaw_of: fn(T) -> Flaw?) fails Inval
 
 // Numbers are added and multiplied, so one that's near the largest float is as bad as infinity.
 fn are_usable(numbers: [F64]) -> Bool { numbers.all(number => (number * number).is_finite()) }
+
+fn Network.base_flaw(self) -> Flaw? {
+  if not are_usable([@base_mva]) { return :bad_number }
+  if @base_mva <= 0.0 { return :bad_base }
+  none
+}
 
 fn Bus.flaw(self) -> Flaw? {
   claim (result is none) == rules.is_valid_bus(self)

@@ -98,13 +98,14 @@ test "a tap that can't reach its partner stops at the end of its own range" {
   expect after([narrow, automatic(-12), automatic(3)], [:close_branch(0)]) == [-6, -12, 3]
 }
 
-test "a setting that's out of range is refused, unless the same call puts it right" {
+test "a setting that's out of range is refused, even if the same call would put it right" {
   pair = [opened(automatic(-4)), automatic(2)]
   refusal = Invalid { part: :branch, index: 1, flaw: :bad_position }
   expect after(pair, [set_tap(1, 99), :close_branch(0)]) fails why and why == refusal
   expect after(pair, [set_tap(1, 99), :release_tap(1)]) fails why and why == refusal
-  expect after(pair, [set_tap(1, 99), :close_branch(0), set_tap(1, 3)]) == [16, 3]
-  expect after(pair, [:close_branch(0), set_tap(1, 99), :release_tap(1)]) == [2, 2]
+  expect after(pair, [set_tap(1, 99), :close_branch(0), set_tap(1, 3)]) fails why and why == refusal
+  expect after(pair, [:close_branch(0), set_tap(1, 99), :release_tap(1)]) fails why
+    and why == refusal
 }
 
 // About half of these are alike, and each of the others differs in one way.

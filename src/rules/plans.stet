@@ -19,6 +19,7 @@ pub proof fn disconnecting_sheds(network: Network, shed: [Int], actions: [Action
   }
 
   claim identical(after_all(network, actions), after_shedding(network, shed))
+  claim if is_valid(network) { can_take(network, actions) }
 
   if shed.size > 0 {
     disconnecting_sheds(network, shed[..shed.size - 1], actions[..actions.size - 1])
