@@ -113,7 +113,7 @@ Those are also from hosts/c/large.c, on a machine that takes about twice the tim
 The ranking makes a plan for each `unsolved` outage, which adds that plan's time, unless every load is protected. The grids in the first table have no such outage.
 
 ## What's proved, checked and tested
-**Checked on every call.** The solver's arithmetic isn't proved. Each answer is checked instead, and one that fails is reported as no solution. It's proved that `solve` and `preview` return nothing that breaks these rules:
+**Checked on every call.** The solver's arithmetic isn't proved. Each answer is checked instead, and one that fails is reported as no solution, unless darkening islands with no load mends it. It's proved that `solve` and `preview` return nothing that breaks these rules:
 - Generation matches the demand served plus the losses to within 1 kW, and MW and MVAr balance as closely at every bus.
 - A generator that's off or tripped makes nothing. Any other is running, and is within its MW and MVAr limits.
 - Of two generators at one bus whose MVAr ranges both include 0, one never gives MVAr while the other absorbs it.
