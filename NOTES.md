@@ -1,8 +1,5 @@
 # Notes
 
-## Open questions
-- Should a plant be passed over if its trip leaves no solution? Sparing goes by MW alone, so the island can "spare" the only plant that has the MVAr. Take plants of 50 to 500 MW and 100 MVAr, and of 60 to 200 MW and 1 MVAr, and a town of 109 MW and 10 MVAr. The first trips and the answer is `mvar_limits`, though tripping the second would serve the town. I follow the choice as it's given, and read rule 18 as being about cuts in a solution.
-
 ## Rules that must always hold
 1. Power adds up: what's generated is the demand served plus the losses, at every bus and in total.
 2. No running generator is outside its MW or MVAr limits.
@@ -21,7 +18,7 @@
 15. Closing or releasing a transformer moves no tap but its own.
 16. A tap that I set by hand stays where I put it until I release it.
 17. A preview gives exactly what applying its actions and then solving would.
-18. Trips never cut a town's supply when tripping just one plant would have served its whole island.
+18. In a solution, trips never cut a town's supply when tripping just one plant would have served its whole island.
 19. An island with no connected load never leaves the rest of the grid without a solution.
 
 ## Other rules

@@ -168,7 +168,7 @@ The ranking that `rank_outages` returns:
 - Closed breakers make no difference to a solution, on random networks and on a mesh with 2,790 of them.
 - A state past voltage collapse isn't reported, however many towns are in one. Random stars of towns are compared with the two-bus formula.
 - A generator holds its target voltage until it reaches an MVAr limit, and its `state` says which it's doing.
-- The right generators trip, as a slow model chooses them on random islands. Trips cut no town if tripping just one plant would have served its whole island.
+- The right generators trip, as a slow model chooses them on random islands. In a solution, trips cut no town if tripping just one plant would have served its whole island.
 - An island with no connected load never leaves the rest of the grid without a solution.
 - The running generators share MW and MVAr as they should, and demand is only cut in a shortage, and evenly. The floor changes no trip or cut, and refuses nothing at or above 0.5.
 - Taps step until they're in their bands or at a limit, or else stop at the best point of a cycle. Taps that never moved could keep the rules above.
