@@ -2,7 +2,7 @@ import ./src/actions { Demand, TapSetting }
 import ./src/network { Branch, Bus, Generator, Load, Transformer }
 import ./src/outages { Severity }
 import ./src/planted { plant_network }
-import ./src/samples { feeder, ieee_14, lossless, plant_at, regulator, substation }
+import ./src/samples { feeder, ieee_14, lossless, midsize_plant, regulator, substation }
 import ./src/solution { GeneratorResult }
 
 test "an invalid network gives no grid" {
@@ -316,7 +316,7 @@ fn city(max_mvar: F64, position: i8 = 3) -> Network {
       lossless(1, 2, coarse_tap(position)),
       lossless(1, 2, manual),
     ],
-    generators: [Generator { ..plant_at(0), max_mvar, target_voltage: 1.02 }],
+    generators: [Generator { ..midsize_plant(0), max_mvar, target_voltage: 1.02 }],
     loads: [Load { bus: 2, mw: 80.0, mvar: 40.0 }],
   }
 }
@@ -338,7 +338,7 @@ test "a tap with no solution ahead of it isn't shown as holding a town on anothe
   network.branches[0].is_open = true
   network.buses.extend([Bus {}, Bus {}])
   network.branches.push(lossless(3, 4, coarse_tap(0)))
-  network.generators.push(plant_at(3))
+  network.generators.push(midsize_plant(3))
   network.loads.push(Load { bus: 4, mw: 80.0, mvar: 50.0 })
   var grid = Grid.new(network)
   expect grid.solve() fails NoSolution { reason: :tap_steps, bus: 0 }
@@ -393,7 +393,7 @@ fn town_with_reactor(mvar: F64) -> Network {
   Network {
     buses: [Bus {}, Bus { shunt_mvar: -20.0 }],
     branches: [lossless(0, 1)],
-    generators: [plant_at(0), small],
+    generators: [midsize_plant(0), small],
     loads: [Load { bus: 1, mw: 2.0, mvar: 0.0 }],
   }
 }

@@ -1,7 +1,7 @@
-import ./samples { plant }
+import ./samples { huge_plant }
 
 fn unit(min_mw: F64, scheduled_mw: F64, max_mw: F64) -> Generator {
-  Generator { ..plant(0), min_mw, scheduled_mw, max_mw }
+  Generator { ..huge_plant(0), min_mw, scheduled_mw, max_mw }
 }
 
 // Two generators that can move, and one that's fixed, with a demand of 400 MW.

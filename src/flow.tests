@@ -1,6 +1,6 @@
 import ./network { Bus, Generator, Load }
 import ./planted { Planted, plant_network }
-import ./samples { feeder, ieee_14, line, plant }
+import ./samples { feeder, ieee_14, line, huge_plant }
 import ./solution { GeneratorState }
 
 test "the IEEE 14-bus case gives its published solution" {
@@ -72,7 +72,7 @@ test "a town that's cut off is dark, and its demand isn't served" {
 test "an island with a generator of its own stays live" {
   var network = feeder(50.0, 10.0)
   network.branches[0].is_open = true
-  network.generators.push(plant(1))
+  network.generators.push(huge_plant(1))
   solution = solve(network)
   expect solution.generators[1].output.mw.is_near(50.0, 1e-5) and solution.unserved_mw == 0.0
 }
@@ -80,8 +80,8 @@ test "an island with a generator of its own stays live" {
 test "a condenser can't keep an island live" {
   var network = feeder(0.0, 0.0)
   network.generators = [
-    Generator { ..plant(0), max_mw: 0.0 },
-    Generator { ..plant(1), is_off: true },
+    Generator { ..huge_plant(0), max_mw: 0.0 },
+    Generator { ..huge_plant(1), is_off: true },
   ]
   solution = solve(network)
   expect solution.buses.all(bus => not bus.is_live)
@@ -103,7 +103,7 @@ test "an island that can't be solved is named" {
   network = Network {
     buses: List.filled(3, Bus {}),
     branches: [line(1, 2)],
-    generators: [plant(0), plant(1)],
+    generators: [huge_plant(0), huge_plant(1)],
     loads: [Load { bus: 2, mw: 900.0, mvar: 0.0 }],
   }
 
@@ -113,7 +113,13 @@ test "an island that can't be solved is named" {
 // A large plant at bus 0, and a small one beside the town at bus 1.
 fn with_local_unit(town_mvar: F64) -> Network {
   var network = feeder(50.0, town_mvar)
-  network.generators.push(Generator { ..plant(1), max_mw: 0.0, min_mvar: -10.0, max_mvar: 20.0 })
+  network.generators.push(Generator {
+    ..huge_plant(1),
+    max_mw: 0.0,
+    min_mvar: -10.0,
+    max_mvar: 20.0,
+  })
+
   network
 }
 
@@ -134,7 +140,7 @@ test "a generator that was pushed to its limit by a neighbor comes back off it" 
   var network = with_local_unit(5.0)
   network.buses.push(Bus {})
   network.branches.push(line(1, 2))
-  neighbor = Generator { ..plant(2), max_mw: 0.0, max_mvar: 5.0, target_voltage: 1.1 }
+  neighbor = Generator { ..huge_plant(2), max_mw: 0.0, max_mvar: 5.0, target_voltage: 1.1 }
   network.generators.push(neighbor)
   states = solve(network).generators.map(generator => generator.state)
   expect states == [:holding_voltage, :holding_voltage, :at_max_mvar]
@@ -144,8 +150,8 @@ test "generators at one bus hold the higher target, and share MVAr by the room t
   var network = feeder(0.0, 0.0)
   network.loads = [Load { bus: 0, mw: 10.0, mvar: 20.0 }]
   network.generators = [
-    Generator { ..plant(0), min_mvar: 0.0, max_mvar: 10.0, target_voltage: 1.03 },
-    Generator { ..plant(0), min_mvar: -20.0, max_mvar: 20.0 },
+    Generator { ..huge_plant(0), min_mvar: 0.0, max_mvar: 10.0, target_voltage: 1.03 },
+    Generator { ..huge_plant(0), min_mvar: -20.0, max_mvar: 20.0 },
   ]
 
   solution = solve(network)
@@ -167,7 +173,7 @@ test "there's no solution if the only generator runs out of MVAr" {
 fn states_at(demand_mw: F64) -> List<GeneratorState> {
   var network = feeder(demand_mw, 0.0)
   network.generators =
-    [50.0, 10.0].map(min_mw => Generator { ..plant(0), min_mw, scheduled_mw: min_mw })
+    [50.0, 10.0].map(min_mw => Generator { ..huge_plant(0), min_mw, scheduled_mw: min_mw })
   solve(network).generators.map(generator => generator.state)
 }
 
@@ -191,7 +197,7 @@ test "an answer that rounding has spoiled is thrown away" {
   network = Network {
     buses: [Bus {}, Bus {}],
     branches: [],
-    generators: [Generator { ..plant(0), max_mw: 1e15 }, plant(1)],
+    generators: [Generator { ..huge_plant(0), max_mw: 1e15 }, huge_plant(1)],
     loads: [Load { bus: 0, mw: 1e15, mvar: 0.0 }, small, small],
   }
 
@@ -259,7 +265,7 @@ test "a stranded plant trips, even if it couldn't have absorbed its line's charg
   network.buses.extend([Bus {}, Bus {}])
   network.branches.push(Branch { ..line(2, 3), charging: 0.4 })
   network.generators.push(Generator {
-    ..plant(2),
+    ..huge_plant(2),
     min_mw: 20.0,
     scheduled_mw: 20.0,
     min_mvar: -10.0,
@@ -306,7 +312,7 @@ test "two towns that collapse together have no solution, whichever bus comes fir
   network = Network {
     buses: List.filled(3, Bus {}),
     branches: [east, west].map(town => line(hub, town, 0.1, 0.1)),
-    generators: [Generator { ..plant(hub), max_mw: 900.0 }],
+    generators: [Generator { ..huge_plant(hub), max_mw: 900.0 }],
     loads: [east, west].map(bus => Load { bus, mw: 400.0, mvar: 0.0 }),
   }
 
@@ -340,7 +346,14 @@ test "a generator at an MVAr limit is the same as a load, however far off its ta
 
     // A new load takes just what the new generator gives, so the same voltages still fit.
     target_voltage = expected.buses[bus].voltage + gap
-    unit = Generator { ..plant(bus), max_mw: 0.0, min_mvar: -1.0, max_mvar: 1.0, target_voltage }
+    unit = Generator {
+      ..huge_plant(bus),
+      max_mw: 0.0,
+      min_mvar: -1.0,
+      max_mvar: 1.0,
+      target_voltage,
+    }
+
     network.generators.push(unit)
     network.loads.push(Load { bus, mw: 0.0, mvar: if gap > 0.0 { 1.0 } else { -1.0 } })
     for i, found in solve(network).buses {
@@ -353,7 +366,7 @@ test "a plant that's stranded with a small town trips, and the rest of the grid 
   var network = feeder(50.0, 10.0)
   network.buses.extend([Bus {}, Bus {}])
   network.branches.push(Branch { ..line(2, 3), charging: 0.4 })
-  stranded = Generator { ..plant(2), min_mw: 20.0, scheduled_mw: 20.0, min_mvar: -10.0 }
+  stranded = Generator { ..huge_plant(2), min_mw: 20.0, scheduled_mw: 20.0, min_mvar: -10.0 }
   network.generators.push(stranded)
   mw = each(0.0, 5.0)
   network.loads.push(Load { bus: 3, mw, mvar: 0.0 })
@@ -389,7 +402,7 @@ test "a plant whose minimum is far above the demand is as good as off" {
 test "a plant that the losses keep above its minimum doesn't trip for want of MVAr" {
   // The line loses about 1 MW.
   var network = feeder(100.0, 0.0)
-  network.generators = [Generator { ..plant(0), min_mw: 100.5, scheduled_mw: 101.0 }]
+  network.generators = [Generator { ..huge_plant(0), min_mw: 100.5, scheduled_mw: 101.0 }]
   expect solve(network).unserved_mw == 0.0
   network.generators[0].max_mvar = 5.0
   expect solve(network) fails NoSolution { reason: :mvar_limits, bus: 0 }
@@ -398,8 +411,8 @@ test "a plant that the losses keep above its minimum doesn't trip for want of MV
 test "a generator with no upper MVAr limit can share its bus with another" {
   var network = feeder(50.0, 10.0)
   network.generators = [
-    Generator { ..plant(0), min_mvar: -50.0, max_mvar: 1e20 },
-    Generator { ..plant(0), min_mvar: -20.0, max_mvar: 20.0 },
+    Generator { ..huge_plant(0), min_mvar: -50.0, max_mvar: 1e20 },
+    Generator { ..huge_plant(0), min_mvar: -20.0, max_mvar: 20.0 },
   ]
 
   mvars = solve(network).generators.map(generator => generator.output.mvar.round_to(2))
@@ -418,7 +431,7 @@ test "the generators at a bus give the MVAr that it needs, however wide their ra
   network.generators = exponents.map(exponent => {
     (wide, narrow) = (10.0.powi(exponent), 5.0 + F64(exponent))
     min_mvar = if side is :upper { -narrow } else { -wide }
-    Generator { ..plant(0), min_mvar, max_mvar: if side is :lower { narrow } else { wide } }
+    Generator { ..huge_plant(0), min_mvar, max_mvar: if side is :lower { narrow } else { wide } }
   })
 
   expect solve(network).generators.sum(generator => generator.output.mvar).is_near(needed, 1e-6)
@@ -439,7 +452,7 @@ test "a voltage that has collapsed is named by the first bus of its island" {
   network = Network {
     buses: [Bus {}, Bus {}, Bus { shunt_mvar: -1500.0 }],
     branches: [line(1, 2, 0.0)],
-    generators: [plant(0), plant(1)],
+    generators: [huge_plant(0), huge_plant(1)],
     loads: [Load { bus: 2, mw: 0.0, mvar: 0.0 }],
   }
 
@@ -453,7 +466,7 @@ fn beside_reactor(generators: [Generator], town: Load) -> Network {
 
 test "the floor is judged after any trips" {
   town = Load { bus: 0, mw: 2.0, mvar: 0.0 }
-  weak = Generator { ..plant(0), max_mvar: 2.0 }
+  weak = Generator { ..huge_plant(0), max_mvar: 2.0 }
   stranded = Generator { ..weak, min_mw: 3.0, scheduled_mw: 3.0 }
   expect not solve(beside_reactor([stranded], town)).buses[0].is_live
 
@@ -466,13 +479,15 @@ test "the floor trips no plant that the losses keep above its minimum" {
   // The town is at 0.32, where the line loses 0.4 MW. At 1 per unit it'd lose only 0.04.
   var network = Network { ..feeder(2.0, 0.0), branches: [line(0, 1, 1.0, 0.01)] }
   network.buses[0].shunt_mvar = -20.0
-  network.generators = [Generator { ..plant(0), min_mw: 2.2, scheduled_mw: 2.2, max_mvar: 3.0 }]
+  network.generators = [
+    Generator { ..huge_plant(0), min_mw: 2.2, scheduled_mw: 2.2, max_mvar: 3.0 },
+  ]
   expect solve(network) fails NoSolution { reason: :low_voltage, bus: 0 }
 }
 
 test "the floor is judged after any cut in demand, and causes none" {
   town = Load { bus: 0, mw: 10.0, mvar: 8.0 }
-  weak = Generator { ..plant(0), max_mvar: 10.0 }
+  weak = Generator { ..huge_plant(0), max_mvar: 10.0 }
   expect solve(beside_reactor([weak], town)) fails NoSolution { reason: :low_voltage, bus: 0 }
 
   // With half of the town cut, 6 MVAr are left for the reactor.
@@ -485,7 +500,7 @@ test "an island with no solution at all is named before one whose voltage has co
   network.generators[0].target_voltage = 0.4
   network.buses.extend([Bus {}, Bus {}])
   network.branches.push(line(2, 3))
-  network.generators.push(plant(2))
+  network.generators.push(huge_plant(2))
   network.loads.push(Load { bus: 3, mw: 900.0, mvar: 0.0 })
   expect solve(network) fails NoSolution { reason: :diverged, bus: 2 }
 }
@@ -548,8 +563,8 @@ test "each generator at a bus uses the same part of its room, from its point nea
   // The last generator is stopped, so its range counts for nothing.
   var network = feeder(0.0, 0.0)
   network.generators =
-    ranges.map(((min_mvar, max_mvar)) => Generator { ..plant(0), min_mvar, max_mvar })
-  network.generators.push(Generator { ..plant(0), min_mvar: 7.0, is_off: true })
+    ranges.map(((min_mvar, max_mvar)) => Generator { ..huge_plant(0), min_mvar, max_mvar })
+  network.generators.push(Generator { ..huge_plant(0), min_mvar: 7.0, is_off: true })
   needed = (F64(town_mvar) / 10.0).clamp(ranges.sum(range => range.0), ranges.sum(range => range.1))
   network.loads = [Load { bus: 0, mw: 10.0, mvar: needed }]
 

@@ -1,6 +1,6 @@
 import ./network { Branch, Bus, Generator, Load, Transformer }
 import ./planted { plant_network }
-import ./samples { feeder, ieee_14, line, plant }
+import ./samples { feeder, ieee_14, line, huge_plant }
 
 // Adds a town that's fed from bus 0 by these lines, whose ends are filled in.
 fn add_town(edit network: Network, mw: F64, mvar: F64, lines: [Branch]) {
@@ -11,7 +11,7 @@ fn add_town(edit network: Network, mw: F64, mvar: F64, lines: [Branch]) {
 }
 
 fn hub() -> Network {
-  Network { buses: [Bus {}], branches: [], generators: [plant(0)], loads: [] }
+  Network { buses: [Bus {}], branches: [], generators: [huge_plant(0)], loads: [] }
 }
 
 fn ranking(network: Network) -> List<(Int, Severity)> {
@@ -46,7 +46,7 @@ test "cutting off a town that wants nothing just now isn't harmless" {
 
 test "cutting off a town that has its own generator isn't harmless" {
   var network = feeder(50.0, 10.0)
-  network.generators.push(plant(1))
+  network.generators.push(huge_plant(1))
   expect ranking(network) == [(0, :isolates)]
   network.generators[1].max_mw = 30.0
   expect ranking(network) == [(0, :loses_demand)]
@@ -55,7 +55,10 @@ test "cutting off a town that has its own generator isn't harmless" {
 
 test "stranding a generator is ranked by what it does to the rest" {
   var network = feeder(50.0, 10.0)
-  network.generators = [Generator { ..plant(0), min_mw: 20.0, scheduled_mw: 20.0 }, plant(1)]
+  network.generators = [
+    Generator { ..huge_plant(0), min_mw: 20.0, scheduled_mw: 20.0 },
+    huge_plant(1),
+  ]
   expect ranking(network) == [(0, :isolates)]
 }
 
@@ -178,7 +181,7 @@ test "with no resistance, an outage that splits nothing loses no demand" (seed: 
 
   // The plants can make no more than they're scheduled to, and the towns want more than that.
   for edit generator in network.generators {
-    generator = Generator { ..plant(generator.bus), max_mw: generator.scheduled_mw }
+    generator = Generator { ..huge_plant(generator.bus), max_mw: generator.scheduled_mw }
   }
 
   for edit load in network.loads { load.mw *= 1.2 + F64(extra) / 255.0 }
@@ -304,7 +307,10 @@ test "each key of the order decides only when those before it are tied" {
 test "an outage that leaves a plant's minimum with no way out isn't solved by tripping the plant" {
   var network = feeder(200.0, 0.0)
   network.branches = List.filled(2, line(0, 1, 0.02, 0.6))
-  network.generators = [Generator { ..plant(0), min_mw: 201.0, scheduled_mw: 201.0 }, plant(1)]
+  network.generators = [
+    Generator { ..huge_plant(0), min_mw: 201.0, scheduled_mw: 201.0 },
+    huge_plant(1),
+  ]
   for edit branch in network.branches { branch.rating_mva = 300.0 }
   expect ranking(network) == [(0, :unsolved), (1, :unsolved)]
 }
@@ -317,8 +323,8 @@ test "of two outages that each lose 20 MW, the one that also overloads a line co
   add_town(edit network, mw, 0.0, two_lines(0.01)[..1])
   network.buses.push(Bus {})
   network.branches.push(Branch { ..line(3, 2, 0.0), rating_mva: mw / 2.0 })
-  network.generators.push(Generator { ..plant(1), max_mw: 41.7 })
-  network.generators.push(Generator { ..plant(3), max_mw: mw - 20.0 })
+  network.generators.push(Generator { ..huge_plant(1), max_mw: 41.7 })
+  network.generators.push(Generator { ..huge_plant(3), max_mw: mw - 20.0 })
   expect ranking(network) == [(1, :loses_demand), (0, :loses_demand), (2, :isolates)]
 }
 

@@ -6,16 +6,17 @@ pub fn line(from: Int, to: Int, resistance: F64 = 0.01, reactance: F64 = 0.1) ->
   Branch { from, to, resistance, reactance, rating_mva: 100.0 }
 }
 
-// A generator that's too large for its limits to matter.
-pub fn plant(bus: Int) -> Generator {
-  Generator { bus, scheduled_mw: 0.0, max_mw: 10_000.0, min_mvar: -10_000.0, max_mvar: 10_000.0 }
-}
-
 pub fn lossless(from: Int, to: Int, transformer: Transformer? = none) -> Branch {
   Branch { from, to, resistance: 0.0, reactance: 0.1, rating_mva: 200.0, transformer }
 }
 
-pub fn plant_at(bus: Int) -> Generator {
+// A generator that's too large for its limits to matter.
+pub fn huge_plant(bus: Int) -> Generator {
+  Generator { bus, scheduled_mw: 0.0, max_mw: 10_000.0, min_mvar: -10_000.0, max_mvar: 10_000.0 }
+}
+
+// A generator whose limits a city or two can reach.
+pub fn midsize_plant(bus: Int) -> Generator {
   Generator { bus, scheduled_mw: 100.0, max_mw: 200.0, min_mvar: -100.0, max_mvar: 100.0 }
 }
 
@@ -36,7 +37,7 @@ pub fn feeder(mw: F64, mvar: F64) -> Network {
   Network {
     buses: [Bus {}, Bus {}],
     branches: [line(0, 1)],
-    generators: [plant(0)],
+    generators: [huge_plant(0)],
     loads: [Load { bus: 1, mw, mvar }],
   }
 }
@@ -103,7 +104,7 @@ pub fn ieee_14() -> Network {
     (13, 14.9, 5.0),
   ].map(((bus, mw, mvar)) => Load { bus, mw, mvar })
 
-  generators = [Generator { ..plant(0), target_voltage: 1.06 }].list() + fixed
+  generators = [Generator { ..huge_plant(0), target_voltage: 1.06 }].list() + fixed
   Network { buses, branches: lines + transformers, generators, loads }
 }
 

@@ -1,6 +1,6 @@
 import random
 import ./network { Branch, Bus, Generator, Load, Transformer }
-import ./samples { line, plant, regulator, substation }
+import ./samples { line, huge_plant, regulator, substation }
 import ./solution { TapState }
 
 fn taps_of(network: Network) -> List<(Int, TapState)> {
@@ -100,7 +100,12 @@ fn dominoes(count: Size) -> Network {
     Branch { ..line(bus + 1, bus), transformer: tap }
   })
 
-  Network { buses: List.filled(count + 1, Bus {}), branches, generators: [plant(0)], loads: [] }
+  Network {
+    buses: List.filled(count + 1, Bus {}),
+    branches,
+    generators: [huge_plant(0)],
+    loads: [],
+  }
 }
 
 test "taps that need 1,000 rounds come to rest" {
@@ -117,7 +122,7 @@ test "taps that don't come to rest don't keep a town on another island from its 
   var network = dominoes(9)
   network.buses.extend([Bus {}, Bus {}])
   network.branches.push(Branch { ..line(10, 11), transformer: regulator() })
-  network.generators.push(plant(10))
+  network.generators.push(huge_plant(10))
   network.loads.push(Load { bus: 11, mw: 50.0, mvar: 70.0 })
   expect taps_of(network)[9] == (11, :in_band)
 }
@@ -144,7 +149,7 @@ fn hunting_mesh(seed: Int, side: Size) -> Network {
       })
     }
 
-    if bus % 6 == 0 { network.generators.push(plant(bus)) }
+    if bus % 6 == 0 { network.generators.push(huge_plant(bus)) }
     if bus % 3 == 1 {
       town = network.buses.size
       network.buses.push(Bus {})
@@ -173,7 +178,7 @@ test "a failure after a step names the island that fails, though another's tap s
   network.buses.extend([Bus {}, Bus {}])
   tap = Transformer { ..regulator(), target_voltage: 0.9 }
   network.branches.push(Branch { ..line(2, 3), transformer: tap })
-  network.generators.push(Generator { ..plant(2), max_mvar: 10.8 })
+  network.generators.push(Generator { ..huge_plant(2), max_mvar: 10.8 })
   network.loads.push(Load { bus: 3, mw: 100.0, mvar: 0.0 })
   expect settle(network) fails NoSolution { reason: :tap_steps, bus: 2 }
 }
@@ -191,7 +196,7 @@ test "there's no solution if a tap steps to an answer that's thrown away" {
   var network = substation(0.0, 0.0, Transformer { ..regulator(), target_voltage: 1.05 })
   network.branches.push(line(0, 1))
   network.buses.push(Bus {})
-  network.generators.push(Generator { ..plant(2), max_mw: 1e15 })
+  network.generators.push(Generator { ..huge_plant(2), max_mw: 1e15 })
   network.loads.push(Load { bus: 2, mw: 1e15, mvar: 0.0 })
   expect solve_at(network, [16, 0]) fails NoSolution { reason: :failed_check, .. }
   expect settle(network) fails NoSolution { reason: :tap_steps, bus: none }

@@ -1,13 +1,13 @@
 import ./flow
 import ./network { Bus, Load }
-import ./samples { line, plant }
+import ./samples { line, huge_plant }
 
 // Buses 0 and 2 are one island, with loads 0 and 2. Buses 1 and 3 are another, with loads 1 and 3.
 fn two_islands() -> Network {
   Network {
     buses: List.filled(4, Bus {}),
     branches: [line(0, 2), line(1, 3)],
-    generators: [plant(0), plant(1)],
+    generators: [huge_plant(0), huge_plant(1)],
     loads: [2, 3, 2, 3].map(bus => Load { bus, mw: 10.0, mvar: 0.0 }),
   }
 }

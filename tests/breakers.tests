@@ -3,7 +3,7 @@
 import ../src/flow
 import ../src/network { Bus, Generator, Load, Network }
 import ../src/planted { plant_network }
-import ../src/samples { line, plant }
+import ../src/samples { line, huge_plant }
 
 // Puts `count` breakers in a row at both ends of each branch.
 fn with_breakers(take network: Network, count: Int, reactance: F64) -> Network {
@@ -47,7 +47,14 @@ test "breakers don't hide the solution of a plant whose target is far out of rea
     var network = plant_network(seed, size, 0.02, max_resistance_ratio: 4.0).network
     plants = network.generators.map(generator => generator.bus)
     bus = network.loads.first_where(load => not plants.has(load.bus))?.bus else continue
-    unit = Generator { ..plant(bus), max_mw: 0.0, min_mvar: -1.0, max_mvar: 1.0, target_voltage }
+    unit = Generator {
+      ..huge_plant(bus),
+      max_mw: 0.0,
+      min_mvar: -1.0,
+      max_mvar: 1.0,
+      target_voltage,
+    }
+
     network.generators.push(unit)
     expect_same_solution(network, 1, 1e-6)
   }

@@ -4,7 +4,7 @@ import random
 import ../powergrid { Grid }
 import ../src/actions { Action, Demand }
 import ../src/network { Branch, Bus, Generator, Load, Network }
-import ../src/samples { line, plant_at, regulator }
+import ../src/samples { line, midsize_plant, regulator }
 import ../src/shedding { NoPlan }
 import ../src/solution { NoSolution }
 
@@ -19,7 +19,13 @@ fn random_question(seed: Int) -> Question {
     if bus == 0 or (bus > 1 and rng.below(4) == 0) {
       first = bus
       (min_mw, max_mw) = (F64(15 * rng.below(3)), F64(50 + rng.below(150)))
-      network.generators.push(Generator { ..plant_at(bus), min_mw, scheduled_mw: 40.0, max_mw })
+      network.generators.push(Generator {
+        ..midsize_plant(bus),
+        min_mw,
+        scheduled_mw: 40.0,
+        max_mw,
+      })
+
       continue
     }
 

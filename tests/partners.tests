@@ -4,7 +4,7 @@ import random
 import ../powergrid { Grid }
 import ../src/actions { Action, TapSetting }
 import ../src/network { Branch, Bus, Invalid, Load, Network, Transformer }
-import ../src/samples { lossless, plant_at, regulator }
+import ../src/samples { lossless, midsize_plant, regulator }
 import ../src/solution { Solution }
 
 fn tap_at(position: i8) -> Transformer { Transformer { ..regulator(), step: 0.0125, position } }
@@ -22,7 +22,7 @@ fn station(branches: [Branch]) -> Grid {
   Grid.new(Network {
     buses: [Bus {}, Bus {}],
     branches,
-    generators: [plant_at(0)],
+    generators: [midsize_plant(0)],
     loads: [
       Load { bus: 1, mw: 60.0, mvar: 20.0 },
       Load { bus: 1, mw: 40.0, mvar: 0.0, shed_order: 1 },

@@ -3,7 +3,7 @@
 import ../powergrid { Grid }
 import ../src/actions { Action, Demand }
 import ../src/network { Branch, Bus, Generator, Invalid, Load, Network }
-import ../src/samples { lossless, plant, plant_at }
+import ../src/samples { lossless, huge_plant, midsize_plant }
 import ../src/shedding { NoPlan }
 
 fn town(bus: Int, mw: F64, shed_order: Int) -> Load { Load { bus, mw, mvar: 0.0, shed_order } }
@@ -20,7 +20,7 @@ fn fork() -> Network {
   Network {
     buses: List.filled(3, Bus {}),
     branches: [rated_60(0, 1), rated_60(0, 1), lossless(0, 2)],
-    generators: [plant_at(0)],
+    generators: [midsize_plant(0)],
     loads: [
       town(1, 40.0, 0),
       town(2, 30.0, 1),
@@ -67,7 +67,7 @@ fn shortage(protected_mw: F64) -> Network {
   Network {
     buses: [Bus {}],
     branches: [],
-    generators: [Generator { ..plant_at(0), max_mw: 100.0 }],
+    generators: [Generator { ..midsize_plant(0), max_mw: 100.0 }],
     loads: [town(0, protected_mw, 0), town(0, 20.0, 1), town(0, 20.0, 1)],
   }
 }
@@ -91,7 +91,7 @@ test "a load is shed for low voltage, but not for high" {
   var network = Network {
     buses: [Bus {}, Bus {}],
     branches: [lossless(0, 1)],
-    generators: [plant_at(0)],
+    generators: [midsize_plant(0)],
     loads: [Load { ..town(1, 40.0, 0), mvar: 30.0 }, Load { ..town(1, 20.0, 1), mvar: 20.0 }],
   }
 
@@ -104,7 +104,7 @@ test "a load is shed for low voltage, but not for high" {
   expect high.loads.is_empty() and high.solution.buses[1].voltage.is_near(1.0567, 0.00005)
 }
 
-fn stiff_plant(bus: Int) -> Generator { Generator { ..plant_at(bus), min_mw: 35.0 } }
+fn stiff_plant(bus: Int) -> Generator { Generator { ..midsize_plant(bus), min_mw: 35.0 } }
 
 // The plant trips below 35 MW, and the line is overloaded above 60.
 fn narrow(loads: [Load]) -> Network {
@@ -137,7 +137,7 @@ test "only an island in trouble sheds, and the one that can't be saved is named"
   var network = Network {
     buses: List.filled(3, Bus {}),
     branches: [rated_60(0, 1)],
-    generators: [plant_at(0), stiff_plant(2)],
+    generators: [midsize_plant(0), stiff_plant(2)],
     loads: [town(1, 50.0, 0), town(1, 20.0, 2), town(2, 30.0, 0), town(2, 30.0, 1)],
   }
 
@@ -150,7 +150,7 @@ test "an island with no solution sheds first, since it hides the trouble on the 
   network = Network {
     buses: List.filled(4, Bus {}),
     branches: [rated_60(0, 1), Branch { ..lossless(2, 3), reactance: 0.8 }],
-    generators: [plant_at(0), plant_at(2)],
+    generators: [midsize_plant(0), midsize_plant(2)],
     loads: [town(1, 50.0, 0), town(1, 20.0, 1), town(3, 30.0, 0), town(3, 40.0, 2)],
   }
 
@@ -162,7 +162,7 @@ test "a failure that names no bus sheds on every island, and then puts back what
   network = Network {
     buses: List.filled(2, Bus {}),
     branches: [],
-    generators: [Generator { ..plant(0), max_mw: 1e15 }, plant(1)],
+    generators: [Generator { ..huge_plant(0), max_mw: 1e15 }, huge_plant(1)],
     loads: [town(0, 1e15, 2), town(1, 0.05, 0), town(1, 0.05, 0), town(1, 10.0, 1)],
   }
 
@@ -195,7 +195,7 @@ fn spokes() -> Network {
       ..lossless(0, 1 + i / 2),
       reactance: [0.2, 0.8][i % 2],
     }),
-    generators: [Generator { ..plant_at(0), max_mw: 400.0 }],
+    generators: [Generator { ..midsize_plant(0), max_mw: 400.0 }],
     loads: [
       town(1, 30.0, 0),
       town(1, 40.0, 1),
