@@ -1,8 +1,9 @@
-import ./src/actions { Demand, TapSetting }
-import ./src/network { Branch, Bus, Generator, Load, Transformer }
-import ./src/outages { Severity }
+import ./src/network { Bus, Generator, Load, Transformer }
 import ./src/planted { plant_network }
-import ./src/samples { feeder, ieee_14, lossless, midsize_plant, regulator, substation }
+import ./src/samples {
+  coarse_tap, empty_network, feeder, ieee_14, lossless, midsize_plant, regulator, set_demand,
+  set_tap, severities, substation,
+}
 import ./src/solution { GeneratorResult }
 
 test "an invalid network gives no grid" {
@@ -29,9 +30,9 @@ test "opening a line shifts its load to its neighbor, and closing it shifts it b
 test "a grid with no solution says so, and recovers when the cause is undone" {
   var grid = Grid.new(feeder(50.0, 10.0))
   before = grid.solve()
-  grid.apply([:set_demand(Demand { load: 0, mw: 900.0, mvar: 0.0 })])
+  grid.apply([set_demand(0, 900.0)])
   expect grid.solve() fails NoSolution { reason: :diverged, .. }
-  grid.apply([:set_demand(Demand { load: 0, mw: 50.0, mvar: 10.0 })])
+  grid.apply([set_demand(0, 50.0, 10.0)])
   expect grid.solve() == before
 }
 
@@ -41,7 +42,7 @@ test "solving moves the live taps, and a preview doesn't" {
   standing = grid.snapshot()
   expect standing.branches[0].transformer?.position == 5
 
-  heat = Action.set_demand(Demand { load: 0, mw: 90.0, mvar: 60.0 })
+  heat = set_demand(0, 90.0, 60.0)
   previewed = grid.preview([heat])
   expect previewed.branches[0].tap_position > 5
   expect grid.snapshot() == standing and grid.solve() == before
@@ -90,7 +91,7 @@ fn action_for(move: Move, network: Network) -> Action {
     }
     :scale_load(pick, size) => {
       load = pick % network.loads.size
-      :set_demand(Demand { load, mw: F64(size), mvar: F64(size) / 3.0 })
+      set_demand(load, F64(size), F64(size) / 3.0)
     }
   }
 }
@@ -229,7 +230,7 @@ test "a huge number can stand for a generator with no limits" {
 }
 
 test "an empty network has an empty solution" {
-  var grid = Grid.new(Network { buses: [], branches: [], generators: [], loads: [] })
+  var grid = Grid.new(empty_network())
   expect grid.solve().generation_mw == 0.0 and grid.rank_outages().is_empty()
 }
 
@@ -302,8 +303,6 @@ test "throughout a lesson, trips and cuts have a cause, and the work is shared" 
   }
 }
 
-fn coarse_tap(position: i8) -> Transformer { Transformer { ..regulator(), step: 0.0125, position } }
-
 // Two lines and then two transformers lead from a plant to a city. Only branch 2's tap is
 // automatic, so as it climbs, MVAr go around the pair, and the plant has to make them up.
 fn city(max_mvar: F64, position: i8 = 3) -> Network {
@@ -321,16 +320,13 @@ fn city(max_mvar: F64, position: i8 = 3) -> Network {
   }
 }
 
-fn ranking(grid: Grid) -> List<(Int, Severity)> {
-  grid.rank_outages().map(outage => (outage.branch, outage.severity))
-}
-
 test "an outage is unsolved if a tap would then climb until there's no solution" {
   var grid = Grid.new(city(56.0))
   solution = grid.solve()
   expect solution.branches[2].tap_position == 3
   expect solution.buses[2].voltage.is_near(0.9945, 0.00005)
-  expect ranking(grid) == [(0, :unsolved), (1, :unsolved), (2, :beyond_limits), (3, :harmless)]
+  expect severities(grid.rank_outages())
+    == [(0, :unsolved), (1, :unsolved), (2, :beyond_limits), (3, :harmless)]
 }
 
 test "a tap with no solution ahead of it isn't shown as holding a town on another island down" {
@@ -344,7 +340,7 @@ test "a tap with no solution ahead of it isn't shown as holding a town on anothe
   expect grid.solve() fails NoSolution { reason: :tap_steps, bus: 0 }
   expect grid.snapshot() == network
 
-  grid.apply([:set_tap(TapSetting { branch: 2, position: 6 })])
+  grid.apply([set_tap(2, 6)])
   solution = grid.solve()
   expect solution.branches[4].tap_position == 4
   expect solution.buses[4].voltage.is_near(0.9968, 0.00005)
@@ -359,13 +355,13 @@ test "taps that step until there's no solution are left where they were, and can
   expect grid.rank_outages() fails why and why == failure
   expect grid.snapshot().branches[2].transformer?.position == 3
 
-  grid.apply([:set_tap(TapSetting { branch: 2, position: 6 })])
+  grid.apply([set_tap(2, 6)])
   solution = grid.solve()
   expect solution.buses[2].voltage.is_near(0.9835, 0.00005)
   expect solution.generators[0].output.mvar.is_near(55.93, 0.005)
 
   // Before any tap has moved, the reason is the solver's own.
-  grid.apply([:set_tap(TapSetting { branch: 2, position: 7 })])
+  grid.apply([set_tap(2, 7)])
   expect grid.solve() fails NoSolution { reason: :mvar_limits, bus: 0 }
 
   // With its partner out, it's released where it is.
@@ -373,14 +369,15 @@ test "taps that step until there's no solution are left where they were, and can
   expect grid.solve() fails NoSolution { reason: :mvar_limits, bus: 0 }
 
   // With its partner in, it starts from that one's 0, and climbs again.
-  grid.apply([:set_tap(TapSetting { branch: 2, position: 7 }), :release_tap(2)])
+  grid.apply([set_tap(2, 7), :release_tap(2)])
   expect grid.solve() fails why and why == failure
   expect grid.snapshot().branches[2].transformer?.position == 0
 }
 
 test "an outage is harmless if the plant has the MVAr for all of the tap's steps" {
   grid = Grid.new(city(60.0))
-  expect ranking(grid).has((0, :harmless)) and ranking(grid).has((1, :harmless))
+  ranked = severities(grid.rank_outages())
+  expect ranked.has((0, :harmless)) and ranked.has((1, :harmless))
   solution = grid.preview([:open_branch(0)])
   expect solution.branches[2].tap_position == 8 and solution.branches[2].tap_state is :in_band
   expect solution.buses[2].voltage.is_near(0.9936, 0.00005)
@@ -401,7 +398,7 @@ fn town_with_reactor(mvar: F64) -> Network {
 test "a town that would be left below 0.5 per unit isn't shown with its lights on" {
   // They'd leave it at 0.3162 and 0.4899.
   var grid = Grid.new(town_with_reactor(each(2.0, 4.8)))
-  expect ranking(grid) == [(0, :unsolved)]
+  expect severities(grid.rank_outages()) == [(0, :unsolved)]
   expect grid.preview([:open_branch(0)]) fails NoSolution(why) and why.reason is :low_voltage
   grid.apply([:open_branch(0)])
   expect grid.solve() fails NoSolution { reason: :low_voltage, bus: 1 }
@@ -411,7 +408,7 @@ test "a town that's left just above 0.5 per unit is served, and is beyond its li
   grid = Grid.new(town_with_reactor(5.2))
   solution = grid.preview([:open_branch(0)])
   expect solution.buses[1].voltage.is_near(0.5099, 0.00005) and solution.served[0].mw == 2.0
-  expect ranking(grid) == [(0, :beyond_limits)]
+  expect severities(grid.rank_outages()) == [(0, :beyond_limits)]
   expect (grid.rank_outages()[0].impact?.stress else 0.0).is_near(484.2, 0.05)
 }
 
@@ -426,7 +423,7 @@ test "a snapshot keeps each shed_order, whatever is done to the load" {
   var network = ieee_14()
   network.loads[1].shed_order = Int.max_value()
   var grid = Grid.new(network)
-  grid.apply([:disconnect_load(1), :set_demand(Demand { load: 1, mw: 5.0, mvar: 1.0 })])
+  grid.apply([:disconnect_load(1), set_demand(1, 5.0, 1.0)])
   _ = grid.solve()
   expect grid.snapshot().loads[..2].map(load => load.shed_order) == [0, Int.max_value()]
 }

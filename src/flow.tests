@@ -1,6 +1,6 @@
 import ./network { Bus, Generator, Load }
 import ./planted { Planted, plant_network }
-import ./samples { feeder, ieee_14, line, huge_plant }
+import ./samples { feeder, huge_plant, ieee_14, line }
 import ./solution { GeneratorState }
 
 test "the IEEE 14-bus case gives its published solution" {

@@ -1,5 +1,5 @@
 import ./network { Bus }
-import ./samples { line, huge_plant }
+import ./samples { huge_plant, line }
 
 test "an open branch splits the network, and what's switched off is left out" {
   load = Load { bus: 3, mw: 5.0, mvar: 1.0 }

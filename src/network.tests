@@ -1,4 +1,4 @@
-import ./samples { feeder, regulator }
+import ./samples { empty_network, feeder, regulator }
 
 // Validates a sound network after one change to it.
 fn validate_after(change: fn(edit Network)) fails Invalid {
@@ -9,7 +9,7 @@ fn validate_after(change: fn(edit Network)) fails Invalid {
 
 test "a sound network is accepted, and so is an empty one" {
   expect feeder(50.0, -10.0).validate() succeeds
-  expect Network { buses: [], branches: [], generators: [], loads: [] }.validate() succeeds
+  expect empty_network().validate() succeeds
 }
 
 test "a bus that doesn't exist is refused" {

@@ -1,6 +1,6 @@
 import ./network { Branch, Bus, Generator, Load, Transformer }
 import ./planted { plant_network }
-import ./samples { feeder, ieee_14, line, huge_plant }
+import ./samples { feeder, huge_plant, ieee_14, line, severities }
 
 // Adds a town that's fed from bus 0 by these lines, whose ends are filled in.
 fn add_town(edit network: Network, mw: F64, mvar: F64, lines: [Branch]) {
@@ -14,9 +14,7 @@ fn hub() -> Network {
   Network { buses: [Bus {}], branches: [], generators: [huge_plant(0)], loads: [] }
 }
 
-fn ranking(network: Network) -> List<(Int, Severity)> {
-  rank(network).map(outage => (outage.branch, outage.severity))
-}
+fn ranking(network: Network) -> List<(Int, Severity)> { severities(rank(network)) }
 
 test "outages are ranked by severity, and an open line isn't tried" {
   strong = Branch { ..line(0, 1, 0.0, 0.01), rating_mva: 1000.0 }

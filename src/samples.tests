@@ -1,6 +1,8 @@
-// Networks that several modules' tests use.
+// Networks, their parts and actions that several files of tests use.
 
+import ./actions { Action, Demand, TapSetting }
 import ./network { Branch, Bus, Generator, Load, Network, Transformer }
+import ./outages { Outage, Severity }
 
 pub fn line(from: Int, to: Int, resistance: F64 = 0.01, reactance: F64 = 0.1) -> Branch {
   Branch { from, to, resistance, reactance, rating_mva: 100.0 }
@@ -30,6 +32,15 @@ pub fn regulator() -> Transformer {
     target_voltage: 1.0,
     deadband: 0.01,
   }
+}
+
+// The same, with steps of 1.25%.
+pub fn coarse_tap(position: i8) -> Transformer {
+  Transformer { ..regulator(), step: 0.0125, position }
+}
+
+pub fn empty_network() -> Network {
+  Network { buses: [], branches: [], generators: [], loads: [] }
 }
 
 // A plant at bus 0 feeds a town at bus 1 over one line.
@@ -139,4 +150,15 @@ pub fn valley() -> Network {
 
 fn overhead(from: Int, to: Int, reactance: F64, rating_mva: F64) -> Branch {
   Branch { from, to, resistance: reactance / 8.0, reactance, charging: reactance / 2.0, rating_mva }
+}
+
+pub fn set_tap(branch: Int, position: i8) -> Action { :set_tap(TapSetting { branch, position }) }
+
+pub fn set_demand(load: Int, mw: F64, mvar: F64 = 0.0) -> Action {
+  :set_demand(Demand { load, mw, mvar })
+}
+
+// Each outage's branch and severity, in the ranking's order.
+pub fn severities(ranked: [Outage]) -> List<(Int, Severity)> {
+  ranked.map(outage => (outage.branch, outage.severity))
 }

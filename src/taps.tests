@@ -1,6 +1,6 @@
 import random
 import ./network { Branch, Bus, Generator, Load, Transformer }
-import ./samples { line, huge_plant, regulator, substation }
+import ./samples { huge_plant, line, regulator, substation }
 import ./solution { TapState }
 
 fn taps_of(network: Network) -> List<(Int, TapState)> {

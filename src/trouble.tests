@@ -1,6 +1,6 @@
 import ./flow
 import ./network { Bus, Load }
-import ./samples { line, huge_plant }
+import ./samples { huge_plant, line }
 
 // Buses 0 and 2 are one island, with loads 0 and 2. Buses 1 and 3 are another, with loads 1 and 3.
 fn two_islands() -> Network {

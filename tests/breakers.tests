@@ -1,9 +1,9 @@
 // A closed breaker is a line with a tiny reactance, and makes no difference to a solution.
 
 import ../src/flow
-import ../src/network { Bus, Generator, Load, Network }
+import ../src/network { Bus, Generator, Network }
 import ../src/planted { plant_network }
-import ../src/samples { line, huge_plant }
+import ../src/samples { huge_plant, line }
 
 // Puts `count` breakers in a row at both ends of each branch.
 fn with_breakers(take network: Network, count: Int, reactance: F64) -> Network {

@@ -2,9 +2,9 @@
 
 import random
 import ../powergrid { Grid }
-import ../src/actions { Action, Demand }
+import ../src/actions { Action }
 import ../src/network { Branch, Bus, Generator, Load, Network }
-import ../src/samples { line, midsize_plant, regulator }
+import ../src/samples { empty_network, line, midsize_plant, regulator, set_demand }
 import ../src/shedding { NoPlan }
 import ../src/solution { NoSolution }
 
@@ -13,7 +13,7 @@ data Question { network: Network, actions: List<Action> }
 // A small grid that's often in several islands, with every kind of trouble.
 fn random_question(seed: Int) -> Question {
   var rng = random.new(seed)
-  var network = Network { buses: [], branches: [], generators: [], loads: [] }, first = 0
+  var network = empty_network(), first = 0
   for bus in 0..6 {
     network.buses.push(Bus {})
     if bus == 0 or (bus > 1 and rng.below(4) == 0) {
@@ -61,7 +61,7 @@ fn random_action(edit rng: random.Rng, network: Network) -> Action {
   match rng.below(6) {
     0 => :disconnect_load(load)
     1 => :connect_load(load)
-    2 => :set_demand(Demand { load, mw: F64(rng.below(100)), mvar: 5.0 })
+    2 => set_demand(load, F64(rng.below(100)), 5.0)
     3 => :stop_generator(rng.below(network.generators.size))
     else => :open_branch(rng.below(network.branches.size))
   }

@@ -2,21 +2,19 @@
 
 import random
 import ../powergrid { Grid }
-import ../src/actions { Action, TapSetting }
+import ../src/actions { Action }
 import ../src/network { Branch, Bus, Invalid, Load, Network, Transformer }
-import ../src/samples { lossless, midsize_plant, regulator }
+import ../src/samples { coarse_tap, lossless, midsize_plant, set_tap }
 import ../src/solution { Solution }
 
-fn tap_at(position: i8) -> Transformer { Transformer { ..regulator(), step: 0.0125, position } }
 fn with_tap(tap: Transformer?) -> Branch { Branch { ..lossless(0, 1, tap), rating_mva: 60.0 } }
-fn automatic(position: i8) -> Branch { with_tap(tap_at(position)) }
+fn automatic(position: i8) -> Branch { with_tap(coarse_tap(position)) }
 
 fn manual(position: i8) -> Branch {
-  with_tap(Transformer { ..tap_at(position), is_automatic: false })
+  with_tap(Transformer { ..coarse_tap(position), is_automatic: false })
 }
 
 fn opened(branch: Branch) -> Branch { Branch { ..branch, is_open: true } }
-fn set_tap(branch: Int, position: i8) -> Action { :set_tap(TapSetting { branch, position }) }
 
 fn station(branches: [Branch]) -> Grid {
   Grid.new(Network {
@@ -67,8 +65,8 @@ test "of two that are open, the second to close follows the first" {
 test "a line is no partner, nor is a transformer with another direction, ratio or step" {
   other = each(
     Branch { ..automatic(2), from: 1, to: 0 },
-    with_tap(Transformer { ..tap_at(2), ratio: 0.98 }),
-    with_tap(Transformer { ..tap_at(2), step: 0.00625 }),
+    with_tap(Transformer { ..coarse_tap(2), ratio: 0.98 }),
+    with_tap(Transformer { ..coarse_tap(2), step: 0.00625 }),
     with_tap(none),
   )
 
@@ -93,7 +91,7 @@ test "a transformer only comes back once it's both closed and automatic" {
 }
 
 test "a tap that can't reach its partner stops at the end of its own range" {
-  narrow = opened(with_tap(Transformer { ..tap_at(0), min_position: -6, max_position: 8 }))
+  narrow = opened(with_tap(Transformer { ..coarse_tap(0), min_position: -6, max_position: 8 }))
   expect after([narrow, automatic(12)], [:close_branch(0)]) == [8, 12]
   expect after([narrow, automatic(-12), automatic(3)], [:close_branch(0)]) == [-6, -12, 3]
 }
@@ -112,7 +110,7 @@ test "a setting that's out of range is refused, even if the same call would put 
 fn random_branch(edit rng: random.Rng) -> Branch {
   (low, high) = (-rng.below(17), rng.below(17))
   tap = Transformer {
-    ..tap_at(i8(low + rng.below(high - low + 1))),
+    ..coarse_tap(i8(low + rng.below(high - low + 1))),
     min_position: i8(low),
     max_position: i8(high),
     is_automatic: rng.below(3) > 0,

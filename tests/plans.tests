@@ -1,13 +1,12 @@
 // Examples of shedding plans, through the calls that the simulator makes.
 
 import ../powergrid { Grid }
-import ../src/actions { Action, Demand }
+import ../src/actions { Action }
 import ../src/network { Branch, Bus, Generator, Invalid, Load, Network }
-import ../src/samples { lossless, huge_plant, midsize_plant }
+import ../src/samples { empty_network, huge_plant, lossless, midsize_plant, set_demand }
 import ../src/shedding { NoPlan }
 
 fn town(bus: Int, mw: F64, shed_order: Int) -> Load { Load { bus, mw, mvar: 0.0, shed_order } }
-fn demand(load: Int, mw: F64) -> Action { :set_demand(Demand { load, mw, mvar: 0.0 }) }
 fn rated_60(from: Int, to: Int) -> Branch { Branch { ..lossless(from, to), rating_mva: 60.0 } }
 
 fn shed(network: Network, actions: [Action]) -> (List<Int>, F64) {
@@ -41,7 +40,7 @@ test "with no trouble the plan is empty, even if a town is dark" {
   expect shed(fork(), []) == ([], 0.0)
   expect shed(fork(), [:open_branch(0), :disconnect_load(3)]) == ([], 0.0)
   expect shed(fork(), [:open_branch(2)]) == ([], 0.0)
-  expect shed(Network { buses: [], branches: [], generators: [], loads: [] }, []) == ([], 0.0)
+  expect shed(empty_network(), []) == ([], 0.0)
 }
 
 test "a plan isn't made for an action or an order that makes no sense" {
@@ -52,15 +51,15 @@ test "a plan isn't made for an action or an order that makes no sense" {
 }
 
 test "the more a protected load wants, the more is shed, until there's no plan" {
-  expect shed(fork(), [:open_branch(0), demand(0, 47.0)]) == ([2, 3], 30.0)
-  expect shed(fork(), [:open_branch(0), demand(0, 52.0)]) == ([3, 4], 35.0)
-  expect shed(fork(), [:open_branch(0), demand(0, 70.0)]) fails NoPlan { bus: 0 }
+  expect shed(fork(), [:open_branch(0), set_demand(0, 47.0)]) == ([2, 3], 30.0)
+  expect shed(fork(), [:open_branch(0), set_demand(0, 52.0)]) == ([3, 4], 35.0)
+  expect shed(fork(), [:open_branch(0), set_demand(0, 70.0)]) fails NoPlan { bus: 0 }
 }
 
 test "a load is shed as the actions leave it" {
   var network = fork()
   network.loads[3].is_off = true
-  expect shed(network, [:open_branch(0), :connect_load(3), demand(3, 27.0)]) == ([3], 27.0)
+  expect shed(network, [:open_branch(0), :connect_load(3), set_demand(3, 27.0)]) == ([3], 27.0)
 }
 
 fn shortage(protected_mw: F64) -> Network {
@@ -142,8 +141,8 @@ test "only an island in trouble sheds, and the one that can't be saved is named"
   }
 
   expect shed(network, []) == ([1], 20.0)
-  expect shed(network, [demand(2, 250.0)]) fails NoPlan { bus: 2 }
-  expect shed(network, [demand(2, 250.0), demand(0, 70.0)]) fails NoPlan { bus: 0 }
+  expect shed(network, [set_demand(2, 250.0)]) fails NoPlan { bus: 2 }
+  expect shed(network, [set_demand(2, 250.0), set_demand(0, 70.0)]) fails NoPlan { bus: 0 }
 }
 
 test "an island with no solution sheds first, since it hides the trouble on the others" {

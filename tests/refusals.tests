@@ -2,14 +2,13 @@
 
 import random
 import ../powergrid { Grid }
-import ../src/actions { Action, Demand, Schedule, TapSetting }
+import ../src/actions { Action, Schedule }
 import ../src/network { Invalid, Transformer }
-import ../src/samples { valley }
+import ../src/samples { set_demand, set_tap, valley }
 
 const transformer_a = 5
 
-fn set_tap(branch: Int, position: i8) -> Action { :set_tap(TapSetting { branch, position }) }
-fn city_demand(mw: F64) -> Action { :set_demand(Demand { load: 0, mw, mvar: 40.0 }) }
+fn city_demand(mw: F64) -> Action { set_demand(0, mw, 40.0) }
 
 fn expect_refused(take grid: Grid, actions: [Action], refusal: Invalid) {
   before = grid.snapshot()
@@ -44,7 +43,7 @@ fn random_action(edit rng: random.Rng) -> Action {
     3 => :start_generator(other)
     4 => :disconnect_load(other)
     5 => :connect_load(other)
-    6 | 7 => :set_demand(Demand { load: other, mw, mvar: 0.0 })
+    6 | 7 => set_demand(other, mw)
     8 | 9 => :set_schedule(Schedule { generator: other, mw, target_voltage: 1.0 })
     10 | 11 => set_tap(branch, i8([0, 3, 99][rng.below(3)]))
     else => :release_tap(branch)

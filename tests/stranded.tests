@@ -3,7 +3,7 @@
 import random
 import ../powergrid { Grid }
 import ../src/network { Branch, Bus, Generator, Load, Network, Transformer }
-import ../src/samples { line, regulator, valley }
+import ../src/samples { empty_network, line, regulator, valley }
 import ../src/solution { NoSolution }
 
 const village_spur = 7
@@ -106,7 +106,7 @@ fn add_unloaded_island(edit network: Network, seed: Int) {
 fn expect_no_difference(batch: u32) {
   var network = valley(), expected = voltages(valley())
   for seed in 10 * Int(batch)..10 * (Int(batch) + 1) {
-    var alone = Network { buses: [], branches: [], generators: [], loads: [] }
+    var alone = empty_network()
     add_unloaded_island(edit alone, seed)
     add_unloaded_island(edit network, seed)
     expected.extend(voltages(alone))
