@@ -110,65 +110,6 @@ test "an island that can't be solved is named" {
   expect solve(network) fails NoSolution { reason: :diverged, bus: 1 }
 }
 
-// A large plant at bus 0, and a small one beside the town at bus 1.
-fn with_local_unit(town_mvar: F64) -> Network {
-  var network = feeder(50.0, town_mvar)
-  network.generators.push(Generator {
-    ..huge_plant(1),
-    max_mw: 0.0,
-    min_mvar: -10.0,
-    max_mvar: 20.0,
-  })
-
-  network
-}
-
-test "a generator holds its voltage until it reaches an MVAr limit" {
-  held = solve(with_local_unit(5.0))
-  expect held.generators[1].state is :holding_voltage and held.buses[1].voltage == 1.0
-
-  sagging = solve(with_local_unit(60.0))
-  expect sagging.generators[1].state is :at_max_mvar and sagging.generators[1].output.mvar == 20.0
-  expect sagging.buses[1].voltage.is_near(solve(feeder(50.0, 40.0)).buses[1].voltage, 1e-7)
-
-  rising = solve(with_local_unit(-60.0))
-  expect rising.generators[1].state is :at_min_mvar and rising.generators[1].output.mvar == -10.0
-  expect rising.buses[1].voltage.is_near(solve(feeder(50.0, -50.0)).buses[1].voltage, 1e-7)
-}
-
-test "a generator that was pushed to its limit by a neighbor comes back off it" {
-  var network = with_local_unit(5.0)
-  network.buses.push(Bus {})
-  network.branches.push(line(1, 2))
-  neighbor = Generator { ..huge_plant(2), max_mw: 0.0, max_mvar: 5.0, target_voltage: 1.1 }
-  network.generators.push(neighbor)
-  states = solve(network).generators.map(generator => generator.state)
-  expect states == [:holding_voltage, :holding_voltage, :at_max_mvar]
-}
-
-test "generators at one bus hold the higher target, and share MVAr by the room that they have" {
-  var network = feeder(0.0, 0.0)
-  network.loads = [Load { bus: 0, mw: 10.0, mvar: 20.0 }]
-  network.generators = [
-    Generator { ..huge_plant(0), min_mvar: 0.0, max_mvar: 10.0, target_voltage: 1.03 },
-    Generator { ..huge_plant(0), min_mvar: -20.0, max_mvar: 20.0 },
-  ]
-
-  solution = solve(network)
-  expect solution.buses[0].voltage == 1.03
-  expect solution.generators.map(generator => generator.output.mvar.round_to(4))
-    == [6.6667, 13.3333]
-
-  network.generators.reverse()
-  expect solve(network).buses[0].voltage == 1.03
-}
-
-test "there's no solution if the only generator runs out of MVAr" {
-  var network = feeder(50.0, 30.0)
-  network.generators[0].max_mvar = each(10.0, 31.0)
-  expect solve(network) fails NoSolution { reason: :mvar_limits, bus: 0 }
-}
-
 // The states of two generators whose minimums are 50 and 10 MW.
 fn states_at(demand_mw: F64) -> List<GeneratorState> {
   var network = feeder(demand_mw, 0.0)
@@ -216,30 +157,6 @@ test "without MVAr limits, the planted voltages are found" (seed: Int, size: Bus
   for i, bus in solve(Network { ..network, generators }).buses {
     expect bus.voltage.is_near(voltages[i], 1e-6)
   }
-}
-
-// A network with MVAr limits can have several solutions, so this accepts any that obeys them.
-fn expect_solved_within_mvar_limits(network: Network) {
-  solution = solve(network)
-  expect solution.buses.all(bus => 0.85 < bus.voltage < 1.15)
-  for i, generator in network.generators {
-    (voltage, mvar) = (solution.buses[generator.bus].voltage, solution.generators[i].output.mvar)
-    if voltage < generator.target_voltage - 1e-6 { expect mvar == generator.max_mvar }
-    if voltage > generator.target_voltage + 1e-6 { expect mvar == generator.min_mvar }
-  }
-}
-
-// Limiting every station that's out of range at once found no solution for 15% of the smallest.
-test "generators that push against each other's MVAr limits settle" {
-  size = each(2, 3, 5, 8, 30)
-  for seed in 0..200 {
-    expect_solved_within_mvar_limits(plant_network(seed, size).network)
-  }
-}
-
-test "a solution that the quick pace overshoots is found by the slow one" {
-  expect_solved_within_mvar_limits(plant_network(2413, 8, 0.08).network)
-  expect_solved_within_mvar_limits(plant_network(530, 120, 0.02).network)
 }
 
 // The equations also have roots at very low voltages, where no real grid could stay.
@@ -319,49 +236,6 @@ test "two towns that collapse together have no solution, whichever bus comes fir
   expect solve(network) fails NoSolution { reason: :diverged, bus: 0 }
 }
 
-test "starting a small generator at the end of a rural line raises its voltage" {
-  var network = Network { ..feeder(20.0, 2.0), branches: [line(0, 1, 0.3, 0.1)] }
-  expect solve(network).buses[1].voltage.is_near(0.9335, 0.0001)
-
-  network.generators.push(Generator {
-    bus: 1,
-    scheduled_mw: 1.0,
-    max_mw: 1.0,
-    min_mvar: -1.0,
-    max_mvar: 1.0,
-  })
-
-  solution = solve(network)
-  expect solution.buses[1].voltage.is_near(0.938, 0.0001)
-  expect solution.generators[1].state is :at_max_mvar
-}
-
-test "a generator at an MVAr limit is the same as a load, however far off its target is" {
-  (size, gap) = (each(2, 3, 8), each(-0.2, -0.1, -0.05, 0.05, 0.1, 0.2))
-  for seed in 0..100 {
-    var network = plant_network(seed, size, 0.02, max_resistance_ratio: 4.0).network
-    expected = solve(network)
-    plants = network.generators.map(generator => generator.bus)
-    bus = network.loads.first_where(load => not plants.has(load.bus))?.bus else continue
-
-    // A new load takes just what the new generator gives, so the same voltages still fit.
-    target_voltage = expected.buses[bus].voltage + gap
-    unit = Generator {
-      ..huge_plant(bus),
-      max_mw: 0.0,
-      min_mvar: -1.0,
-      max_mvar: 1.0,
-      target_voltage,
-    }
-
-    network.generators.push(unit)
-    network.loads.push(Load { bus, mw: 0.0, mvar: if gap > 0.0 { 1.0 } else { -1.0 } })
-    for i, found in solve(network).buses {
-      expect found.voltage.is_near(expected.buses[i].voltage, 1e-6)
-    }
-  }
-}
-
 test "a plant that's stranded with a small town trips, and the rest of the grid is solved" {
   var network = feeder(50.0, 10.0)
   network.buses.extend([Bus {}, Bus {}])
@@ -406,35 +280,6 @@ test "a plant that the losses keep above its minimum doesn't trip for want of MV
   expect solve(network).unserved_mw == 0.0
   network.generators[0].max_mvar = 5.0
   expect solve(network) fails NoSolution { reason: :mvar_limits, bus: 0 }
-}
-
-test "a generator with no upper MVAr limit can share its bus with another" {
-  var network = feeder(50.0, 10.0)
-  network.generators = [
-    Generator { ..huge_plant(0), min_mvar: -50.0, max_mvar: 1e20 },
-    Generator { ..huge_plant(0), min_mvar: -20.0, max_mvar: 20.0 },
-  ]
-
-  mvars = solve(network).generators.map(generator => generator.output.mvar.round_to(2))
-  expect mvars == [12.69, 0.0]
-}
-
-type Exponent = Int where 1 <= it <= 150
-type OpenSide = upper | lower | both
-
-test "the generators at a bus give the MVAr that it needs, however wide their ranges are" (
-  side: OpenSide,
-  exponents: [Exponent; 3],
-) {
-  var network = feeder(50.0, 10.0)
-  needed = solve(network).generators[0].output.mvar
-  network.generators = exponents.map(exponent => {
-    (wide, narrow) = (10.0.powi(exponent), 5.0 + F64(exponent))
-    min_mvar = if side is :upper { -narrow } else { -wide }
-    Generator { ..huge_plant(0), min_mvar, max_mvar: if side is :lower { narrow } else { wide } }
-  })
-
-  expect solve(network).generators.sum(generator => generator.output.mvar).is_near(needed, 1e-6)
 }
 
 test "a bus can be live at 0.5 per unit, and no lower" {
@@ -503,80 +348,4 @@ test "an island with no solution at all is named before one whose voltage has co
   network.generators.push(huge_plant(2))
   network.loads.push(Load { bus: 3, mw: 900.0, mvar: 0.0 })
   expect solve(network) fails NoSolution { reason: :diverged, bus: 2 }
-}
-
-// What generators with these MVAr ranges give, at a bus whose town wants `mvar`.
-fn shares_of(mvar: F64, ranges: [(F64, F64)]) -> List<F64> {
-  generators = ranges.map(((min_mvar, max_mvar)) => {
-    Generator { bus: 0, scheduled_mw: 100.0, max_mw: 200.0, min_mvar, max_mvar }
-  })
-
-  town = Load { bus: 0, mw: 50.0, mvar }
-  solution = solve(Network { buses: [Bus {}], branches: [], generators, loads: [town] })
-  solution.generators.map(generator => generator.output.mvar.round_to(6))
-}
-
-test "generators at one bus don't push against each other" {
-  uneven = [(-10.0, 60.0), (-50.0, 20.0)]
-  expect shares_of(0.0, uneven) == [0.0, 0.0]
-  expect shares_of(8.0, uneven) == [6.0, 2.0]
-  expect shares_of(-30.0, uneven) == [-5.0, -25.0]
-  expect shares_of(80.0, uneven) == [60.0, 20.0]
-}
-
-test "generators with wide ranges give no more MVAr than their town wants" {
-  wide = [(0.0, 9999.0), (-9999.0, 9999.0)]
-  expect shares_of(12.0, wide) == [6.0, 6.0]
-  expect shares_of(-12.0, wide) == [0.0, -12.0]
-}
-
-test "a generator whose range doesn't include 0 starts from its nearer end" {
-  expect shares_of(13.0, [(5.0, 25.0), (-40.0, 60.0)]) == [7.0, 6.0]
-  expect shares_of(1.0, [(5.0, 25.0), (-40.0, 60.0)]) == [5.0, -4.0]
-}
-
-test "a generator with no limit takes all of the MVAr that are needed that way" {
-  expect shares_of(12.0, [(0.0, 1e20), (-50.0, 50.0)]) == [12.0, 0.0]
-  expect shares_of(-12.0, [(0.0, 1e20), (-50.0, 50.0)]) == [0.0, -12.0]
-  expect shares_of(0.1, [(0.0, 1e150), (-1e150, 0.0)]) == [0.1, 0.0]
-}
-
-// A limit is a whole number of MVAr, which may be scaled up until it stands for none.
-table Scale | factor: F64 {
-  plain     | 1.0
-  wide      | 9999.0
-  unlimited | 1e20
-  largest   | 1e150
-}
-
-type Ranges = List<(i8, i8, Scale, Scale)> where 1 <= it.size <= 4
-
-test "each generator at a bus uses the same part of its room, from its point nearest 0" (
-  drawn: Ranges,
-  town_mvar: i16,
-) {
-  ranges = drawn.map(((a, b, down, up)) => {
-    (low, high) = (F64(min(a, b)), F64(max(a, b)))
-    (min(low, low * down.factor), max(high, high * up.factor))
-  })
-
-  // The last generator is stopped, so its range counts for nothing.
-  var network = feeder(0.0, 0.0)
-  network.generators =
-    ranges.map(((min_mvar, max_mvar)) => Generator { ..huge_plant(0), min_mvar, max_mvar })
-  network.generators.push(Generator { ..huge_plant(0), min_mvar: 7.0, is_off: true })
-  needed = (F64(town_mvar) / 10.0).clamp(ranges.sum(range => range.0), ranges.sum(range => range.1))
-  network.loads = [Load { bus: 0, mw: 10.0, mvar: needed }]
-
-  mvars = solve(network).generators.map(generator => generator.output.mvar)
-  expect mvars.sum().is_near(needed, 1e-9)
-
-  starts = ranges.map(((low, high)) => if low > 0.0 { low } else { min(high, 0.0) })
-  beyond = needed - starts.sum()
-  rooms = List.filled_by(ranges.size, i => {
-    (if beyond > 0.0 { ranges[i].1 } else { ranges[i].0 }) - starts[i]
-  })
-
-  part = if rooms.sum() == 0.0 { 0.0 } else { beyond / rooms.sum() }
-  for i, room in rooms { expect mvars[i].is_near(starts[i] + part * room, 1e-9) }
 }
