@@ -1,7 +1,6 @@
 import ./network { Bus, Generator, Load }
 import ./planted { Planted, plant_network }
 import ./samples { feeder, huge_plant, ieee_14, line }
-import ./solution { GeneratorState }
 
 test "the IEEE 14-bus case gives its published solution" {
   voltages = [
@@ -110,21 +109,6 @@ test "an island that can't be solved is named" {
   expect solve(network) fails NoSolution { reason: :diverged, bus: 1 }
 }
 
-// The states of two generators whose minimums are 50 and 10 MW.
-fn states_at(demand_mw: F64) -> List<GeneratorState> {
-  var network = feeder(demand_mw, 0.0)
-  network.generators =
-    [50.0, 10.0].map(min_mw => Generator { ..huge_plant(0), min_mw, scheduled_mw: min_mw })
-  solve(network).generators.map(generator => generator.state)
-}
-
-test "generators trip until the rest can turn down to the demand" {
-  expect states_at(60.0) == [:holding_voltage, :holding_voltage]
-  expect states_at(55.0) == [:holding_voltage, :tripped]
-  expect states_at(15.0) == [:tripped, :holding_voltage]
-  expect states_at(5.0) == [:tripped, :tripped]
-}
-
 test "there's no solution if the generators can't cover the losses" {
   var network = feeder(each(0.0, 5.0), 0.0)
   network.buses[1].shunt_mvar = 100.0
@@ -157,129 +141,6 @@ test "without MVAr limits, the planted voltages are found" (seed: Int, size: Bus
   for i, bus in solve(Network { ..network, generators }).buses {
     expect bus.voltage.is_near(voltages[i], 1e-6)
   }
-}
-
-// The equations also have roots at very low voltages, where no real grid could stay.
-test "as demand grows the voltage falls until there's no solution, and none comes back" {
-  var network = ieee_14(), lowest = F64.infinity(), is_collapsed = false
-  network.generators[0].max_mvar = each(100.0, 10_000.0)
-  for _ in 0..100 {
-    for edit load in network.loads { (load.mw, load.mvar) = (load.mw * 1.01, load.mvar * 1.01) }
-    solution = solve(network) catch _ {
-      is_collapsed = true
-      continue
-    }
-
-    expect not is_collapsed and 0.5 < solution.buses[13].voltage < lowest
-    lowest = solution.buses[13].voltage
-  }
-
-  expect is_collapsed and lowest < 1.0
-}
-
-test "a stranded plant trips, even if it couldn't have absorbed its line's charging" {
-  var network = feeder(50.0, 10.0)
-  network.buses.extend([Bus {}, Bus {}])
-  network.branches.push(Branch { ..line(2, 3), charging: 0.4 })
-  network.generators.push(Generator {
-    ..huge_plant(2),
-    min_mw: 20.0,
-    scheduled_mw: 20.0,
-    min_mvar: -10.0,
-  })
-
-  solution = solve(network)
-  expect solution.generators[1].state is :tripped and not solution.buses[3].is_live
-  expect solution.unserved_mw == 0.0
-}
-
-test "a line that can't carry the demand has no solution, and isn't shown as a shortage" {
-  // The line can deliver 207 MW at most, which takes 354 MW from the plant.
-  var network = Network { ..feeder(400.0, 0.0), branches: [line(0, 1, 0.1, 0.1)] }
-  network.generators[0].max_mw = 300.0
-  expect solve(network).served_mw.is_near(200.0, 0.001)
-  network.generators[0].max_mw = 490.0
-  expect solve(network) fails NoSolution { reason: :diverged, bus: 0 }
-}
-
-type Tenths = Int where 0 <= it <= 20
-
-// A town at the end of a line balances at two voltages, and a real grid only stays at the higher.
-test "whatever the plant's size, a town is at the higher of its two voltages" (
-  resistance: Tenths,
-  lag: Tenths,
-  extra_mw: u8,
-) {
-  (r, x, mw) = (0.01 * F64(resistance), 0.1, 100.0 + 3.0 * F64(extra_mw))
-  var network = Network { ..feeder(mw, mw * F64(lag - 5) / 20.0), branches: [line(0, 1, r, x)] }
-  for max_mw in 50..=800 by 10 {
-    network.generators[0].max_mw = F64(max_mw)
-    solution = solve(network) catch _ {
-      expect max_mw > 150  // Each of these lines can take that much.
-      continue
-    }
-
-    // The two voltages multiply to the town's power times the line's impedance.
-    expect solution.buses[1].voltage.powi(2) >= mva(solution.served[0]) / 100.0 * r.hypot(x) - 1e-6
-  }
-}
-
-test "two towns that collapse together have no solution, whichever bus comes first" {
-  (hub, east, west) = each((0, 1, 2), (1, 0, 2))
-  network = Network {
-    buses: List.filled(3, Bus {}),
-    branches: [east, west].map(town => line(hub, town, 0.1, 0.1)),
-    generators: [Generator { ..huge_plant(hub), max_mw: 900.0 }],
-    loads: [east, west].map(bus => Load { bus, mw: 400.0, mvar: 0.0 }),
-  }
-
-  expect solve(network) fails NoSolution { reason: :diverged, bus: 0 }
-}
-
-test "a plant that's stranded with a small town trips, and the rest of the grid is solved" {
-  var network = feeder(50.0, 10.0)
-  network.buses.extend([Bus {}, Bus {}])
-  network.branches.push(Branch { ..line(2, 3), charging: 0.4 })
-  stranded = Generator { ..huge_plant(2), min_mw: 20.0, scheduled_mw: 20.0, min_mvar: -10.0 }
-  network.generators.push(stranded)
-  mw = each(0.0, 5.0)
-  network.loads.push(Load { bus: 3, mw, mvar: 0.0 })
-
-  solution = solve(network)
-  expect solution.generators[1].state is :tripped and not solution.buses[3].is_live
-  expect solution.served_mw == 50.0 and solution.unserved_mw == mw
-}
-
-test "a plant whose minimum is far above the demand is as good as off" {
-  (size, excess) = (each(1, 2, 8), each(3.0, 100.0))
-  (min_mvar, max_mvar) = each((0.0, 0.0), (-10.0, 10.0), (300.0, 400.0), (-400.0, -300.0))
-  for seed in 0..30 {
-    var network = plant_network(seed, size).network
-    if seed % 2 == 0 { network.generators.clear() }
-    mw = excess * network.loads.sum(load => load.mw)
-    network.generators.insert(0, Generator {
-      bus: seed % size,
-      scheduled_mw: mw,
-      min_mw: mw,
-      max_mw: mw,
-      min_mvar,
-      max_mvar,
-    })
-
-    solution = solve(network)
-    expect solution.generators[0].state is :tripped
-    network.generators[0].is_off = true
-    expect solution.buses == solve(network).buses
-  }
-}
-
-test "a plant that the losses keep above its minimum doesn't trip for want of MVAr" {
-  // The line loses about 1 MW.
-  var network = feeder(100.0, 0.0)
-  network.generators = [Generator { ..huge_plant(0), min_mw: 100.5, scheduled_mw: 101.0 }]
-  expect solve(network).unserved_mw == 0.0
-  network.generators[0].max_mvar = 5.0
-  expect solve(network) fails NoSolution { reason: :mvar_limits, bus: 0 }
 }
 
 test "a bus can be live at 0.5 per unit, and no lower" {

@@ -3,7 +3,70 @@
 import random
 import ../src/flow
 import ../src/network { Branch, Bus, Generator, Load, Network }
-import ../src/samples { line }
+import ../src/samples { feeder, huge_plant, ieee_14, line }
+import ../src/solution { NoSolution }
+
+// The equations also have roots at very low voltages, where no real grid could stay.
+test "as demand grows the voltage falls until there's no solution, and none comes back" {
+  var network = ieee_14(), lowest = F64.infinity(), is_collapsed = false
+  network.generators[0].max_mvar = each(100.0, 10_000.0)
+  for _ in 0..100 {
+    for edit load in network.loads { (load.mw, load.mvar) = (load.mw * 1.01, load.mvar * 1.01) }
+    solution = flow.solve(network) catch _ {
+      is_collapsed = true
+      continue
+    }
+
+    expect not is_collapsed and 0.5 < solution.buses[13].voltage < lowest
+    lowest = solution.buses[13].voltage
+  }
+
+  expect is_collapsed and lowest < 1.0
+}
+
+test "a line that can't carry the demand has no solution, and isn't shown as a shortage" {
+  // The line can deliver 207 MW at most, which takes 354 MW from the plant.
+  var network = Network { ..feeder(400.0, 0.0), branches: [line(0, 1, 0.1, 0.1)] }
+  network.generators[0].max_mw = 300.0
+  expect flow.solve(network).served_mw.is_near(200.0, 0.001)
+  network.generators[0].max_mw = 490.0
+  expect flow.solve(network) fails NoSolution { reason: :diverged, bus: 0 }
+}
+
+type Tenths = Int where 0 <= it <= 20
+
+// A town at the end of a line balances at two voltages, and a real grid only stays at the higher.
+test "whatever the plant's size, a town is at the higher of its two voltages" (
+  resistance: Tenths,
+  lag: Tenths,
+  extra_mw: u8,
+) {
+  (r, x, mw) = (0.01 * F64(resistance), 0.1, 100.0 + 3.0 * F64(extra_mw))
+  var network = Network { ..feeder(mw, mw * F64(lag - 5) / 20.0), branches: [line(0, 1, r, x)] }
+  for max_mw in 50..=800 by 10 {
+    network.generators[0].max_mw = F64(max_mw)
+    solution = flow.solve(network) catch _ {
+      expect max_mw > 150  // Each of these lines can take that much.
+      continue
+    }
+
+    // The two voltages multiply to the town's power times the line's impedance.
+    mva = solution.served[0].mw.hypot(solution.served[0].mvar)
+    expect solution.buses[1].voltage.powi(2) >= mva / 100.0 * r.hypot(x) - 1e-6
+  }
+}
+
+test "two towns that collapse together have no solution, whichever bus comes first" {
+  (hub, east, west) = each((0, 1, 2), (1, 0, 2))
+  network = Network {
+    buses: List.filled(3, Bus {}),
+    branches: [east, west].map(town => line(hub, town, 0.1, 0.1)),
+    generators: [Generator { ..huge_plant(hub), max_mw: 900.0 }],
+    loads: [east, west].map(bus => Load { bus, mw: 400.0, mvar: 0.0 }),
+  }
+
+  expect flow.solve(network) fails NoSolution { reason: :diverged, bus: 0 }
+}
 
 // A town on a line of its own from the plant.
 data Town { resistance: F64, reactance: F64, mw: F64, mvar: F64, capacitor_mvar: F64 }

@@ -2,8 +2,10 @@
 
 import random
 import ../src/flow
-import ../src/network { Bus, Generator, Load, Network }
-import ../src/samples { feeder, line }
+import ../src/network { Branch, Bus, Generator, Load, Network }
+import ../src/planted { plant_network }
+import ../src/samples { feeder, huge_plant, line }
+import ../src/solution { GeneratorState, NoSolution }
 
 fn unit(min_mw: F64, max_mw: F64) -> Generator {
   Generator { bus: 0, scheduled_mw: min_mw, min_mw, max_mw, min_mvar: -100.0, max_mvar: 100.0 }
@@ -22,6 +24,21 @@ fn outcome(network: Network) -> (List<Int>, F64) {
 
 fn feed(generators: [Generator], mw: F64) -> (List<Int>, F64) {
   outcome(Network { ..feeder(mw, 10.0), branches: [line(0, 1, 0.0, 0.05)], generators })
+}
+
+// The states of two generators whose minimums are 50 and 10 MW.
+fn states_at(demand_mw: F64) -> List<GeneratorState> {
+  var network = feeder(demand_mw, 0.0)
+  network.generators =
+    [50.0, 10.0].map(min_mw => Generator { ..huge_plant(0), min_mw, scheduled_mw: min_mw })
+  flow.solve(network).generators.map(generator => generator.state)
+}
+
+test "generators trip until the rest can turn down to the demand" {
+  expect states_at(60.0) == [:holding_voltage, :holding_voltage]
+  expect states_at(55.0) == [:holding_voltage, :tripped]
+  expect states_at(15.0) == [:tripped, :holding_voltage]
+  expect states_at(5.0) == [:tripped, :tripped]
 }
 
 test "the smallest minimum that ends a surplus trips, or else the largest" {
@@ -94,6 +111,52 @@ test "a plant whose trip leaves no solution is still ranked, by an estimate of t
   weak = Generator { ..unit(60.0, 200.0), max_mvar: 1.0 }
   expect feed([unit(50.0, 500.0), weak], 109.0) fails why and why.reason is :mvar_limits
   expect feed([unit(50.0, 500.0), Generator { ..weak, max_mw: 70.0 }], 109.0) == ([1], 109.0)
+}
+
+test "a plant that the losses keep above its minimum doesn't trip for want of MVAr" {
+  // The line loses about 1 MW.
+  var network = feeder(100.0, 0.0)
+  network.generators = [Generator { ..huge_plant(0), min_mw: 100.5, scheduled_mw: 101.0 }]
+  expect flow.solve(network).unserved_mw == 0.0
+  network.generators[0].max_mvar = 5.0
+  expect flow.solve(network) fails NoSolution { reason: :mvar_limits, bus: 0 }
+}
+
+test "a plant that's stranded with a small town trips, and the rest of the grid is solved" {
+  var network = feeder(50.0, 10.0)
+  network.buses.extend([Bus {}, Bus {}])
+  network.branches.push(Branch { ..line(2, 3), charging: 0.4 })
+  stranded = Generator { ..huge_plant(2), min_mw: 20.0, scheduled_mw: 20.0, min_mvar: -10.0 }
+  network.generators.push(stranded)
+  mw = each(0.0, 5.0)
+  network.loads.push(Load { bus: 3, mw, mvar: 0.0 })
+
+  solution = flow.solve(network)
+  expect solution.generators[1].state is :tripped and not solution.buses[3].is_live
+  expect solution.served_mw == 50.0 and solution.unserved_mw == mw
+}
+
+test "a plant whose minimum is far above the demand is as good as off" {
+  (size, excess) = (each(1, 2, 8), each(3.0, 100.0))
+  (min_mvar, max_mvar) = each((0.0, 0.0), (-10.0, 10.0), (300.0, 400.0), (-400.0, -300.0))
+  for seed in 0..30 {
+    var network = plant_network(seed, size).network
+    if seed % 2 == 0 { network.generators.clear() }
+    mw = excess * network.loads.sum(load => load.mw)
+    network.generators.insert(0, Generator {
+      bus: seed % size,
+      scheduled_mw: mw,
+      min_mw: mw,
+      max_mw: mw,
+      min_mvar,
+      max_mvar,
+    })
+
+    solution = flow.solve(network)
+    expect solution.generators[0].state is :tripped
+    network.generators[0].is_off = true
+    expect solution.buses == flow.solve(network).buses
+  }
 }
 
 // One island, whose demand is a little under what some of its plants make at their minimums or

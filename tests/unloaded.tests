@@ -2,8 +2,9 @@
 
 import random
 import ../powergrid { Grid }
+import ../src/flow
 import ../src/network { Branch, Bus, Generator, Load, Network, Transformer }
-import ../src/samples { empty_network, line, regulator, valley }
+import ../src/samples { empty_network, feeder, huge_plant, line, regulator, valley }
 import ../src/solution { NoSolution }
 
 const village_spur = 7
@@ -59,6 +60,22 @@ test "with any connected load there's still no solution, and the plan sheds just
   expect grid.preview([:open_branch(from_junction)]) fails NoSolution(why)
     and why == NoSolution { reason: :mvar_limits, bus: 6 }
   expect grid.plan_shedding([:open_branch(from_junction)]).loads == [3]
+}
+
+test "a stranded plant trips, even if it couldn't have absorbed its line's charging" {
+  var network = feeder(50.0, 10.0)
+  network.buses.extend([Bus {}, Bus {}])
+  network.branches.push(Branch { ..line(2, 3), charging: 0.4 })
+  network.generators.push(Generator {
+    ..huge_plant(2),
+    min_mw: 20.0,
+    scheduled_mw: 20.0,
+    min_mvar: -10.0,
+  })
+
+  solution = flow.solve(network)
+  expect solution.generators[1].state is :tripped and not solution.buses[3].is_live
+  expect solution.unserved_mw == 0.0
 }
 
 test "a plant with no load trips if it would be below the floor" {
