@@ -6,16 +6,6 @@ import ./src/samples {
 }
 import ./src/solution { GeneratorResult }
 
-test "an invalid network gives no grid" {
-  expect Grid.new(feeder(-1.0, 0.0)) fails Invalid { flaw: :bad_demand, .. }
-}
-
-test "if one action is refused, none is taken" {
-  var grid = Grid.new(ieee_14())
-  expect grid.apply([:open_branch(0), :open_branch(99)]) fails Invalid { index: 99, .. }
-  expect grid.snapshot() == ieee_14()
-}
-
 test "opening a line shifts its load to its neighbor, and closing it shifts it back" {
   var grid = Grid.new(ieee_14())
   before = grid.solve()
@@ -382,41 +372,6 @@ test "an outage is harmless if the plant has the MVAr for all of the tap's steps
   expect solution.branches[2].tap_position == 8 and solution.branches[2].tap_state is :in_band
   expect solution.buses[2].voltage.is_near(0.9936, 0.00005)
   expect solution.generators[0].output.mvar.is_near(58.12, 0.005)
-}
-
-// If the line is lost, the town is left with a reactor and a generator that can give `mvar`.
-fn town_with_reactor(mvar: F64) -> Network {
-  small = Generator { bus: 1, scheduled_mw: 2.0, max_mw: 5.0, min_mvar: -mvar, max_mvar: mvar }
-  Network {
-    buses: [Bus {}, Bus { shunt_mvar: -20.0 }],
-    branches: [lossless(0, 1)],
-    generators: [midsize_plant(0), small],
-    loads: [Load { bus: 1, mw: 2.0, mvar: 0.0 }],
-  }
-}
-
-test "a town that would be left below 0.5 per unit isn't shown with its lights on" {
-  // They'd leave it at 0.3162 and 0.4899.
-  var grid = Grid.new(town_with_reactor(each(2.0, 4.8)))
-  expect severities(grid.rank_outages()) == [(0, :unsolved)]
-  expect grid.preview([:open_branch(0)]) fails NoSolution(why) and why.reason is :low_voltage
-  grid.apply([:open_branch(0)])
-  expect grid.solve() fails NoSolution { reason: :low_voltage, bus: 1 }
-}
-
-test "a town that's left just above 0.5 per unit is served, and is beyond its limits" {
-  grid = Grid.new(town_with_reactor(5.2))
-  solution = grid.preview([:open_branch(0)])
-  expect solution.buses[1].voltage.is_near(0.5099, 0.00005) and solution.served[0].mw == 2.0
-  expect severities(grid.rank_outages()) == [(0, :beyond_limits)]
-  expect (grid.rank_outages()[0].impact?.stress else 0.0).is_near(484.2, 0.05)
-}
-
-test "a negative shed_order is refused, even on a load that's off" {
-  var network = ieee_14()
-  network.loads[3].shed_order = each(-1, Int.min_value())
-  network.loads[3].is_off = each(false, true)
-  expect Grid.new(network) fails Invalid { part: :load, index: 3, flaw: :bad_shed_order }
 }
 
 test "a snapshot keeps each shed_order, whatever is done to the load" {

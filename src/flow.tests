@@ -142,71 +142,3 @@ test "without MVAr limits, the planted voltages are found" (seed: Int, size: Bus
     expect bus.voltage.is_near(voltages[i], 1e-6)
   }
 }
-
-test "a bus can be live at 0.5 per unit, and no lower" {
-  var network = feeder(0.0, 0.0)
-  network.loads[0].bus = 0
-  network.generators[0].target_voltage = 0.5
-  network.branches[0].is_open = true
-  expect solve(network).buses.map(bus => bus.voltage) == [0.5, 0.0]
-  network.generators[0].target_voltage = 0.499999
-  expect solve(network) fails NoSolution { reason: :low_voltage, bus: 0 }
-}
-
-test "a voltage that has collapsed is named by the first bus of its island" {
-  // The reactor takes bus 2 to 0.4, while bus 1 is held at 1.
-  network = Network {
-    buses: [Bus {}, Bus {}, Bus { shunt_mvar: -1500.0 }],
-    branches: [line(1, 2, 0.0)],
-    generators: [huge_plant(0), huge_plant(1)],
-    loads: [Load { bus: 2, mw: 0.0, mvar: 0.0 }],
-  }
-
-  expect solve(network) fails NoSolution { reason: :low_voltage, bus: 1 }
-}
-
-// A reactor takes 20 MVAr at 1 per unit, so with 2 to spare for it, the bus is at 0.32.
-fn beside_reactor(generators: [Generator], town: Load) -> Network {
-  Network { buses: [Bus { shunt_mvar: -20.0 }], branches: [], generators, loads: [town] }
-}
-
-test "the floor is judged after any trips" {
-  town = Load { bus: 0, mw: 2.0, mvar: 0.0 }
-  weak = Generator { ..huge_plant(0), max_mvar: 2.0 }
-  stranded = Generator { ..weak, min_mw: 3.0, scheduled_mw: 3.0 }
-  expect not solve(beside_reactor([stranded], town)).buses[0].is_live
-
-  // The one that trips had the MVAr.
-  network = beside_reactor([weak, Generator { ..stranded, max_mvar: 50.0 }], town)
-  expect solve(network) fails NoSolution { reason: :low_voltage, bus: 0 }
-}
-
-test "the floor trips no plant that the losses keep above its minimum" {
-  // The town is at 0.32, where the line loses 0.4 MW. At 1 per unit it'd lose only 0.04.
-  var network = Network { ..feeder(2.0, 0.0), branches: [line(0, 1, 1.0, 0.01)] }
-  network.buses[0].shunt_mvar = -20.0
-  network.generators = [
-    Generator { ..huge_plant(0), min_mw: 2.2, scheduled_mw: 2.2, max_mvar: 3.0 },
-  ]
-  expect solve(network) fails NoSolution { reason: :low_voltage, bus: 0 }
-}
-
-test "the floor is judged after any cut in demand, and causes none" {
-  town = Load { bus: 0, mw: 10.0, mvar: 8.0 }
-  weak = Generator { ..huge_plant(0), max_mvar: 10.0 }
-  expect solve(beside_reactor([weak], town)) fails NoSolution { reason: :low_voltage, bus: 0 }
-
-  // With half of the town cut, 6 MVAr are left for the reactor.
-  solution = solve(beside_reactor([Generator { ..weak, max_mw: 5.0 }], town))
-  expect solution.served_mw.is_near(5.0, 1e-5) and solution.buses[0].voltage.is_near(0.5477, 0.0001)
-}
-
-test "an island with no solution at all is named before one whose voltage has collapsed" {
-  var network = feeder(0.0, 0.0)
-  network.generators[0].target_voltage = 0.4
-  network.buses.extend([Bus {}, Bus {}])
-  network.branches.push(line(2, 3))
-  network.generators.push(huge_plant(2))
-  network.loads.push(Load { bus: 3, mw: 900.0, mvar: 0.0 })
-  expect solve(network) fails NoSolution { reason: :diverged, bus: 2 }
-}

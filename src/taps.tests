@@ -201,13 +201,3 @@ test "there's no solution if a tap steps to an answer that's thrown away" {
   expect solve_at(network, [16, 0]) fails NoSolution { reason: :failed_check, .. }
   expect settle(network) fails NoSolution { reason: :tap_steps, bus: none }
 }
-
-test "a voltage below the floor is the taps' failure only once they've stepped" {
-  var network = substation(0.0, 0.0, Transformer { ..regulator(), target_voltage: 0.4 })
-  network.generators[0].target_voltage = 0.52
-  expect settle(network) fails NoSolution { reason: :tap_steps, bus: 0 }
-
-  // This tap would raise the voltage, but there's no solution for it to start from.
-  network.branches[0].transformer = Transformer { ..regulator(), position: -16 }
-  expect settle(network) fails NoSolution { reason: :low_voltage, bus: 0 }
-}

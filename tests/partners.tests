@@ -3,7 +3,7 @@
 import random
 import ../powergrid { Grid }
 import ../src/actions { Action }
-import ../src/network { Branch, Bus, Invalid, Load, Network, Transformer }
+import ../src/network { Branch, Bus, Load, Network, Transformer }
 import ../src/samples { coarse_tap, lossless, midsize_plant, set_tap }
 import ../src/solution { Solution }
 
@@ -94,16 +94,6 @@ test "a tap that can't reach its partner stops at the end of its own range" {
   narrow = opened(with_tap(Transformer { ..coarse_tap(0), min_position: -6, max_position: 8 }))
   expect after([narrow, automatic(12)], [:close_branch(0)]) == [8, 12]
   expect after([narrow, automatic(-12), automatic(3)], [:close_branch(0)]) == [-6, -12, 3]
-}
-
-test "a setting that's out of range is refused, even if the same call would put it right" {
-  pair = [opened(automatic(-4)), automatic(2)]
-  refusal = Invalid { part: :branch, index: 1, flaw: :bad_position }
-  expect after(pair, [set_tap(1, 99), :close_branch(0)]) fails why and why == refusal
-  expect after(pair, [set_tap(1, 99), :release_tap(1)]) fails why and why == refusal
-  expect after(pair, [set_tap(1, 99), :close_branch(0), set_tap(1, 3)]) fails why and why == refusal
-  expect after(pair, [:close_branch(0), set_tap(1, 99), :release_tap(1)]) fails why
-    and why == refusal
 }
 
 // About half of these are alike, and each of the others differs in one way.

@@ -1,10 +1,11 @@
-// A call is refused at its first senseless action, with that action's reason.
+// A network that makes no sense is refused. So is a call, at its first senseless action, with that
+// action's reason.
 
 import random
 import ../powergrid { Grid }
 import ../src/actions { Action, Schedule }
-import ../src/network { Invalid, Transformer }
-import ../src/samples { set_demand, set_tap, valley }
+import ../src/network { Branch, Invalid, Transformer }
+import ../src/samples { coarse_tap, feeder, ieee_14, line, set_demand, set_tap, substation, valley }
 
 const transformer_a = 5
 
@@ -18,11 +19,40 @@ fn expect_refused(take grid: Grid, actions: [Action], refusal: Invalid) {
   expect grid.snapshot() == before
 }
 
+test "an invalid network gives no grid" {
+  expect Grid.new(feeder(-1.0, 0.0)) fails Invalid { flaw: :bad_demand, .. }
+}
+
+test "a negative shed_order is refused, even on a load that's off" {
+  var network = ieee_14()
+  network.loads[3].shed_order = each(-1, Int.min_value())
+  network.loads[3].is_off = each(false, true)
+  expect Grid.new(network) fails Invalid { part: :load, index: 3, flaw: :bad_shed_order }
+}
+
+test "if one action is refused, none is taken" {
+  var grid = Grid.new(ieee_14())
+  expect grid.apply([:open_branch(0), :open_branch(99)]) fails Invalid { index: 99, .. }
+  expect grid.snapshot() == ieee_14()
+}
+
 test "a tap that's set out of its range is refused, whatever follows" {
   next = each(Action.release_tap(transformer_a), set_tap(transformer_a, 3), Action.open_branch(99))
   refusal = Invalid { part: :branch, index: transformer_a, flaw: :bad_position }
   expect_refused(Grid.new(valley()), [set_tap(transformer_a, 99)], refusal)
   expect_refused(Grid.new(valley()), [set_tap(transformer_a, 99), next], refusal)
+}
+
+test "a tap that's set out of its range is refused, even if matching a partner would put it right" {
+  var network = substation(100.0, 20.0, coarse_tap(-4))
+  network.branches[0].is_open = true
+  network.branches.push(Branch { ..line(0, 1), transformer: coarse_tap(2) })
+  grid = Grid.new(network)
+  refusal = Invalid { part: :branch, index: 1, flaw: :bad_position }
+  expect_refused(grid, [set_tap(1, 99), :close_branch(0)], refusal)
+  expect_refused(grid, [set_tap(1, 99), :release_tap(1)], refusal)
+  expect_refused(grid, [set_tap(1, 99), :close_branch(0), set_tap(1, 3)], refusal)
+  expect_refused(grid, [:close_branch(0), set_tap(1, 99), :release_tap(1)], refusal)
 }
 
 test "a demand of NaN is refused, whatever follows" {
