@@ -12,6 +12,10 @@ pub fn lossless(from: Int, to: Int, transformer: Transformer? = none) -> Branch 
   Branch { from, to, resistance: 0.0, reactance: 0.1, rating_mva: 200.0, transformer }
 }
 
+pub fn strong_line(from: Int, to: Int) -> Branch {
+  Branch { from, to, resistance: 0.0, reactance: 0.05, rating_mva: 500.0 }
+}
+
 // A generator that's too large for its limits to matter.
 pub fn huge_plant(bus: Int) -> Generator {
   Generator { bus, scheduled_mw: 0.0, max_mw: 10_000.0, min_mvar: -10_000.0, max_mvar: 10_000.0 }
@@ -20,6 +24,11 @@ pub fn huge_plant(bus: Int) -> Generator {
 // A generator whose limits a city or two can reach.
 pub fn midsize_plant(bus: Int) -> Generator {
   Generator { bus, scheduled_mw: 100.0, max_mw: 200.0, min_mvar: -100.0, max_mvar: 100.0 }
+}
+
+// A generator at bus 0 that's scheduled at its minimum.
+pub fn plant_between(min_mw: F64, max_mw: F64) -> Generator {
+  Generator { bus: 0, scheduled_mw: min_mw, min_mw, max_mw, min_mvar: -100.0, max_mvar: 100.0 }
 }
 
 // Holds its bus within 1% of nominal, with 16 steps of 0.625% each way.

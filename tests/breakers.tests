@@ -1,9 +1,10 @@
 // A closed breaker is a line with a tiny reactance, and makes no difference to a solution.
 
+import ../powergrid { Grid }
 import ../src/flow
-import ../src/network { Bus, Generator, Network }
+import ../src/network { Branch, Bus, Generator, Load, Network }
 import ../src/planted { plant_network }
-import ../src/samples { huge_plant, line }
+import ../src/samples { huge_plant, line, plant_between, severities, strong_line }
 
 // Puts `count` breakers in a row at both ends of each branch.
 fn with_breakers(take network: Network, count: Int, reactance: F64) -> Network {
@@ -58,4 +59,24 @@ test "breakers don't hide the solution of a plant whose target is far out of rea
     network.generators.push(unit)
     expect_same_solution(network, 1, 1e-6)
   }
+}
+
+test "of two plants that a breaker joins, the one with the lower target goes to its MVAr limit" {
+  plant = plant_between(0.0, 200.0)
+  var grid = Grid.new(Network {
+    buses: List.filled(3, Bus {}),
+    branches: [Branch { ..strong_line(0, 1), reactance: 1e-6 }, strong_line(1, 2)],
+    generators: [
+      Generator { ..plant, target_voltage: 1.02 },
+      Generator { ..plant, bus: 1, min_mvar: -20.0, max_mvar: 20.0 },
+    ],
+    loads: [Load { bus: 2, mw: 100.0, mvar: 10.0 }],
+  })
+
+  solution = grid.solve()
+  expect solution.generators.map(generator => generator.output.mw.round_to(3)) == [50.0, 50.0]
+  expect solution.generators[0].output.mvar.is_near(34.91, 0.005)
+  expect solution.generators[1].state is :at_min_mvar
+  expect solution.buses[2].voltage.is_near(1.0139, 0.00005)
+  expect severities(grid.rank_outages()) == [(1, :loses_demand), (0, :isolates)]
 }

@@ -3,7 +3,9 @@
 import ../powergrid { Grid }
 import ../src/actions { Action }
 import ../src/network { Branch, Bus, Generator, Invalid, Load, Network }
-import ../src/samples { empty_network, huge_plant, lossless, midsize_plant, set_demand }
+import ../src/samples {
+  empty_network, huge_plant, line, lossless, midsize_plant, plant_between, set_demand,
+}
 import ../src/shedding { NoPlan }
 
 fn town(bus: Int, mw: F64, shed_order: Int) -> Load { Load { bus, mw, mvar: 0.0, shed_order } }
@@ -184,6 +186,26 @@ test "a load that can only return after another has is put back by a second pass
 test "of two loads that could each return, the one that was shed later does" {
   loads = [town(1, 40.0, 0), town(1, 15.0, 2), town(1, 15.0, 1), town(1, 30.0, Int.max_value())]
   expect shed(narrow(loads), []) == ([2, 3], 45.0)
+}
+
+test "a plant that can't cover the losses has no plan, unless its only load can be shed" {
+  var network = Network {
+    buses: [Bus {}, Bus { shunt_mvar: 100.0 }],
+    branches: [Branch { ..line(0, 1), rating_mva: 500.0 }],
+    generators: [Generator { ..plant_between(0.0, 0.5), min_mvar: -500.0, max_mvar: 500.0 }],
+    loads: [town(1, 5.0, 0)],
+  }
+
+  var grid = Grid.new(network)
+  message = "No solution was found for the part of the grid with bus 0: "
+    + "its generators can't even cover the losses."
+  expect grid.solve() fails why and why.reason is :mw_limits and why.message() == message
+  expect shed(network, []) fails NoPlan { bus: 0 }
+
+  network.loads[0].shed_order = 1
+  plan = Grid.new(network).plan_shedding([])
+  expect plan.loads == [0] and plan.shed_mw == 5.0
+  expect plan.solution.buses.all(bus => not bus.is_live)
 }
 
 // Buses 1 to 3 each have a strong line, and then one that can't carry 70 MW alone.

@@ -8,6 +8,7 @@ import ../src/network { Branch, Invalid, Transformer }
 import ../src/samples { coarse_tap, feeder, ieee_14, line, set_demand, set_tap, substation, valley }
 
 const transformer_a = 5
+const gas_plant = 1
 
 fn city_demand(mw: F64) -> Action { set_demand(0, mw, 40.0) }
 
@@ -60,6 +61,13 @@ test "a demand of NaN is refused, whatever follows" {
   refusal = Invalid { part: :load, index: 0, flaw: :bad_number }
   expect_refused(Grid.new(valley()), [city_demand(F64.nan())], refusal)
   expect_refused(Grid.new(valley()), [city_demand(F64.nan()), next], refusal)
+}
+
+test "a schedule above a plant's maximum is refused, even if the same call has stopped it" {
+  too_much = Schedule { generator: gas_plant, mw: 71.0, target_voltage: 1.02 }
+  refusal = Invalid { part: :generator, index: gas_plant, flaw: :bad_mw }
+  expect_refused(Grid.new(valley()), [:stop_generator(gas_plant), :set_schedule(too_much)], refusal)
+  expect refusal.message() == "Invalid generator 1: it needs 0 <= min_mw <= scheduled_mw <= max_mw."
 }
 
 // They name few parts, so a later action often undoes an earlier one.

@@ -1,19 +1,19 @@
 // Which plants trip when an island has a surplus.
 
 import random
+import ../powergrid { Grid }
 import ../src/flow
 import ../src/network { Branch, Bus, Generator, Load, Network }
 import ../src/planted { plant_network }
-import ../src/samples { feeder, huge_plant, line }
-import ../src/solution { GeneratorState, NoSolution }
-
-fn unit(min_mw: F64, max_mw: F64) -> Generator {
-  Generator { bus: 0, scheduled_mw: min_mw, min_mw, max_mw, min_mvar: -100.0, max_mvar: 100.0 }
+import ../src/samples {
+  feeder, huge_plant, line, plant_between, set_demand, severities, strong_line,
 }
+import ../src/solution { GeneratorState, NoSolution, Solution }
+
+fn outcome(network: Network) -> (List<Int>, F64) { outcome_in(flow.solve(network)) }
 
 // The plants that trip, and the MW that are served.
-fn outcome(network: Network) -> (List<Int>, F64) {
-  solution = flow.solve(network)
+fn outcome_in(solution: Solution) -> (List<Int>, F64) {
   var tripped = List<Int>()
   for i, generator in solution.generators {
     if generator.state is :tripped { tripped.push(i) }
@@ -22,8 +22,12 @@ fn outcome(network: Network) -> (List<Int>, F64) {
   (tripped, solution.served_mw.round_to(3))
 }
 
+fn town_fed_by(generators: [Generator], mw: F64) -> Network {
+  Network { ..feeder(mw, 10.0), branches: [strong_line(0, 1)], generators }
+}
+
 fn feed(generators: [Generator], mw: F64) -> (List<Int>, F64) {
-  outcome(Network { ..feeder(mw, 10.0), branches: [line(0, 1, 0.0, 0.05)], generators })
+  outcome(town_fed_by(generators, mw))
 }
 
 // The states of two generators whose minimums are 50 and 10 MW.
@@ -42,7 +46,7 @@ test "generators trip until the rest can turn down to the demand" {
 }
 
 test "the smallest minimum that ends a surplus trips, or else the largest" {
-  plants = [20.0, 50.0, 10.0, 30.0].map(min_mw => unit(min_mw, 100.0))
+  plants = [20.0, 50.0, 10.0, 30.0].map(min_mw => plant_between(min_mw, 100.0))
   expect feed(plants, 110.0) == ([], 110.0)
   expect feed(plants, 100.0) == ([2], 100.0)
   expect feed(plants, 85.0) == ([3], 85.0)
@@ -50,11 +54,11 @@ test "the smallest minimum that ends a surplus trips, or else the largest" {
 }
 
 test "a plant with no maximum can be spared like any other" {
-  expect feed([unit(50.0, 1e150), unit(60.0, 70.0)], 65.0) == ([0], 65.0)
+  expect feed([plant_between(50.0, 1e150), plant_between(60.0, 70.0)], 65.0) == ([0], 65.0)
 }
 
 test "a plant that the island can spare trips before one that it needs" {
-  plants = [unit(50.0, 500.0), unit(60.0, 70.0)]
+  plants = [plant_between(50.0, 500.0), plant_between(60.0, 70.0)]
   expect feed(plants, 110.0) == ([], 110.0)
   for mw in [109.0, 100.0, 55.0] { expect feed(plants, mw) == ([1], mw) }
   expect feed(plants, 65.0) == ([0], 65.0)
@@ -62,27 +66,63 @@ test "a plant that the island can spare trips before one that it needs" {
 
 test "between equal minimums, the smaller maximum trips" {
   mw = each(95.0, 55.0)
-  expect feed([unit(50.0, 500.0), unit(50.0, 60.0)], mw) == ([1], mw)
-  expect feed([unit(50.0, 60.0), unit(50.0, 500.0)], mw) == ([0], mw)
+  expect feed([plant_between(50.0, 500.0), plant_between(50.0, 60.0)], mw) == ([1], mw)
+  expect feed([plant_between(50.0, 60.0), plant_between(50.0, 500.0)], mw) == ([0], mw)
 }
 
 test "small plants trip in order, before a large one that's needed" {
-  plants = [unit(50.0, 500.0), unit(30.0, 32.0), unit(30.0, 32.0)]
+  plants = [plant_between(50.0, 500.0), plant_between(30.0, 32.0), plant_between(30.0, 32.0)]
   expect feed(plants, 90.0) == ([1], 90.0)
   expect feed(plants, 70.0) == ([1, 2], 70.0)
 }
 
 test "if no plant can be spared, one trips all the same" {
-  expect feed([unit(60.0, 80.0), unit(60.0, 70.0)], 100.0) == ([1], 80.0)
+  expect feed([plant_between(60.0, 80.0), plant_between(60.0, 70.0)], 100.0) == ([1], 80.0)
 }
 
 test "the rule can miss a better set, as README.md says" {
-  expect feed([50.0, 30.0, 30.0].map(mw => unit(mw, mw)), 50.0) == ([0, 1], 30.0)
+  expect feed([50.0, 30.0, 30.0].map(mw => plant_between(mw, mw)), 50.0) == ([0, 1], 30.0)
+}
+
+test "a plant that trips stays switched on, and runs again once there's demand for it" {
+  var grid = Grid.new(town_fed_by([plant_between(50.0, 500.0), plant_between(60.0, 70.0)], 109.0))
+  expect outcome_in(grid.solve()) == ([1], 109.0)
+  expect not grid.snapshot().generators[1].is_off
+
+  grid.apply([set_demand(0, 120.0, 10.0)])
+  expect grid.solve().generators.map(each => each.output.mw.round_to(3)) == [59.783, 60.217]
+}
+
+test "of eight plants, the largest trip until a small one can end the surplus" {
+  plants = List.filled_by(8, i => plant_between(F64(10 * i + 10), F64(10 * i + 15)))
+  expect feed(plants, 195.0) == ([1, 6, 7], 195.0)
+  expect feed(plants, 200.0) == ([0, 6, 7], 200.0)
+
+  solution = flow.solve(town_fed_by(plants, 195.0))
+  expect solution.generators.map(each => each.output.mw.round_to(3))
+    == [11.0, 0.0, 31.0, 41.0, 51.0, 61.0, 0.0, 0.0]
+}
+
+test "an outage that cuts off one town and trips a plant loses only that town's demand" {
+  var grid = Grid.new(Network {
+    buses: List.filled(3, Bus {}),
+    branches: [strong_line(0, 1), strong_line(0, 2)],
+    generators: [plant_between(50.0, 500.0), plant_between(60.0, 70.0)],
+    loads: [Load { bus: 1, mw: 65.0, mvar: 10.0 }, Load { bus: 2, mw: 60.0, mvar: 10.0 }],
+  })
+
+  expect outcome_in(grid.solve()) == ([], 125.0)
+  expect outcome_in(grid.preview([:open_branch(0)])) == ([0], 60.0)
+  expect outcome_in(grid.preview([:open_branch(1)])) == ([0], 65.0)
+
+  ranked = grid.rank_outages()
+  expect severities(ranked) == [(0, :loses_demand), (1, :loses_demand)]
+  expect ranked.map(outage => outage.impact?.lost_mw) == [65.0, 60.0]
 }
 
 fn plant_at_each_end(mw: F64) -> Network {
-  far = Generator { ..unit(180.0, 300.0), scheduled_mw: 200.0, max_mvar: 150.0 }
-  near = Generator { ..unit(200.0, 500.0), bus: 1, scheduled_mw: 300.0, max_mvar: 250.0 }
+  far = Generator { ..plant_between(180.0, 300.0), scheduled_mw: 200.0, max_mvar: 150.0 }
+  near = Generator { ..plant_between(200.0, 500.0), bus: 1, scheduled_mw: 300.0, max_mvar: 250.0 }
   generators =
     [far, near].map(each => Generator { ..each, min_mvar: -each.max_mvar, target_voltage: 1.02 })
   Network { ..feeder(mw, 20.0), branches: [line(0, 1, 0.01, 0.05)], generators }
@@ -99,18 +139,19 @@ test "it's the losses after a trip that say whether it ends the surplus" {
 
 test "with many plants, one whose trip multiplies the losses is still found" {
   // Without the last, bus 1 is held at 0.95, and the MVAr that flow to it lose 25 MW in the line.
-  fixed = Generator { ..unit(20.0, 21.0), min_mvar: -999.0, max_mvar: 999.0 }
+  fixed = Generator { ..plant_between(20.0, 21.0), min_mvar: -999.0, max_mvar: 999.0 }
   var generators = List.filled(6, Generator { ..fixed, bus: 1, target_voltage: 0.95 })
   generators.push(Generator { ..fixed, min_mw: 0.0, scheduled_mw: 0.0, max_mw: 0.0 })
-  generators.push(Generator { ..unit(1.0, 1.0), bus: 1 })
+  generators.push(Generator { ..plant_between(1.0, 1.0), bus: 1 })
   network = Network { ..feeder(96.0, 0.0), branches: [line(0, 1, 0.01, 0.01)], generators }
   expect outcome(network) == ([7], 96.0)
 }
 
 test "a plant whose trip leaves no solution is still ranked, by an estimate of the losses" {
-  weak = Generator { ..unit(60.0, 200.0), max_mvar: 1.0 }
-  expect feed([unit(50.0, 500.0), weak], 109.0) fails why and why.reason is :mvar_limits
-  expect feed([unit(50.0, 500.0), Generator { ..weak, max_mw: 70.0 }], 109.0) == ([1], 109.0)
+  weak = Generator { ..plant_between(60.0, 200.0), max_mvar: 1.0 }
+  expect feed([plant_between(50.0, 500.0), weak], 109.0) fails why and why.reason is :mvar_limits
+  expect feed([plant_between(50.0, 500.0), Generator { ..weak, max_mw: 70.0 }], 109.0)
+    == ([1], 109.0)
 }
 
 test "a plant that the losses keep above its minimum doesn't trip for want of MVAr" {
@@ -172,7 +213,7 @@ fn random_island(seed: Int, plant_count: Size) -> Network {
     min_mw = [0.0, 1.0, 10.0, 20.0, 20.0, 21.0, 50.0, 60.0][rng.below(8)]
     (room_mw, mvar) = ([0.0, 2.0, 30.0, 200.0][rng.below(4)], [60.0, 500.0][rng.below(2)])
     Generator {
-      ..unit(min_mw, min_mw + room_mw),
+      ..plant_between(min_mw, min_mw + room_mw),
       bus: rng.below(size),
       min_mvar: -mvar,
       max_mvar: mvar,

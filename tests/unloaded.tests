@@ -4,7 +4,9 @@ import random
 import ../powergrid { Grid }
 import ../src/flow
 import ../src/network { Branch, Bus, Generator, Load, Network, Transformer }
-import ../src/samples { empty_network, feeder, huge_plant, line, regulator, valley }
+import ../src/samples {
+  empty_network, feeder, huge_plant, line, plant_between, regulator, strong_line, valley,
+}
 import ../src/solution { NoSolution }
 
 const village_spur = 7
@@ -83,6 +85,49 @@ test "a plant with no load trips if it would be below the floor" {
   var grid = Grid.new(Network { buses, branches: [], generators: [tiny_plant(0)], loads: [] })
   solution = grid.solve()
   expect solution.generators[0].state is :tripped and not solution.buses[0].is_live
+}
+
+test "with no load, the plants that can idle keep running, but a condenser can't run alone" {
+  var grid = Grid.new(Network {
+    buses: [Bus {}, Bus {}],
+    branches: [strong_line(0, 1)],
+    generators: [plant_between(20.0, 100.0), plant_between(0.0, 50.0), plant_between(0.0, 0.0)],
+    loads: [Load { bus: 1, mw: 50.0, mvar: 10.0, is_off: true }],
+  })
+
+  idling = grid.solve()
+  expect idling.generators.map(each => each.state) == [:tripped, :holding_voltage, :holding_voltage]
+  expect idling.buses.all(bus => bus.is_live and bus.voltage == 1.0)
+
+  grid.apply([:stop_generator(1)])
+  stopped = grid.solve()
+  expect stopped.generators.map(each => each.state) == [:tripped, :off, :tripped]
+  expect stopped.buses.all(bus => not bus.is_live)
+}
+
+// The tap aims for 0.3 per unit, so it steps down until bus 1 is below the floor.
+fn sinking_tap(loads: [Load]) -> Network {
+  transformer = Transformer { ..regulator(), step: 0.05, target_voltage: 0.3 }
+  Network {
+    buses: [Bus {}, Bus {}],
+    branches: [Branch { ..strong_line(0, 1), transformer }],
+    generators: [Generator { ..plant_between(0.0, 50.0), target_voltage: 1.02 }],
+    loads,
+  }
+}
+
+test "a tap that steps until an island with no load goes dark stays there" {
+  var grid = Grid.new(sinking_tap([]))
+  solution = grid.solve()
+  expect solution.generators[0].state is :tripped and solution.buses.all(bus => not bus.is_live)
+  expect solution.branches[0].tap_state is :idle and solution.branches[0].tap_position == -11
+  expect grid.snapshot().branches[0].transformer?.position == -11
+}
+
+test "with a load of 0 MW, the same steps leave no solution, and the tap doesn't move" {
+  var grid = Grid.new(sinking_tap([Load { bus: 1, mw: 0.0, mvar: 0.0 }]))
+  expect grid.solve() fails NoSolution { reason: :tap_steps, bus: 0 }
+  expect grid.snapshot().branches[0].transformer?.position == 0
 }
 
 // Adds an island with no connected load, which can fail in any of the ways that an island can.
