@@ -100,7 +100,7 @@ fn solution_of(
     generation_mw: generators.sum(generator => generator.output.mw),
     served_mw,
     loss_mw: branches.sum(branch => branch.at_from.mw + branch.at_to.mw),
-    unserved_mw: network.loads.sum(load => if load.is_off { 0.0 } else { load.mw }) - served_mw,
+    unserved_mw: network.demand_mw() - served_mw,
     buses,
     branches,
     generators,

@@ -5,9 +5,7 @@ import ./dispatch { Dispatch }
 import ./network { Network }
 import ./newton { Circuit, Injection, State }
 import ./solution { GeneratorResult, Power, Reason }
-import ./stations { Mode, Pace, Station }
-
-const no_mvar_limit = 1e150
+import ./stations { Mode, MvarLimits, Pace, Station }
 
 pub data IslandFlow {
   state: State,
@@ -17,8 +15,6 @@ pub data IslandFlow {
   served: F64,
   limits: MvarLimits = :kept,
 }
-
-pub type MvarLimits = kept | lifted
 
 // Some generator on the island has to be able to make MW. If they can't turn down to the supply,
 // their outputs don't add up to it, and the caller has to trip one.
@@ -31,7 +27,7 @@ pub fn solve(island: Network) -> IslandFlow fails Reason {
 }
 
 pub fn solve_without_mvar_limits(island: Network) -> IslandFlow fails Reason {
-  flow = settle_stations(island, stations_of(island, :lifted), :all_at_once)
+  flow = settle_stations(island, stations.of(island.generators, :lifted), :all_at_once)
   IslandFlow { ..flow, limits: :lifted }
 }
 
@@ -39,8 +35,8 @@ pub fn solve_without_mvar_limits(island: Network) -> IslandFlow fails Reason {
 // takes one step for each change of modes, and returns none if those don't settle.
 pub fn estimate_supply(island: Network, before: IslandFlow, edit circuit: Circuit) -> F64? {
   if dispatch.capacity_mw(island.generators) == 0.0 { return none }
-  demand_mw = island.loads.sum(load => load.mw)
-  var state = copy before.state, by_bus = stations_of(island, before.limits)
+  demand_mw = island.demand_mw()
+  var state = copy before.state, by_bus = stations.of(island.generators, before.limits)
   var tried = Set<List<Mode>>()
   for bus, edit station in by_bus {
     station.mode = before.stations.get(bus)?.mode else panic("a trip adds no station")
@@ -58,16 +54,6 @@ pub fn estimate_supply(island: Network, before: IslandFlow, edit circuit: Circui
   none
 }
 
-fn stations_of(island: Network, limits: MvarLimits) -> Map<Int, Station> {
-  var by_bus = stations.of(island.generators)
-  if limits is :kept { return by_bus }
-  for _, edit station in by_bus {
-    (station.min_mvar, station.max_mvar) = (-no_mvar_limit, no_mvar_limit)
-  }
-
-  by_bus
-}
-
 fn settle_from_targets(island: Network) -> IslandFlow fails Reason {
   // The slower pace finds a few solutions that the quick one overshoots.
   settle_stations(island, stations.of(island.generators), :all_at_once) catch :mvar_limits {
@@ -77,7 +63,7 @@ fn settle_from_targets(island: Network) -> IslandFlow fails Reason {
 
 // Returns the stations in the modes that fit a rough estimate, which can't fail as a solution can.
 fn guess_modes(island: Network) -> Map<Int, Station> {
-  demand_mw = island.loads.sum(load => load.mw)
+  demand_mw = island.demand_mw()
   shares = dispatch.spread(island.generators, demand_mw, demand_mw)
   var circuit = Circuit.new(island)
   var by_bus = stations.of(island.generators), tried = Set<List<Mode>>()
@@ -106,7 +92,7 @@ fn hold_targets(edit state: State, by_bus: Map<Int, Station>) -> List<Bool> {
 // Solves the island again and again, until no station changes its mode or the modes repeat.
 fn settle_stations(island: Network, take by_bus: Map<Int, Station>, pace: Pace) -> IslandFlow
     fails Reason {
-  demand_mw = island.loads.sum(load => load.mw)
+  demand_mw = island.demand_mw()
   capacity_mw = dispatch.capacity_mw(island.generators)
   var circuit = Circuit.new(island), state = State.flat(island.buses.size, demand_mw)
   var tried = Set<List<Mode>>()

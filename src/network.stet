@@ -81,6 +81,11 @@ pub data Network {
   loads: List<Load>,
 }
 
+// What the connected loads want.
+pub fn Network.demand_mw(self) -> F64 {
+  @loads.sum(load => if load.is_off { 0.0 } else { load.mw })
+}
+
 pub type Part = network | bus | branch | generator | load
 
 // C has these by their positions, so a new one goes last.

@@ -9,6 +9,8 @@ import ./solution { GeneratorState }
 const mvar_margin = 1e-5
 const voltage_margin = 1e-7
 
+const no_mvar_limit = 1e150
+
 pub table Mode | state: GeneratorState {
   holding      | :holding_voltage
   at_max       | :at_max_mvar
@@ -17,6 +19,9 @@ pub table Mode | state: GeneratorState {
 
 // How many of the stations that are beyond a limit are put on it before the next solution.
 pub type Pace = all_at_once | worst_first
+
+// With their limits lifted, the stations hold their targets whatever that takes.
+pub type MvarLimits = kept | lifted
 
 pub data Station {
   target_voltage: F64 = 0.0,
@@ -28,7 +33,7 @@ pub data Station {
 }
 
 // Returns the stations by their buses. Each aims for the highest of its generators' targets.
-pub fn of(generators: [Generator]) -> Map<Int, Station> {
+pub fn of(generators: [Generator], limits: MvarLimits = :kept) -> Map<Int, Station> {
   var stations = Map<Int, Station>()
   for generator in generators {
     edit station = stations.get_or_insert(generator.bus, Station {})
@@ -36,6 +41,12 @@ pub fn of(generators: [Generator]) -> Map<Int, Station> {
     station.min_mvar += generator.min_mvar
     station.max_mvar += generator.max_mvar
     station.rest_mvar += rest_mvar_of(generator)
+  }
+
+  if limits is :lifted {
+    for _, edit station in stations {
+      (station.min_mvar, station.max_mvar) = (-no_mvar_limit, no_mvar_limit)
+    }
   }
 
   stations

@@ -77,21 +77,19 @@ fn without(island: Network, generator: Int) -> Network {
   rest
 }
 
-fn demand_of(island: Network) -> F64 { island.loads.sum(load => load.mw) }
-
 fn try_island(island: Network) -> Trial {
   max_mw = dispatch.capacity_mw(island.generators)
   if max_mw == 0.0 { return Trial {} }
 
   // Losses only ever add to the demand, though rounding can leave a supply just under it.
   min_mw = island.generators.sum(generator => generator.min_mw)
-  is_above_demand = exceeds(min_mw, demand_of(island))
+  is_above_demand = exceeds(min_mw, island.demand_mw())
   flow = island_flow.solve(island) catch failure {
     // The cause may be a plant that would have tripped, unless the losses take up the surplus.
     if not is_above_demand { return Trial { failure } }
     lifted = island_flow.solve_without_mvar_limits(island) catch _ {
       // A trip mustn't hide a collapse, so allow for losses as large as the demand.
-      return Trial { failure, has_surplus: exceeds(min_mw, 2.0 * demand_of(island)) }
+      return Trial { failure, has_surplus: exceeds(min_mw, 2.0 * island.demand_mw()) }
     }
 
     return Trial { failure, has_surplus: exceeds(min_mw, lifted.state.supply_mw), flow: lifted }
@@ -117,7 +115,7 @@ fn Candidate.best_rank(self, low_mw: F64, high_mw: F64) -> Rank {
 
 // Returns the plant that trips next, and what the island does without it.
 fn choose(island: Network, now: Trial, may_estimate: Bool, edit circuit: Circuit) -> (Int, Trial) {
-  demand_mw = demand_of(island)
+  demand_mw = island.demand_mw()
   supply_mw = now.flow?.state.supply_mw else demand_mw
   candidates = candidates_of(island.generators)
   var ranks = List<Rank>(), trials = Map<Int, Trial>()
@@ -178,7 +176,7 @@ fn close_swing(
   edit circuit: Circuit,
 ) -> F64? {
   after_mw = try island_flow.estimate_supply(without(island, candidate.index), flow, edit circuit)
-  2.0 * (after_mw - flow.state.supply_mw).abs() + share_of_losses(demand_of(island), flow)
+  2.0 * (after_mw - flow.state.supply_mw).abs() + share_of_losses(island.demand_mw(), flow)
 }
 
 // Returns the best plant whose trip alone serves the whole island. It solves for each, unless both
@@ -189,7 +187,7 @@ fn single_trip(island: Network, now: Trial, edit circuit: Circuit) -> (Int, Tria
   for candidate in candidates {
     if now.flow is some(flow) {
       surplus_mw = candidate.others_min_mw - flow.state.supply_mw
-      if exceeds(surplus_mw, rough_swing(demand_of(island), flow, candidate))
+      if exceeds(surplus_mw, rough_swing(island.demand_mw(), flow, candidate))
           and close_swing(island, flow, candidate, edit circuit) is some(swing_mw)
           and exceeds(surplus_mw, swing_mw) {
         continue
