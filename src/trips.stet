@@ -3,28 +3,16 @@
 // The choice goes by the losses after each plant's trip, which take a solve to find. So each plant
 // starts at the best rank that it could have, and is only tried once it's ahead of all the others.
 
-import ./dispatch
 import ./island_flow { IslandFlow }
 import ./islands { Island }
 import ./network { Generator, Network }
 import ./newton { Circuit }
 import ./solution { Reason }
-
-// Rounding can leave a supply this far out of reach.
-const margin_mw = 1e-5
+import ./trips/trial { Trial, exceeds }
 
 // With more plants than this that could trip, solving for each at every step would be slow. So
 // estimates rule most of them out.
 const few_plants = 6
-
-// What an island does with a set of generators. With no flow and no failure, it's dark.
-data Trial {
-  failure: Reason? = none,
-  // After a failure, this is the flow without MVAr limits, which is only good for its losses.
-  flow: IslandFlow? = none,
-  has_surplus: Bool = false,
-  serves_all: Bool = false,
-}
 
 // A plant that could trip, and what the others could then make.
 data Candidate { index: Int, plant: Generator, others_min_mw: F64, others_max_mw: F64 }
@@ -41,17 +29,20 @@ pub fn solve(edit island: Island) -> IslandFlow? fails Reason {
     for candidate in reverse plants { trip(edit island, candidate.index) }
   }
 
-  var now = try_island(island.network)
-  if now.has_surplus { now = end_surplus(edit island, now) }
-  if now.failure is some(reason) { fail reason }
-  now.flow
+  var now = Trial.of(island.network)
+  if now.has_surplus() { now = end_surplus(edit island, now) }
+  match take now {
+    :dark => none
+    :solved(flow, _) => flow
+    :failed(failure) => fail failure.reason
+  }
 }
 
 fn end_surplus(edit island: Island, start: Trial) -> Trial {
   whole = copy island
   var now = copy start, circuit = Circuit.new(island.network)
   has_many = candidates_of(island.network.generators).size > few_plants
-  while now.has_surplus {
+  while now.has_surplus() {
     (i, after) = choose(island.network, now, has_many, edit circuit)
     trip(edit island, i)
     now = after
@@ -59,7 +50,7 @@ fn end_surplus(edit island: Island, start: Trial) -> Trial {
 
   // An estimate may have passed over a plant, and that must never cost a town its supply.
   trip_count = whole.generators.size - island.generators.size
-  if trip_count == 1 or now.failure is not none or now.serves_all { return now }
+  if trip_count == 1 or not now.cuts_demand() { return now }
   (i, after) = single_trip(whole.network, start, edit circuit) else return now
   island = whole
   trip(edit island, i)
@@ -77,31 +68,6 @@ fn without(island: Network, generator: Int) -> Network {
   rest
 }
 
-fn try_island(island: Network) -> Trial {
-  max_mw = dispatch.capacity_mw(island.generators)
-  if max_mw == 0.0 { return Trial {} }
-
-  // Losses only ever add to the demand, though rounding can leave a supply just under it.
-  min_mw = island.generators.sum(generator => generator.min_mw)
-  is_above_demand = exceeds(min_mw, island.demand_mw())
-  flow = island_flow.solve(island) catch failure {
-    // The cause may be a plant that would have tripped, unless the losses take up the surplus.
-    if not is_above_demand { return Trial { failure } }
-    lifted = island_flow.solve_without_mvar_limits(island) catch _ {
-      // A trip mustn't hide a collapse, so allow for losses as large as the demand.
-      return Trial { failure, has_surplus: exceeds(min_mw, 2.0 * island.demand_mw()) }
-    }
-
-    return Trial { failure, has_surplus: exceeds(min_mw, lifted.state.supply_mw), flow: lifted }
-  }
-
-  has_surplus = is_above_demand and exceeds(min_mw, flow.state.supply_mw)
-  serves_all = not has_surplus and not exceeds(flow.state.supply_mw, max_mw)
-  Trial { has_surplus, serves_all, flow }
-}
-
-fn exceeds(mw: F64, limit_mw: F64) -> Bool { mw - limit_mw > margin_mw }
-
 // `supply_mw` is the demand and the losses after its trip.
 fn Candidate.rank(self, supply_mw: F64) -> Rank { @best_rank(supply_mw, supply_mw) }
 
@@ -116,7 +82,7 @@ fn Candidate.best_rank(self, low_mw: F64, high_mw: F64) -> Rank {
 // Returns the plant that trips next, and what the island does without it.
 fn choose(island: Network, now: Trial, may_estimate: Bool, edit circuit: Circuit) -> (Int, Trial) {
   demand_mw = island.demand_mw()
-  supply_mw = now.flow?.state.supply_mw else demand_mw
+  supply_mw = now.supply_mw() else demand_mw
   candidates = candidates_of(island.generators)
   var ranks = List<Rank>(), trials = Map<Int, Trial>()
   for candidate in candidates {
@@ -133,8 +99,8 @@ fn choose(island: Network, now: Trial, may_estimate: Bool, edit circuit: Circuit
     best = ranks.find_min_by(rank => rank) else panic("a surplus comes from some plant's minimum")
     index = candidates[best].index
     if trials.swap_remove(index) is some(after) { return (index, after) }
-    after = try_island(without(island, index))
-    ranks[best] = candidates[best].rank(after.flow?.state.supply_mw else supply_mw)
+    after = Trial.of(without(island, index))
+    ranks[best] = candidates[best].rank(after.supply_mw() else supply_mw)
     trials[index] = after
   }
 }
@@ -148,7 +114,7 @@ fn likely_swing(
   candidate: Candidate,
   edit circuit: Circuit,
 ) -> F64 {
-  flow = now.flow else return demand_mw
+  flow = now.flow_for_losses() else return demand_mw
   supply_mw = max(flow.state.supply_mw, demand_mw)
   rough_mw = rough_swing(demand_mw, flow, candidate)
   could_end_surplus = supply_mw < candidate.others_min_mw <= supply_mw + rough_mw
@@ -185,7 +151,7 @@ fn single_trip(island: Network, now: Trial, edit circuit: Circuit) -> (Int, Tria
   var candidates = candidates_of(island.generators)
   candidates.sort_by(candidate => (candidate.plant.min_mw, candidate.plant.max_mw))
   for candidate in candidates {
-    if now.flow is some(flow) {
+    if now.flow_for_losses() is some(flow) {
       surplus_mw = candidate.others_min_mw - flow.state.supply_mw
       if exceeds(surplus_mw, rough_swing(island.demand_mw(), flow, candidate))
           and close_swing(island, flow, candidate, edit circuit) is some(swing_mw)
@@ -194,8 +160,8 @@ fn single_trip(island: Network, now: Trial, edit circuit: Circuit) -> (Int, Tria
       }
     }
 
-    after = try_island(without(island, candidate.index))
-    if after.serves_all { return (candidate.index, after) }
+    after = Trial.of(without(island, candidate.index))
+    if after.serves_all() { return (candidate.index, after) }
   }
 
   none
