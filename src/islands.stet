@@ -13,6 +13,11 @@ pub data Island {
   loads: List<Int> = [],
 }
 
+pub fn Island.remove_generator(edit self, index: Int) {
+  @generators.remove(index)
+  @network.generators.remove(index)
+}
+
 // Returns each bus's island. They're numbered from 0, in order of their first buses.
 pub fn number_buses(network: Network) -> List<Int> {
   proved require rules.is_valid(network)

@@ -78,3 +78,12 @@ pub fn Trial.flow_for_losses(self) -> read IslandFlow? {
 
 // The demand and the losses, if those are known.
 pub fn Trial.supply_mw(self) -> F64? { @flow_for_losses()?.state.supply_mw }
+
+// It's none if the island is dark.
+pub fn Trial.into_flow(take self) -> IslandFlow? fails Reason {
+  match take self {
+    :dark => none
+    :solved(flow, _) => flow
+    :failed(failure) => fail failure.reason
+  }
+}
