@@ -29,7 +29,7 @@ pub fn solve(network: Network) -> Solution fails NoSolution {
   }
 
   // The floor is judged last, so that it changes no trip, no cut and no other failure.
-  if solution.buses.first_where(is_collapsed) is some(low) {
+  if solution.buses.first_where(is_below_floor) is some(low) {
     first = solution.buses.find_where(bus => bus.island == low.island)
     fail NoSolution { reason: :low_voltage, bus: first }
   }
@@ -38,7 +38,7 @@ pub fn solve(network: Network) -> Solution fails NoSolution {
 }
 
 // It's written so that a NaN can't pass for a safe voltage.
-fn is_collapsed(bus: BusResult) -> Bool { bus.is_live and not bus.voltage >= voltage_floor }
+fn is_below_floor(bus: BusResult) -> Bool { bus.is_live and not bus.voltage >= voltage_floor }
 
 fn solve_islands(network: Network, skips_unloaded: Bool = false) -> Solution fails NoSolution {
   proved require rules.is_valid(network)
@@ -79,7 +79,7 @@ fn solve_island(edit island: Island) -> IslandFlow? fails Reason {
   flow = try (trips.solve(edit island) catch _ { none })
   buses = List.filled_by(island.buses.size, i => live_bus(flow, i, 0))
   alone = solution_of(island.network, buses, flow.generators, [])
-  if alone.buses.any(is_collapsed) or not audit.is_sound(island.network, alone) { return none }
+  if alone.buses.any(is_below_floor) or not audit.is_sound(island.network, alone) { return none }
   flow
 }
 
