@@ -11,6 +11,11 @@ import ./solution { BranchResult, BusResult, GeneratorResult, Power, Solution, T
 
 // All that a solution promises about its network.
 pub spec fn is_solution(network: Network, solution: Solution) -> Bool {
+  is_solution_at_any_voltage(network, solution) and keeps_voltage_up(solution)
+}
+
+// All of that but the floor, which is judged last.
+pub spec fn is_solution_at_any_voltage(network: Network, solution: Solution) -> Bool {
   fits(network, solution)
     and adds_up(network, solution)
     and respects_limits(network.generators, solution)
@@ -18,7 +23,6 @@ pub spec fn is_solution(network: Network, solution: Solution) -> Bool {
     and respects_demand(network, solution)
     and has_true_connections(network, solution)
     and describes_branches(network, solution)
-    and keeps_voltage_up(solution)
 }
 
 // No live bus is below 0.5 per unit.

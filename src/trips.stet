@@ -44,12 +44,6 @@ data Trips { plants: List<Int>, after: Trial }
 // Removes the generators that trip from the island, and solves it. Returns none if it's dark,
 // because none that can make MW is left.
 pub fn solve(edit island: Island) -> IslandFlow? fails Reason {
-  // With no load, a plant that can't idle has to trip, whatever the losses.
-  if island.loads.is_empty() {
-    plants = candidates.of(island.network.generators)
-    for candidate in reverse plants { island.remove_generator(candidate.index) }
-  }
-
   start = Trial.of(island.network)
   if not start.has_surplus() { return start.into_flow() }
 

@@ -21,8 +21,12 @@ pub spec fn is_division(network: Network, sides: [Bool]) -> Bool {
 
 // Two buses have the same island exactly when they're connected.
 pub spec fn has_true_islands(network: Network, solution: Solution) -> Bool {
-  solution.buses.size == network.buses.size and every a, first in solution.buses {
-    every b, second in solution.buses {
+  numbers_islands(network, solution.buses)
+}
+
+pub spec fn numbers_islands(network: Network, buses: [BusResult]) -> Bool {
+  buses.size == network.buses.size and every a, first in buses {
+    every b, second in buses {
       (first.island == second.island) == are_connected(network, a, b)
     }
   }
