@@ -1,5 +1,7 @@
 // Tries losing each closed branch in turn, and ranks the consequences.
 
+part outages/harm, outages/order
+
 import ./margins { demand_margin_mw, is_outside, is_overloaded }
 import ./network { Network }
 import ./rules
@@ -43,13 +45,7 @@ pub data Outage {
   shed_mw: F64? = none,
 }
 
-// Each of these adds 1 to the stress. Twice as much adds 4, so one bad problem outweighs a few
-// slight ones.
-const overload_unit = 0.1
-const voltage_unit = 0.02
-
-// Returns the worst first: by severity, then by lost demand, stress, highest loading and
-// position. Of the unsolved, those with no plan are worst, and then those that shed the most.
+// Returns the worst first.
 pub fn rank(network: Network) -> List<Outage> fails NoSolution {
   proved require rules.is_valid(network)
 
@@ -103,35 +99,6 @@ pub fn rank(network: Network) -> List<Outage> fails NoSolution {
 
   sort_worst_first(edit outages)
   outages
-}
-
-fn sort_worst_first(edit outages: List<Outage>) {
-  proved require every outage in outages { is_comparable(outage) }
-  proved require every j, later in outages {
-    every i in 0..j { outages[i].branch < later.branch }
-  }
-
-  claim is_permutation(outages, old outages)
-  claim rules.is_worst_first(outages)
-
-  outages.sort_by(outage => {
-    severity = Int(outage.severity)
-    impact = outage.impact else {
-      mw = outage.shed_mw else return (severity, 0.0, 0.0, 0.0, outage.branch)
-      return (severity, 1.0, -(mw * 1e3).round(), 0.0, outage.branch)
-    }
-
-    loading = impact.highest_loading?.value else 0.0
-
-    // The figures are rounded, or their last digits would settle what the next figure should.
-    (
-      severity,
-      -(impact.lost_mw * 1e3).round(),
-      -(impact.stress * 1e4).round(),
-      -(loading * 1e5).round(),
-      outage.branch,
-    )
-  })
 }
 
 // None of the numbers that it's sorted by is NaN.
@@ -233,128 +200,4 @@ fn opened(network: Network, branch: Int) -> Network {
   var reduced = copy network
   reduced.branches[branch].is_open = true
   reduced
-}
-
-fn severity_of(network: Network, branch: Int, before: Solution, after: Solution) -> Severity {
-  proved require rules.fits(network, before), rules.fits(network, after)
-  proved require rules.is_valid(network),
-    rules.has_true_connections(rules.without(network, branch), after)
-
-  claim if result is :harmless { rules.cuts_nothing_off(network, branch, before, after) }
-  claim if result is :isolates { not rules.cuts_nothing_off(network, branch, before, after) }
-
-  if lost_demand_mw(network, before, after) is not none { return :loses_demand }
-  if is_beyond_limits(network, after) { return :beyond_limits }
-  for bus in 0..network.buses.size {
-    if goes_dark(bus, before, after) { return :isolates }
-  }
-
-  (from, to) = (network.branches[branch].from, network.branches[branch].to)
-  is_split = after.buses[from].island != after.buses[to].island
-  if is_split and before.buses[from].is_live { :isolates } else { :harmless }
-}
-
-// It's none if the outage doesn't count as losing demand.
-fn lost_demand_mw(network: Network, before: Solution, after: Solution) -> F64? {
-  proved require rules.fits(network, before), rules.fits(network, after)
-
-  claim (result is not none) == rules.loses_demand(network, before, after)
-  claim if result is some(mw) { identical(mw, rules.lost_mw(before, after)) }
-  claim if result is some(mw) and serves_finite_mw(before) and serves_finite_mw(after) { mw >= 0.0 }
-
-  var lost_mw = 0.0
-  for i, served in after.served { lost_mw += max(before.served[i].mw - served.mw, 0.0) }
-
-  // A town that wants nothing just now is still cut off.
-  is_cut_off = network.loads.any(load => not load.is_off and goes_dark(load.bus, before, after))
-  if is_cut_off or lost_mw > demand_margin_mw { lost_mw } else { none }
-}
-
-fn goes_dark(bus: Int, before: Solution, after: Solution) -> Bool {
-  before.buses[bus].is_live and not after.buses[bus].is_live
-}
-
-fn is_beyond_limits(network: Network, solution: Solution) -> Bool {
-  proved require rules.fits(network, solution)
-
-  claim result == not rules.keeps_within_limits(network, solution)
-
-  for i, bus in solution.buses {
-    if is_outside(network.buses[i], bus) { return true }
-  }
-
-  solution.branches.any(is_overloaded)
-}
-
-fn impact_of(network: Network, before: Solution, after: Solution) -> Impact {
-  proved require rules.fits(network, before), rules.fits(network, after)
-
-  claim if rules.keeps_within_limits(network, after) { result.stress == 0.0 }
-  claim rules.has_true_readings(result, network, after)
-
-  Impact {
-    lost_mw: lost_demand_mw(network, before, after) else 0.0,
-    stress: stress_of(network, after),
-    highest_loading: highest_loading(after.branches),
-    lowest_voltage: lowest_voltage(after.buses),
-  }
-}
-
-fn highest_loading(branches: [BranchResult]) -> Reading? {
-  claim rules.is_highest_loading(result, branches)
-
-  var highest: Reading? = none
-  for index, branch in branches {
-    if branch.loading > (highest?.value else 0.0) {
-      highest = Reading { index, value: branch.loading }
-    }
-  }
-
-  highest
-}
-
-fn lowest_voltage(buses: [BusResult]) -> Reading? {
-  claim rules.is_lowest_voltage(result, buses)
-
-  var lowest: Reading? = none
-  for index, bus in buses {
-    if not bus.is_live { continue }
-    if lowest is some(found) and not bus.voltage < found.value { continue }
-    lowest = Reading { index, value: bus.voltage }
-  }
-
-  lowest
-}
-
-fn stress_of(network: Network, solution: Solution) -> F64 {
-  proved require rules.fits(network, solution)
-
-  claim identical(result, rules.stress(network, solution))
-  claim if rules.keeps_within_limits(network, solution) { result == 0.0 }
-
-  var stress = 0.0
-  for i, branch in solution.branches {
-    invariant identical(stress, rules.overload_stress(solution.branches[..i]))
-
-    if is_overloaded(branch) { stress += penalty(branch.loading - 1.0, overload_unit) }
-  }
-
-  spec overloads = stress
-  for i, bus in solution.buses {
-    invariant identical(
-      stress,
-      rules.with_voltage_stress(overloads, network.buses, solution.buses[..i]),
-    )
-
-    limits = network.buses[i]
-    if not is_outside(limits, bus) { continue }
-    stress += penalty(limits.min_voltage - bus.voltage, voltage_unit)
-    stress += penalty(bus.voltage - limits.max_voltage, voltage_unit)
-  }
-
-  stress
-}
-
-fn penalty(excess: F64, unit: F64) -> F64 {
-  if excess > 0.0 { (excess / unit).powi(2) } else { 0.0 }
 }
