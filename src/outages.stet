@@ -158,8 +158,8 @@ fn try_outage(network: Network, before: Solution, branch: Int) -> Outage {
   }
 
   proof rules.only_a_last_path_separates(network, branch, before)
-  severity = severity_of(network, branch, before, after)
-  Outage { branch, severity, impact: impact_of(network, before, after) }
+  Harm { severity, impact } = harm_of(network, branch, before, after)
+  Outage { branch, severity, impact }
 }
 
 fn solve_without(network: Network, branch: Int) -> Solution? {

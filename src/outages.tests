@@ -77,9 +77,9 @@ test "an overload of 10% weighs as much as a voltage that's 0.02 out of its limi
     else => after.buses[1].voltage = 1.09
   }
 
-  expect impact_of(network, before, before).stress == 0.0
-  expect impact_of(network, before, after).stress.is_near(4.0, 1e-9)
-  expect severity_of(network, 0, before, after) is :beyond_limits
+  expect harm_of(network, 0, before, before).impact.stress == 0.0
+  expect harm_of(network, 0, before, after).impact.stress.is_near(4.0, 1e-9)
+  expect harm_of(network, 0, before, after).severity is :beyond_limits
 }
 
 test "a deep sag outranks a slight overload" {
@@ -197,12 +197,12 @@ test "small losses add up over the loads, and one load's gain doesn't offset the
   before = taps.settle(network).solution
   var after = copy before
   after.served[0].mw -= 0.0006
-  expect severity_of(network, 0, before, after) is :harmless
+  expect harm_of(network, 0, before, after).severity is :harmless
 
   after.served[1].mw -= 0.0006
   after.served[2].mw += 1.0
-  expect severity_of(network, 0, before, after) is :loses_demand
-  expect impact_of(network, before, after).lost_mw.is_near(0.0012, 1e-9)
+  expect harm_of(network, 0, before, after).severity is :loses_demand
+  expect harm_of(network, 0, before, after).impact.lost_mw.is_near(0.0012, 1e-9)
 }
 
 // The plant holds the highest voltage that's allowed. Bus 2 has nothing on it, so it's at that too.

@@ -7,23 +7,40 @@ part of outages
 const overload_unit = 0.1
 const voltage_unit = 0.02
 
-fn severity_of(network: Network, branch: Int, before: Solution, after: Solution) -> Severity {
+data Harm { severity: Severity, impact: Impact }
+
+fn harm_of(network: Network, branch: Int, before: Solution, after: Solution) -> Harm {
   proved require rules.fits(network, before), rules.fits(network, after)
   proved require rules.is_valid(network),
     rules.has_true_connections(rules.without(network, branch), after)
 
-  claim if result is :harmless { rules.cuts_nothing_off(network, branch, before, after) }
-  claim if result is :isolates { not rules.cuts_nothing_off(network, branch, before, after) }
-
-  if lost_demand_mw(network, before, after) is not none { return :loses_demand }
-  if is_beyond_limits(network, after) { return :beyond_limits }
-  for bus in 0..network.buses.size {
-    if goes_dark(bus, before, after) { return :isolates }
+  claim if result.severity is :harmless { rules.cuts_nothing_off(network, branch, before, after) }
+  claim if result.severity is :isolates {
+    not rules.cuts_nothing_off(network, branch, before, after)
   }
 
-  (from, to) = (network.branches[branch].from, network.branches[branch].to)
-  is_split = after.buses[from].island != after.buses[to].island
-  if is_split and before.buses[from].is_live { :isolates } else { :harmless }
+  claim if rules.keeps_within_limits(network, after) { result.impact.stress == 0.0 }
+  claim rules.has_true_readings(result.impact, network, after)
+
+  lost_mw = lost_demand_mw(network, before, after)
+  severity: Severity = if lost_mw is not none {
+    :loses_demand
+  } else if is_beyond_limits(network, after) {
+    :beyond_limits
+  } else if isolates(network, branch, before, after) {
+    :isolates
+  } else {
+    :harmless
+  }
+
+  impact = Impact {
+    lost_mw: lost_mw else 0.0,
+    stress: stress_of(network, after),
+    highest_loading: highest_loading(after.branches),
+    lowest_voltage: lowest_voltage(after.buses),
+  }
+
+  Harm { severity, impact }
 }
 
 // It's none if the outage doesn't count as losing demand.
@@ -42,6 +59,16 @@ fn lost_demand_mw(network: Network, before: Solution, after: Solution) -> F64? {
   if is_cut_off or lost_mw > demand_margin_mw { lost_mw } else { none }
 }
 
+// A live bus goes dark, or the branch was live and was the last path between its ends.
+fn isolates(network: Network, branch: Int, before: Solution, after: Solution) -> Bool {
+  for bus in 0..network.buses.size {
+    if goes_dark(bus, before, after) { return true }
+  }
+
+  (from, to) = (network.branches[branch].from, network.branches[branch].to)
+  before.buses[from].is_live and after.buses[from].island != after.buses[to].island
+}
+
 fn goes_dark(bus: Int, before: Solution, after: Solution) -> Bool {
   before.buses[bus].is_live and not after.buses[bus].is_live
 }
@@ -56,20 +83,6 @@ fn is_beyond_limits(network: Network, solution: Solution) -> Bool {
   }
 
   solution.branches.any(is_overloaded)
-}
-
-fn impact_of(network: Network, before: Solution, after: Solution) -> Impact {
-  proved require rules.fits(network, before), rules.fits(network, after)
-
-  claim if rules.keeps_within_limits(network, after) { result.stress == 0.0 }
-  claim rules.has_true_readings(result, network, after)
-
-  Impact {
-    lost_mw: lost_demand_mw(network, before, after) else 0.0,
-    stress: stress_of(network, after),
-    highest_loading: highest_loading(after.branches),
-    lowest_voltage: lowest_voltage(after.buses),
-  }
 }
 
 fn highest_loading(branches: [BranchResult]) -> Reading? {
