@@ -117,11 +117,11 @@ export fn Grid.plan_shedding(self, actions: [Action]) -> Plan fails Invalid | No
   // It ends the trouble, and sheds no load that's protected, or that could be put back by itself.
   claim if succeeds {
     changed = applied(@network, actions)
-    shedding.is_plan_for(changed, result) and shedding.needs_each(changed, result.loads)
+    rules.is_plan_for(changed, result) and rules.needs_each(changed, result.loads)
   }
 
   // With no trouble at the start, the plan is empty.
-  claim if applied(@network, actions) returns changed and shedding.ends_trouble(changed, []) {
+  claim if applied(@network, actions) returns changed and rules.ends_trouble(changed, []) {
     succeeds and result.loads.is_empty() and result.shed_mw == 0.0
   }
 

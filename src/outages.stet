@@ -55,7 +55,7 @@ pub fn rank(network: Network) -> List<Outage> fails NoSolution {
   claim if succeeds { rules.is_worst_first(result) }
   claim if succeeds {
     now = taps.settle(network).solution
-    every outage in result { is_judged_by_trial(outage, network, now) }
+    every outage in result { rules.is_judged_by_trial(outage, network, now) }
   }
 
   claim if succeeds {
@@ -64,7 +64,7 @@ pub fn rank(network: Network) -> List<Outage> fails NoSolution {
   }
 
   claim if succeeds {
-    every outage in result { reports_its_plan(outage, network) }
+    every outage in result { rules.reports_its_plan(outage, network) }
   }
 
   before = taps.settle(network).solution
@@ -78,16 +78,16 @@ pub fn rank(network: Network) -> List<Outage> fails NoSolution {
     }
 
     // Each has been judged fairly.
-    invariant every outage in outages { is_judged_by_trial(outage, network, before) }
+    invariant every outage in outages { rules.is_judged_by_trial(outage, network, before) }
 
     // None that cuts off a town is harmless.
     invariant every outage in outages { rules.is_taken_seriously(outage, network, before) }
 
     // Each unsolved one has its plan's MW.
-    invariant every outage in outages { reports_its_plan(outage, network) }
+    invariant every outage in outages { rules.reports_its_plan(outage, network) }
 
     // They're ready to be sorted.
-    invariant every outage in outages { is_comparable(outage) }
+    invariant every outage in outages { rules.is_comparable(outage) }
 
     // They're in order of branch, so none is there twice.
     invariant every j, later in outages {
@@ -101,56 +101,15 @@ pub fn rank(network: Network) -> List<Outage> fails NoSolution {
   outages
 }
 
-// None of the numbers that it's sorted by is NaN.
-spec fn is_comparable(outage: Outage) -> Bool {
-  impact =
-    outage.impact else return outage.severity is :unsolved and (outage.shed_mw else 0.0) >= 0.0
-  outage.severity is not :unsolved
-    and impact.lost_mw >= 0.0
-    and impact.stress >= 0.0
-    and (impact.highest_loading?.value else 0.0) >= 0.0
-}
-
-spec fn serves_finite_mw(solution: Solution) -> Bool {
-  every power in solution.served { power.mw.is_finite() }
-}
-
-// The outage is judged by the network with its branch open, once the taps have come to rest.
-pub spec fn is_judged_by_trial(outage: Outage, network: Network, before: Solution) -> Bool {
-  opaque
-
-  trial = rules.without(network, outage.branch)
-  if not rules.is_valid(trial) { return false }
-  if taps.settle(trial) returns settled {
-    rules.is_fair(outage, network, before, settled.solution) and taps.has_solutions_ahead(trial)
-  } else {
-    taps.settle(trial) fails _ and rules.is_fair(outage, network, before, none)
-  }
-}
-
-// Only an unsolved outage has a `shed_mw`, which is that of the plan with its branch open.
-pub spec fn reports_its_plan(outage: Outage, network: Network) -> Bool {
-  if outage.severity is not :unsolved { return outage.shed_mw is none }
-  is_planned_mw(outage.shed_mw, rules.without(network, outage.branch))
-}
-
-spec fn is_planned_mw(shed_mw: F64?, trial: Network) -> Bool {
-  opaque
-
-  rules.is_valid(trial)
-    and (if shedding.plan(trial) returns plan { identical(shed_mw, plan.shed_mw) })
-    and if shedding.plan(trial) fails _ { shed_mw is none }
-}
-
 fn try_outage(network: Network, before: Solution, branch: Int) -> Outage {
   proved require rules.is_valid(network), rules.fits(network, before)
   proved require rules.has_true_connections(network, before), 0 <= branch < network.branches.size
-  proved require serves_finite_mw(before)
+  proved require rules.serves_finite_mw(before)
 
-  claim result.branch == branch and is_comparable(result)
+  claim result.branch == branch and rules.is_comparable(result)
   claim rules.is_taken_seriously(result, network, before)
-  claim is_judged_by_trial(result, network, before)
-  claim reports_its_plan(result, network)
+  claim rules.is_judged_by_trial(result, network, before)
+  claim rules.reports_its_plan(result, network)
 
   after = solve_without(network, branch) else {
     shed_mw = shed_mw_without(network, branch)
@@ -165,7 +124,10 @@ fn try_outage(network: Network, before: Solution, branch: Int) -> Outage {
 fn solve_without(network: Network, branch: Int) -> Solution? {
   proved require rules.is_valid(network)
 
-  claim if result is some(solution) { rules.fits(network, solution) and serves_finite_mw(solution) }
+  claim if result is some(solution) {
+    rules.fits(network, solution) and rules.serves_finite_mw(solution)
+  }
+
   claim if result is some(solution) {
     rules.has_true_connections(rules.without(network, branch), solution)
   }
@@ -185,7 +147,7 @@ fn shed_mw_without(network: Network, branch: Int) -> F64? {
   proved require rules.is_valid(network)
   proved require taps.settle(rules.without(network, branch)) fails _
 
-  claim is_planned_mw(result, rules.without(network, branch))
+  claim rules.is_planned_mw(result, rules.without(network, branch))
   claim if result is some(mw) { mw >= 0.0 }
 
   // With nothing to shed, planning would only repeat the solve that has just failed.

@@ -1,5 +1,6 @@
 // The terms that the claims are written in. They come from NOTES.md's rules, and call nothing of
-// the code that they judge.
+// the code that they judge. A term may call the layer below that code, as those for plans call
+// `taps.settle` to say what a preview gives.
 
 part rules/branches, rules/connections, rules/impact, rules/partners, rules/plans
 part rules/ranking, rules/stepping, rules/switching, rules/validity
@@ -7,7 +8,9 @@ part rules/ranking, rules/stepping, rules/switching, rules/validity
 import ./actions { Action, Demand, Schedule, TapSetting }
 import ./network { Branch, Bus, Generator, Invalid, Load, Network, Transformer }
 import ./outages { Impact, Outage, Reading, Severity }
+import ./shedding { Plan }
 import ./solution { BranchResult, BusResult, GeneratorResult, Power, Solution, TapState }
+import ./taps
 
 // All that a solution promises about its network.
 pub spec fn is_solution(network: Network, solution: Solution) -> Bool {

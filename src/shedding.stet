@@ -37,43 +37,13 @@ pub fn plan(network: Network) -> Plan fails NoPlan {
   proved require rules.is_valid(network)
 
   claim if succeeds {
-    is_plan_for(network, result) and needs_each(network, result.loads)
+    rules.is_plan_for(network, result) and rules.needs_each(network, result.loads)
   }
 
-  claim if ends_trouble(network, []) { succeeds and result.loads.is_empty() }
+  claim if rules.ends_trouble(network, []) { succeeds and result.loads.is_empty() }
   claim if not network.loads.any(can_shed) and taps.settle(network) fails _ { fails }
 
   put_back(network, shed_until_saved(network))
-}
-
-// Without these loads the network has a solution, in which no island is in trouble.
-pub spec fn ends_trouble(network: Network, shed: [Int]) -> Bool {
-  opaque
-
-  reduced = rules.after_shedding(network, shed)
-  rules.is_valid(reduced)
-    and taps.settle(reduced) returns settled
-    and rules.has_no_trouble(reduced, shed, settled.solution)
-}
-
-// It sheds only what it may, that ends the trouble, and its numbers are those of doing so.
-pub spec fn is_plan_for(network: Network, found: Plan) -> Bool {
-  opaque
-
-  reduced = rules.after_shedding(network, found.loads)
-  rules.may_shed(network, found.loads)
-    and identical(found.shed_mw, rules.demand_mw(network, found.loads))
-    and rules.fits(reduced, found.solution)
-    and rules.has_true_connections(reduced, found.solution)
-    and rules.has_no_trouble(reduced, found.loads, found.solution)
-    and rules.is_valid(reduced)
-    and taps.settle(reduced) returns settled
-    and identical(found.solution, settled.solution)
-}
-
-// None of them could be put back by itself without trouble.
-pub spec fn needs_each(network: Network, shed: [Int]) -> Bool {
-  every i in 0..shed.size { not ends_trouble(network, shed.without(i)) }
 }
 
 pub fn can_shed(load: Load) -> Bool { load.shed_order > 0 and not load.is_off }
@@ -81,8 +51,8 @@ pub fn can_shed(load: Load) -> Bool { load.shed_order > 0 and not load.is_off }
 fn shed_until_saved(network: Network) -> Plan fails NoPlan {
   proved require rules.is_valid(network)
 
-  claim if succeeds { is_plan_for(network, result) }
-  claim if ends_trouble(network, []) { succeeds and result.loads.is_empty() }
+  claim if succeeds { rules.is_plan_for(network, result) }
+  claim if rules.ends_trouble(network, []) { succeeds and result.loads.is_empty() }
 
   var left = in_order(network.loads), shed = List<Int>()
   loop {
@@ -90,7 +60,7 @@ fn shed_until_saved(network: Network) -> Plan fails NoPlan {
     invariant every load in left { not shed.has(load) }
 
     // Nothing is shed unless there was trouble at the start.
-    invariant shed.is_empty() or not ends_trouble(network, [])
+    invariant shed.is_empty() or not rules.ends_trouble(network, [])
 
     match try_shedding(network, shed) {
       :saved(found) => return found
@@ -122,19 +92,19 @@ fn in_order(loads: [Load]) -> List<Int> {
 
 // One load's return can make room for another's, so it goes on until a pass puts none back.
 fn put_back(network: Network, take best: Plan) -> Plan {
-  proved require rules.is_valid(network), is_plan_for(network, best)
+  proved require rules.is_valid(network), rules.is_plan_for(network, best)
 
-  claim is_plan_for(network, result) and needs_each(network, result.loads)
+  claim rules.is_plan_for(network, result) and rules.needs_each(network, result.loads)
   claim result.loads.size <= (old best).loads.size
 
   loop {
     count = best.loads.size
     for i in reverse 0..count {
-      invariant is_plan_for(network, best) and i <= best.loads.size <= count
+      invariant rules.is_plan_for(network, best) and i <= best.loads.size <= count
 
       // Until this pass puts a load back, each one that it has tried is needed.
       invariant if best.loads.size == count {
-        every j in i..count { not ends_trouble(network, best.loads.without(j)) }
+        every j in i..count { not rules.ends_trouble(network, best.loads.without(j)) }
       }
 
       var fewer = copy best.loads
@@ -150,8 +120,8 @@ fn put_back(network: Network, take best: Plan) -> Plan {
 fn try_shedding(network: Network, shed: [Int]) -> Outcome {
   proved require rules.is_valid(network), rules.may_shed(network, shed)
 
-  claim (result is :saved(_)) == ends_trouble(network, shed)
-  claim if result is :saved(found) { found.loads == shed and is_plan_for(network, found) }
+  claim (result is :saved(_)) == rules.ends_trouble(network, shed)
+  claim if result is :saved(found) { found.loads == shed and rules.is_plan_for(network, found) }
 
   var reduced = copy network, shed_mw = 0.0
   for i, load in shed {

@@ -49,7 +49,9 @@ fn lost_demand_mw(network: Network, before: Solution, after: Solution) -> F64? {
 
   claim (result is not none) == rules.loses_demand(network, before, after)
   claim if result is some(mw) { identical(mw, rules.lost_mw(before, after)) }
-  claim if result is some(mw) and serves_finite_mw(before) and serves_finite_mw(after) { mw >= 0.0 }
+  claim if result is some(mw) and rules.serves_finite_mw(before) and rules.serves_finite_mw(after) {
+    mw >= 0.0
+  }
 
   var lost_mw = 0.0
   for i, served in after.served { lost_mw += max(before.served[i].mw - served.mw, 0.0) }

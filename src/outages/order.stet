@@ -5,7 +5,7 @@ part of outages
 // By severity, then by lost demand, stress, highest loading and position. Of the unsolved, those
 // with no plan are worst, and then those that shed the most.
 fn sort_worst_first(edit outages: List<Outage>) {
-  proved require every outage in outages { is_comparable(outage) }
+  proved require every outage in outages { rules.is_comparable(outage) }
   proved require every j, later in outages {
     every i in 0..j { outages[i].branch < later.branch }
   }

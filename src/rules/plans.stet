@@ -2,6 +2,36 @@
 
 part of rules
 
+// Without these loads the network has a solution, in which no island is in trouble.
+pub spec fn ends_trouble(network: Network, shed: [Int]) -> Bool {
+  opaque
+
+  reduced = after_shedding(network, shed)
+  is_valid(reduced)
+    and taps.settle(reduced) returns settled
+    and has_no_trouble(reduced, shed, settled.solution)
+}
+
+// The plan sheds only what it may, that ends the trouble, and its numbers are those of doing so.
+pub spec fn is_plan_for(network: Network, found: Plan) -> Bool {
+  opaque
+
+  reduced = after_shedding(network, found.loads)
+  may_shed(network, found.loads)
+    and identical(found.shed_mw, demand_mw(network, found.loads))
+    and fits(reduced, found.solution)
+    and has_true_connections(reduced, found.solution)
+    and has_no_trouble(reduced, found.loads, found.solution)
+    and is_valid(reduced)
+    and taps.settle(reduced) returns settled
+    and identical(found.solution, settled.solution)
+}
+
+// None of the loads could be put back by itself without trouble.
+pub spec fn needs_each(network: Network, shed: [Int]) -> Bool {
+  every i in 0..shed.size { not ends_trouble(network, shed.without(i)) }
+}
+
 // The network with those loads disconnected, and nothing else changed.
 pub spec fn after_shedding(network: Network, shed: [Int]) -> Network {
   claim if is_valid(network) { is_valid(result) }

@@ -15,6 +15,16 @@ pub spec fn is_complete(network: Network, outages: [Outage]) -> Bool {
     }
 }
 
+// None of the numbers that it's sorted by is NaN.
+pub spec fn is_comparable(outage: Outage) -> Bool {
+  impact =
+    outage.impact else return outage.severity is :unsolved and (outage.shed_mw else 0.0) >= 0.0
+  outage.severity is not :unsolved
+    and impact.lost_mw >= 0.0
+    and impact.stress >= 0.0
+    and (impact.highest_loading?.value else 0.0) >= 0.0
+}
+
 // Each outage is worse than all that follow it.
 pub spec fn is_worst_first(outages: [Outage]) -> Bool {
   every j, later in outages {
@@ -59,6 +69,33 @@ spec fn gravity(severity: Severity) -> Int {
   }
 }
 
+// The outage is judged by the network with its branch open, once the taps have come to rest.
+pub spec fn is_judged_by_trial(outage: Outage, network: Network, before: Solution) -> Bool {
+  opaque
+
+  trial = without(network, outage.branch)
+  if not is_valid(trial) { return false }
+  if taps.settle(trial) returns settled {
+    is_fair(outage, network, before, settled.solution) and taps.has_solutions_ahead(trial)
+  } else {
+    taps.settle(trial) fails _ and is_fair(outage, network, before, none)
+  }
+}
+
+// Only an unsolved outage has a `shed_mw`, which is that of the plan with its branch open.
+pub spec fn reports_its_plan(outage: Outage, network: Network) -> Bool {
+  if outage.severity is not :unsolved { return outage.shed_mw is none }
+  is_planned_mw(outage.shed_mw, without(network, outage.branch))
+}
+
+pub spec fn is_planned_mw(shed_mw: F64?, trial: Network) -> Bool {
+  opaque
+
+  is_valid(trial)
+    and (if shedding.plan(trial) returns plan { identical(shed_mw, plan.shed_mw) })
+    and if shedding.plan(trial) fails _ { shed_mw is none }
+}
+
 // An outage is blamed for the harm that it does, and for no other.
 pub spec fn is_fair(outage: Outage, network: Network, before: Solution, found: Solution?) -> Bool {
   opaque
@@ -85,6 +122,10 @@ pub spec fn lost_mw(before: Solution, after: Solution) -> F64 {
   range_list(0, before.served.size).sum(i => {
     max(before.served[i].mw - (after.served.get(i)?.mw else 0.0), 0.0)
   })
+}
+
+pub spec fn serves_finite_mw(solution: Solution) -> Bool {
+  every power in solution.served { power.mw.is_finite() }
 }
 
 // A connected town goes dark, whatever it wants, or the loads lose more than a kilowatt in all.
