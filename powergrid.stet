@@ -65,11 +65,11 @@ export fn Grid.solve(edit self) -> Solution fails NoSolution {
 
   // There's no solution if the taps would step to positions with none, and only then.
   claim if succeeds {
-    taps.has_solutions_ahead(old @network) and taps.has_solutions_ahead(@network)
+    rules.has_solutions_ahead(old @network) and rules.has_solutions_ahead(@network)
   }
 
-  claim if fails { taps.has_failure_ahead(old @network) }
-  claim if fails why { taps.is_reason_for(old @network, why) }
+  claim if fails { rules.has_failure_ahead(old @network) }
+  claim if fails why { rules.is_reason_for(old @network, why) }
 
   // The taps are left at rest, and taps at rest don't move.
   claim if succeeds { taps.is_at_rest(@network) }
@@ -158,7 +158,7 @@ export fn Grid.rank_outages(self) -> List<Outage> fails NoSolution {
   claim if succeeds {
     every outage in result {
       outage.severity is :unsolved
-        or taps.has_solutions_ahead(rules.without(@network, outage.branch))
+        or rules.has_solutions_ahead(rules.without(@network, outage.branch))
     }
   }
 

@@ -6,10 +6,13 @@ part rules/branches, rules/connections, rules/impact, rules/partners, rules/plan
 part rules/ranking, rules/stepping, rules/switching, rules/validity
 
 import ./actions { Action, Demand, Schedule, TapSetting }
+import ./flow
 import ./network { Branch, Bus, Generator, Invalid, Load, Network, Transformer }
 import ./outages { Impact, Outage, Reading, Severity }
 import ./shedding { Plan }
-import ./solution { BranchResult, BusResult, GeneratorResult, Power, Solution, TapState }
+import ./solution {
+  BranchResult, BusResult, GeneratorResult, NoSolution, Power, Solution, TapState,
+}
 import ./taps
 
 // All that a solution promises about its network.

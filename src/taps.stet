@@ -12,7 +12,7 @@ part taps/ahead, taps/resting
 
 import ./flow
 import ./network { Branch, Network, Transformer }
-import ./rules
+import ./rules { Rounds }
 import ./solution { NoSolution, Solution }
 import ./tap_changer
 
@@ -47,12 +47,12 @@ pub fn settle(network: Network) -> Settled fails NoSolution {
 
   // No tap is stopped short of positions with no solution.
   claim if succeeds {
-    has_solutions_ahead(network) and has_solutions_ahead(result.network)
+    rules.has_solutions_ahead(network) and rules.has_solutions_ahead(result.network)
   }
 
-  claim if fails { has_failure_ahead(network) }
+  claim if fails { rules.has_failure_ahead(network) }
   claim if is_at_rest(network) { succeeds }
-  claim if fails why { is_reason_for(network, why) }
+  claim if fails why { rules.is_reason_for(network, why) }
 
   var start = copy network, run = run_rounds(network)
   while run.is_cut_short and positions_of(run.settled.network) != positions_of(start) {
@@ -62,7 +62,7 @@ pub fn settle(network: Network) -> Settled fails NoSolution {
     invariant if is_at_rest(network) { identical(start, network) }
 
     // Each run ends at positions that the taps would reach from where they first were.
-    invariant leads_to(network, run.settled.network)
+    invariant rules.leads_to(network, run.settled.network)
 
     start = run.settled.network
     proof runs_join(network, start)
@@ -92,13 +92,16 @@ fn run_rounds(network: Network) -> Run fails NoSolution {
   claim if succeeds and has_stopped(network) { identical(result.settled.network, network) }
   claim if has_stopped(network) { succeeds }
   claim if succeeds {
-    has_solutions_ahead(network) and leads_to(network, result.settled.network)
+    rules.has_solutions_ahead(network) and rules.leads_to(network, result.settled.network)
   }
 
-  claim if succeeds { result.is_cut_short or not has_failure_ahead(network) }
-  claim if succeeds { is_solvable(network) and is_solvable(result.settled.network) }
-  claim if fails { has_failure_ahead(network) }
-  claim if fails why { is_reason_for(network, why) }
+  claim if succeeds { result.is_cut_short or not rules.has_failure_ahead(network) }
+  claim if succeeds {
+    rules.is_solvable(network) and rules.is_solvable(result.settled.network)
+  }
+
+  claim if fails { rules.has_failure_ahead(network) }
+  claim if fails why { rules.is_reason_for(network, why) }
 
   proof same_positions(network, network)
   proof is_ahead(network, Rounds { count: 0 })
@@ -106,7 +109,7 @@ fn run_rounds(network: Network) -> Run fails NoSolution {
   for round in 0..max_rounds {
     invariant visits.size == round
     invariant identical(current.solution, flow.solve(current.network))
-    invariant every visit in visits { are_allowed(network, visit.positions) }
+    invariant every visit in visits { rules.are_allowed(network, visit.positions) }
 
     // The taps are where the rounds so far have led.
     invariant is_trail(network, visits)
@@ -179,12 +182,6 @@ fn is_better(a: Visit, b: Visit) -> Bool {
   a.error < b.error or (a.error == b.error and a.positions < b.positions)
 }
 
-spec fn are_allowed(network: Network, positions: [i8]) -> Bool {
-  positions.size == network.branches.size and every i, branch in network.branches {
-    rules.may_move_to(branch, positions[i]) and if branch.transformer is none { positions[i] == 0 }
-  }
-}
-
 // A line counts as being at 0.
 fn positions_of(network: Network) -> List<i8> {
   network.branches.map(branch => branch.transformer?.position else 0)
@@ -207,7 +204,7 @@ fn total_error(current: Settled) -> F64 {
 }
 
 fn solve_at(network: Network, positions: [i8]) -> Settled fails NoSolution {
-  proved require rules.is_valid(network), are_allowed(network, positions)
+  proved require rules.is_valid(network), rules.are_allowed(network, positions)
 
   claim if succeeds { identical(result.solution, flow.solve(result.network)) }
   claim if succeeds { rules.only_taps_moved(network, result.network) }
@@ -219,7 +216,7 @@ fn solve_at(network: Network, positions: [i8]) -> Settled fails NoSolution {
   claim if succeeds { positions_of(result.network) == positions }
   claim rules.is_valid(with_positions(network, positions))
   claim fails == is_unsolvable(network, positions)
-  claim if fails why { is_reason_for(with_positions(network, positions), why) }
+  claim if fails why { rules.is_reason_for(with_positions(network, positions), why) }
 
   var moved = copy network
   for i, edit branch in moved.branches {

@@ -76,7 +76,7 @@ pub spec fn is_judged_by_trial(outage: Outage, network: Network, before: Solutio
   trial = without(network, outage.branch)
   if not is_valid(trial) { return false }
   if taps.settle(trial) returns settled {
-    is_fair(outage, network, before, settled.solution) and taps.has_solutions_ahead(trial)
+    is_fair(outage, network, before, settled.solution) and has_solutions_ahead(trial)
   } else {
     taps.settle(trial) fails _ and is_fair(outage, network, before, none)
   }

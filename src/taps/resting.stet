@@ -1,4 +1,6 @@
 // Why taps that have come to rest don't move again.
+//
+// These terms are about the module's own rounds and its private types, so they aren't in rules/.
 
 part of taps
 
