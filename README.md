@@ -1,41 +1,65 @@
 # powergrid
-A library for a grid operators' training simulator in C. It solves the AC power flow within the generators' limits, steps automatic transformer taps, ranks which single line failure would hurt most, and says which loads to shed to save the grid.
+This library is the solver for a grid operators' training simulator in C. The simulator gives it a made-up network of buses, lines, transformers, generators and loads, and then each switching action. The library solves the AC power flow within the generators' limits, steps the automatic transformer taps, and returns the voltages and loadings. On request, it ranks which single failure would hurt most, or says which loads to shed to save the grid.
 
-## Building and calling it
-```sh
-stet release powergrid.stet --lib c -o out
-cc -O2 -iquote out hosts/c/lesson.c out/libpowergrid.a -pthread -lm -o out/lesson
-out/lesson
-```
-That plays a lesson in which a line is opened on a hot afternoon, and ends with two shedding plans. hosts/c/lesson.txt is what it prints, and out/powergrid.h describes every field. This is a smaller caller, which builds the same way:
+## Getting started
+You need `stet` and a C compiler. In this program, a plant feeds a town over two lines. It solves the grid, and then asks which line it would be worse to lose. Save it as example.c in this folder.
 ```c
 #include "powergrid.h"
 #include <stdio.h>
 
+static int report(powergrid_Text why) {
+  printf("%.*s\n", (int)why.size, why.data);
+  powergrid_drop_Text(&why);
+  return 1;
+}
+
+static int show(powergrid_Grid *grid) {
+  powergrid_SolutionOrNoSolution solved = powergrid_Grid_solve(grid);
+  if (solved.kind != powergrid_SolutionOrNoSolution_ok) return report(powergrid_NoSolution_message(&solved.failed));
+  printf("The town is at %.3f per unit.\n", solved.ok.buses.data[1].voltage);
+  for (int i = 0; i < 2; i++) printf("Line %d is %.0f%% loaded.\n", i, 100 * solved.ok.branches.data[i].loading);
+  powergrid_drop_Solution(&solved.ok);
+
+  powergrid_OutageListOrNoSolution ranked = powergrid_Grid_rank_outages(grid);
+  if (ranked.kind != powergrid_OutageListOrNoSolution_ok) return report(powergrid_NoSolution_message(&ranked.failed));
+  printf("Losing line %d would hurt most.\n", (int)ranked.ok.data[0].branch);
+  powergrid_drop_OutageList(&ranked.ok);
+  return 0;
+}
+
 int main(void) {
-  powergrid_Bus buses[] = {{.min_voltage = 0.95, .max_voltage = 1.05}, {.min_voltage = 0.95, .max_voltage = 1.05}};
-  powergrid_Branch line = {.from = 0, .to = 1, .resistance = 0.01, .reactance = 0.1, .rating_mva = 100};
+  powergrid_Bus bus = {.min_voltage = 0.95, .max_voltage = 1.05}, buses[] = {bus, bus};
+  powergrid_Branch lines[] = {{.from = 0, .to = 1, .resistance = 0.02, .reactance = 0.2, .rating_mva = 50},
+                              {.from = 0, .to = 1, .resistance = 0.01, .reactance = 0.1, .rating_mva = 100}};
   powergrid_Generator plant = {.bus = 0, .max_mw = 200, .min_mvar = -50, .max_mvar = 50, .target_voltage = 1};
-  powergrid_Load town = {.bus = 1, .mw = 50, .mvar = 10};
-  powergrid_Network network = {.base_mva = 100, .buses = {buses, 2, 0}, .branches = {&line, 1, 0},
+  powergrid_Load town = {.bus = 1, .mw = 60, .mvar = 10};
+  powergrid_Network network = {.base_mva = 100, .buses = {buses, 2, 0}, .branches = {lines, 2, 0},
                                .generators = {&plant, 1, 0}, .loads = {&town, 1, 0}};
 
   powergrid_GridOrInvalid grid = powergrid_Grid_new(&network);
-  if (grid.kind != powergrid_GridOrInvalid_ok) return 1;
-
-  powergrid_SolutionOrNoSolution solved = powergrid_Grid_solve(&grid.ok);
-  if (solved.kind == powergrid_SolutionOrNoSolution_ok) {
-    printf("The town is at %.3f per unit\n", solved.ok.buses.data[1].voltage);  // 0.984
-    powergrid_drop_Solution(&solved.ok);
-  } else {
-    powergrid_Text why = powergrid_NoSolution_message(&solved.failed);
-    printf("%.*s\n", (int)why.size, why.data);
-    powergrid_drop_Text(&why);
-  }
-
+  if (grid.kind != powergrid_GridOrInvalid_ok) return report(powergrid_Invalid_message(&grid.failed));
+  int status = show(&grid.ok);
   powergrid_drop_Grid(&grid.ok);
+  return status;
 }
 ```
+Build the library, and then compile and run the program. The first command also proves the claims and runs the tests, which takes a few minutes the first time.
+```sh
+stet release powergrid.stet --lib c -o out
+cc -O2 -iquote out example.c out/libpowergrid.a -pthread -lm -o out/example
+out/example
+```
+It prints this:
+```text
+The town is at 0.988 per unit.
+Line 0 is 41% loaded.
+Line 1 is 41% loaded.
+Losing line 1 would hurt most.
+```
+For a longer example, compile hosts/c/lesson.c in the same way. It plays a lesson in which a line is opened on a hot afternoon, and ends with two shedding plans. It prints what's in hosts/c/lesson.txt.
+
+## The calls
+The header, out/powergrid.h, describes every field.
 
 | `powergrid_…` | What it does |
 |-|-|
