@@ -72,7 +72,7 @@ The header, out/powergrid.h, describes every field.
 | `Grid_snapshot` | Returns the network as it stands, for `Grid_new` to restore |
 | `Invalid_message`, `NoSolution_message`, `NoPlan_message` | Put a failure into a sentence |
 
-Power is in MW and MVAr, and voltages and impedances are per unit. Parts are named by their positions in the network's lists. A load's `shed_order` is 0 if its initializer leaves it out, so a caller that sets fields one by one has to set that too. Check each result's `kind`, and free its `ok` with the matching `powergrid_drop_…`. Threads may share a grid, except while `apply` or `solve` runs. An action's `kind` has to be one of the header's constants: any other aborts the caller, as a panic does.
+Power is in MW and MVAr, and voltages and impedances are per unit. Parts are named by their positions in the network's lists. A load's `shed_order` is 0 if its initializer leaves it out, so a caller that sets fields one by one has to set that too. Check each result's `kind`, and free its `ok` with the matching `powergrid_drop_…`. Threads may share a grid, except while `apply` or `solve` runs.
 
 ## How it decides
 - **The method** is Newton-Raphson with sparse LU, one island at a time. There's no slack bus: generators share any imbalance in proportion to the room that each has left. One that reaches an MVAr limit lets its voltage go.
@@ -83,24 +83,13 @@ Power is in MW and MVAr, and voltages and impedances are per unit. Parts are nam
 - **Lost demand.** An outage is `loses_demand` if a connected town goes dark, even one that wants nothing, or if the loads lose more than 0.001 MW in all. What one load gains doesn't offset what another loses. Any other solved outage reports exactly 0 MW lost.
 - **Limits.** A voltage is outside its limits when it's more than 0.00001 per unit beyond one, and a branch is overloaded when its loading is above 1.00001. Anything nearer adds nothing to the stress. Anything further is measured from the limit itself.
 
-| Buses | Branches | `solve` | `rank_outages` |
-|-:|-:|-:|-:|
-| 108 | 135 | 0.5 ms | 0.03 s |
-| 300 | 390 | 3 ms | 0.4 s |
-| 1,045 | 1,395 | 12 ms | 9 s |
-| 2,133 | 2,873 | 70 ms | 84 s |
-
-Those times are from hosts/c/large.c, on one core.
-
 ## Which plants trip
 An island has a surplus when its running plants' minimums come to more than its demand and losses. While it has one, plants with a minimum above 0 trip one at a time, and each is chosen like this:
 1. The island can spare a plant if the others' maximums cover its demand and losses. Choose among those that it can spare, or among all if it can spare none.
 2. Of those whose trip ends the surplus, take the one with the smallest minimum. If no trip ends it, take the largest minimum.
 3. A tie goes to the smaller maximum, and then to the earlier generator.
 
-**This can miss a better set.** With fixed plants of 50, 30 and 30 MW, tripping both small ones would serve a town of 50 MW. But the large one trips first, and then a small one, and the town gets 30. The rule also goes by MW alone, so it can trip a plant whose MVAr were needed, and leave no solution.
-
-The losses that count are those after the trip. On an island with up to six plants that could trip, they're found by solving without each. With more, generous estimates rule most plants out first. On random islands, those changed the choice in 1 of 100,000, or 1 of 400 with very lossy lines. If the trips then cut a town, it looks again for one trip that would serve the whole island. Each trip costs about one more solve of the island, and the estimates about ten in all at 80 plants.
+The losses that count are those after the trip. On an island with up to six plants that could trip, they're found by solving without each. With more, generous estimates rule most plants out first. If the trips then cut a town, it looks again for one trip that would serve the whole island.
 
 ## Bringing a transformer back
 A transformer comes back when `close_branch` or `release_tap` makes it both closed and automatic, and it wasn't both just before. Its tap then takes its partner's position at once, so a snapshot shows it before any solve. A tap that was set by hand stays where it is until it's released.
@@ -123,18 +112,46 @@ High voltage isn't trouble, nor is a dark island with nothing shed. The loads ar
 2. If there's none left, fail with `NoPlan`, which names the first bus of the first island still in trouble.
 3. Once trouble ends, go back through the shed loads, from the last that was shed, and put back each whose return leaves no trouble. Repeat until a pass puts none back.
 
-**This can shed more than the least possible, and can miss a set that would work.** That matters most when the load at fault is late in the order. Shedding all that come before it can trip the plants, and then there's no plan, or one that sheds the whole island. On the 300-bus grid below with no town protected, the plan for one overloaded town that's last in order sheds all 75.
+## Known limits
+### Solving
+- **"No solution" means that none was found.** The search can miss one when generators with narrow MVAr ranges push against each other. On random networks that were known to have one, it missed at most 0.2% at ordinary loadings, and 3% to 5% of large ones that were heavily loaded. After a miss, an outage can be `unsolved`, or a plan can shed loads, for no real cause.
+- **One small island can leave the whole grid with no solution,** if it has a connected load and can't be solved. A village that's cut off with a plant that has no MVAr range is enough.
+- **Rounding can defeat the search** on a reactance as small as 1e-10, so give a closed breaker one of about 1e-6. A grid can have thousands of those. The tiny errors of hundreds of islands with loads can also add up to a `failed_check`.
+- **The search can end past voltage collapse though a stable state exists,** when weak lines have large capacitors. It then reports no solution.
+- **The test for collapse is a close guide, and no proof.** It counts the negative pivots of the equations. Two collapses could still hide each other if both fell on one bus's pivot, and a stable state could be refused, most likely on very resistive lines or at very low voltages.
+- **There can be more than one solution** when plants are at opposing MVAr limits, and those can be over 0.1 per unit apart. The same network always gives the same one, and nothing says that there's another.
 
-| Buses | Loads that can be shed | Plan, if the first in order is at fault | If the last is |
-|-:|-:|-:|-:|
-| 108 | 14 of 27 | 3 ms | 0.03 s |
-| 300 | 38 of 75 | 12 ms | 0.4 s |
-| 1,045 | 131 of 261 | 70 ms | 10 s |
-| 2,133 | 267 of 533 | 270 ms | 68 s |
+### Trips
+- **The rule can miss a better set.** With fixed plants of 50, 30 and 30 MW, tripping both small ones would serve a town of 50 MW. But the large one trips first, and then a small one, and the town gets 30.
+- **Sparing goes by MW alone,** so the rule can trip a plant whose MVAr were needed, and leave no solution.
+- **The order of the generators can change the answer,** since it settles the last tie.
+- **The estimates can pass over the right plant** when more than six could trip. On random islands, they changed the choice in 1 of 100,000, or 1 of 400 with very lossy lines.
 
-Those are also from hosts/c/large.c, on a machine that takes about twice the times in the first table. A plan costs a preview for each load that it sheds, and another for each in every pass that puts loads back. A preview is far slower when so little demand is left that many plants trip. So that plan which sheds all 75 towns takes a minute, and at 1,045 buses each of the last tries can take over 10 s.
+### Plans
+- **A plan can shed more than the least possible, and can miss a set that would work.** That matters most when the load at fault is late in the order. Shedding all that come before it can trip the plants, and then there's no plan, or one that sheds the whole island. On the 300-bus grid below with no town protected, the plan for one overloaded town that's last in order sheds all 75 towns.
+- **An empty plan doesn't mean that all is well.** A town can still be dark, or a voltage too high.
 
-The ranking makes a plan for each `unsolved` outage, which adds that plan's time, unless every load is protected. The grids in the first table have no such outage.
+### The ranking
+- **Earlier trouble can erase the order of the `unsolved` outages.** An outage's plan also has to end any trouble that was there before, on any island. Its `shed_mw` includes that, and is none if that trouble has no plan. So a slight overload in the live grid can make them all report the whole demand, and then they go by branch.
+- **In a shortage, a little more loss outranks an overload.** Any outage that adds to the losses is then `loses_demand`, and lost MW come before stress. So one that loses 0.5 MW and overloads a line comes after one that only loses 0.6 MW.
+
+### Calling from C
+- **An action's `kind` has to be one of the header's constants.** Any other aborts the caller.
+- **A panic would abort the caller too,** unless it uses `powergrid_TRY`.
+
+### Speed
+These times come from hosts/c/large.c, and were all measured together on one core of one machine. For the plans, half of the towns can be shed, and one of those overloads its transformer. For the last column, so little is wanted that about a fifth of the plants trip.
+
+| Buses | Branches | Towns | Solve | Ranking | Plan, if that town is first in order | Plan, if it's last | Solve with trips |
+|-:|-:|-:|-:|-:|-:|-:|-:|
+| 108 | 135 | 27 | 0.9 ms | 0.04 s | 2 ms | 0.02 s | 3 ms |
+| 300 | 390 | 75 | 4 ms | 0.5 s | 6 ms | 0.2 s | 29 ms |
+| 1,045 | 1,395 | 261 | 21 ms | 10 s | 37 ms | 5 s | 0.6 s |
+| 2,133 | 2,873 | 533 | 70 ms | 88 s | 150 ms | 36 s | 10 s |
+
+- **A solve is far slower when many plants trip.** Each trip costs about one more solve of the island, and the estimates about ten in all at 80 plants. At 1,045 buses and 15% of the demand or less, it can take 7 to 12 s to find that there's no solution.
+- **A plan costs a preview for each load that it sheds,** and another for each in every pass that puts loads back. Its last tries can be that slow, since so little demand is left. The plan above that sheds all 75 towns takes about 40 s.
+- **The ranking makes a plan for each `unsolved` outage,** unless every load is protected. The grids in the table have no such outage. With 43% more demand, the 300-bus grid has one, and its ranking takes 38 s if every town can be shed, or 1 s if none can.
 
 ## What's proved, checked and tested
 **Checked on every call.** The solver's arithmetic isn't proved. Each answer is checked instead, and one that fails is reported as no solution, unless darkening islands with no load mends it. It's proved that `solve` and `preview` return nothing that breaks these rules:
@@ -145,7 +162,7 @@ The ranking makes a plan for each `unsolved` outage, which adds that plan's time
 - A bus is live exactly when closed branches connect it to a running generator that can make MW.
 - No live bus is below 0.5 per unit.
 
-**Proved,** for every call that returns. The claims are in powergrid.stet and proved.stet, and their terms are in src/rules.stet, src/rules/, src/taps/ and src/shedding.stet. In these rules, "a solution" is one that the solver finds. If it misses one, an outage can be `unsolved`, or a plan can shed loads, for no real cause.
+**Proved,** for every call that returns. The claims are in powergrid.stet and proved.stet, and their terms are in src/rules.stet, src/rules/, src/taps/ and src/shedding.stet. In these rules, "a solution" is one that the solver finds.
 
 The grid:
 - `new` accepts exactly the valid networks, and otherwise names a part that's at fault. A grid stays valid whatever is done to it.
@@ -171,7 +188,7 @@ A plan:
 - Applying the actions and the plan's disconnections, and then solving, gives exactly the plan's solution. No island is in trouble in it.
 - It leaves no branch overloaded and no live bus below its minimum, by the margins, and no connected load dark that has a path to a shed one.
 - Each of its loads is named once, isn't protected, is connected after the actions, and couldn't be put back by itself without trouble. `shed_mw` is their demand after the actions.
-- If the actions leave no island in trouble, there's a plan, which is empty and has 0 MW. An empty plan doesn't mean that all is well: a town can still be dark, or a voltage too high.
+- If the actions leave no island in trouble, there's a plan, which is empty and has 0 MW.
 
 The ranking that `rank_outages` returns:
 - There's one exactly when the live grid has a solution. It has every closed branch once, in the whole order given above.
@@ -199,11 +216,5 @@ The ranking that `rank_outages` returns:
 - A plan's loads are the ones that the three steps choose, in their order, and `NoPlan` comes only when they say, with the right bus. A planner that gave up at any trouble would keep every rule above. Plans are compared with a slow model on random grids.
 - `shed_order` makes no difference to a solution, or to a solved outage.
 - A refusal gives the right flaw, a refused call gives the part and the flaw of its first senseless action, and a failure to solve names the right island.
-- Every call returns, and extreme numbers cause no panic. A panic would abort the caller, unless it uses `powergrid_TRY`.
+- Every call returns, and extreme numbers cause no panic.
 - C sees the same answers, from several threads too.
-
-"No solution" means that none was found. The search can miss one when generators with narrow MVAr ranges push against each other. On random networks that were known to have one, it missed at most 0.2% at ordinary loadings, and 3% to 5% of large ones that were heavily loaded. Rounding can also defeat it on a reactance as small as 1e-10, so give a closed breaker one of about 1e-6. A grid can have thousands of those.
-
-With large capacitors on weak lines, the search can end past voltage collapse though a stable state exists. It then reports no solution. It tells by counting the negative pivots of its equations, which is a close guide and no proof. Two collapses could still hide each other if both fell on one bus's pivot, and a stable state could be refused, most likely on very resistive lines or at very low voltages.
-
-Plants at opposing MVAr limits can allow more than one solution, and those can be over 0.1 per unit apart. The same network always gives the same one, and nothing says that there's another.
