@@ -74,14 +74,16 @@ The header, out/powergrid.h, describes every field.
 
 Power is in MW and MVAr, and voltages and impedances are per unit. Parts are named by their positions in the network's lists. A load's `shed_order` is 0 if its initializer leaves it out, so a caller that sets fields one by one has to set that too. Check each result's `kind`, and free its `ok` with the matching `powergrid_drop_…`. Threads may share a grid, except while `apply` or `solve` runs.
 
-## How it decides
-- **The method** is Newton-Raphson with sparse LU, one island at a time. There's no slack bus: generators share any imbalance in proportion to the room that each has left. One that reaches an MVAr limit lets its voltage go.
-- **The floor.** A state with a live bus below 0.5 per unit isn't a solution. The reason is `low_voltage`, or `tap_steps` if the taps led there.
-- **An island with no connected load** stays live if it can be solved. If it can't, or is below the floor, all its generators trip and it's dark, and the rest of the grid is solved.
-- **Taps** all take one step at a time, while their voltage is out of its band. If their positions ever repeat, they're left at the point of that cycle that's nearest their targets, and any that's out of its band is reported as `held`. If they step to positions with no solution, the grid has none, for `tap_steps`, and they stay where they were before the call.
-- **Outages** are ranked `unsolved`, `loses_demand`, `beyond_limits`, `isolates`, `harmless`. An `unsolved` one reports the `shed_mw` of the plan for opening its branch. Those with no plan come first, and then the most MW. The other kinds go by lost MW, then stress, then highest loading. A tie goes to the earlier branch. For the order alone, MW are rounded to 0.001, stress to 0.0001 and loading to 0.00001. A 10% overload adds 1 to the stress, as does a voltage that's 0.02 outside its limits, and twice as much adds 4.
-- **Lost demand.** An outage is `loses_demand` if a connected town goes dark, even one that wants nothing, or if the loads lose more than 0.001 MW in all. What one load gains doesn't offset what another loses. Any other solved outage reports exactly 0 MW lost.
-- **Limits.** A voltage is outside its limits when it's more than 0.00001 per unit beyond one, and a branch is overloaded when its loading is above 1.00001. Anything nearer adds nothing to the stress. Anything further is measured from the limit itself.
+## How a grid is solved
+The library uses Newton-Raphson with sparse LU, on one island at a time. There's no slack bus, so the generators share any imbalance in proportion to the room that each has left. One that reaches an MVAr limit lets its voltage go. If an island with a connected load can't be solved, even a load of 0 MW, the whole grid has no solution, and the failure names a bus on that island.
+
+**A state past voltage collapse isn't a solution,** even though its power adds up. In such a state, more current would deliver less power.
+
+**Nor is a state with a live bus below the floor of 0.5 per unit.** The floor is judged after any trips and cuts in demand, and changes none of them. The reason is `low_voltage`, even if a tap could have raised the voltage, or `tap_steps` if the taps led there. If the same solve also fails in some other way, that's the reason given.
+
+**An island with no connected load goes dark in place of any failure.** Its plants with a minimum above 0 always trip, and it stays live if the others can run it. If it can't be solved, is below the floor or fails the check of its answer, all its generators trip, even the condensers, which make no MW. That counts as a solution, so taps that stepped there stay there. The tiny errors of about a hundred such islands can add up, and if the grid only passes its check without them, they all go dark.
+
+**Automatic taps all take one step at a time,** while their voltage is out of its band. If their positions ever repeat, they're left at the point of that cycle that's nearest their targets, and any that's out of its band is reported as `held`. A tap is never held back from a step with no solution. If the taps step to such positions, whatever the cause, the grid has no solution, for `tap_steps`, and they stay where they were before the call. That goes for solving, previews and outages alike.
 
 ## Which plants trip
 An island has a surplus when its running plants' minimums come to more than its demand and losses. While it has one, plants with a minimum above 0 trip one at a time, and each is chosen like this:
@@ -97,6 +99,15 @@ A transformer comes back when `close_branch` or `release_tap` makes it both clos
 Its partner is another closed transformer, automatic or manual, with exactly the same `from`, `to`, `ratio` and `step`. If there are several, it's the earliest branch. If there's none, the tap stays where it is. If the partner's position is outside the tap's own range, the tap goes to the nearer end of that range.
 
 All this is judged as the network stands at that action, so earlier actions in the same call count, and later ones don't. It makes no difference whether the buses are live. Previews and shedding plans take these actions in the same way. Nothing else matches taps: a new grid keeps the positions that it's given, and solving steps each tap by its own target and deadband.
+
+## How outages are ranked
+The ranking tries losing each closed line and transformer. The kinds of outage, from the worst, are `unsolved`, `loses_demand`, `beyond_limits`, `isolates` and `harmless`.
+
+An `unsolved` outage reports the `shed_mw` of the plan for opening its branch. Those with no plan come first, and then those that shed the most. The other kinds go by lost MW, then stress, then highest loading. A tie goes to the earlier branch. For the order alone, MW are rounded to 0.001, stress to 0.0001 and loading to 0.00001.
+
+An outage is `loses_demand` if a connected town goes dark, even one that wants nothing, or if the loads lose more than 0.001 MW in all. What one load gains doesn't offset what another loses. Any other solved outage reports exactly 0 MW lost.
+
+A voltage is outside its limits when it's more than 0.00001 per unit beyond one, and a branch is overloaded when its loading is above 1.00001. Anything within those margins adds nothing to the stress, and anything further is measured from the limit itself. A 10% overload adds 1 to the stress, as does a voltage that's 0.02 outside its limits, and twice as much adds 4.
 
 ## Shedding plans
 A load whose `shed_order` is 0 is protected. The rest go lowest first, and a tie goes to the earlier load. Loads are shed whole, and only if they're connected after the actions. Solving and previews never shed by themselves.
@@ -133,7 +144,7 @@ High voltage isn't trouble, nor is a dark island with nothing shed. The loads ar
 
 ### The ranking
 - **Earlier trouble can erase the order of the `unsolved` outages.** An outage's plan also has to end any trouble that was there before, on any island. Its `shed_mw` includes that, and is none if that trouble has no plan. So a slight overload in the live grid can make them all report the whole demand, and then they go by branch.
-- **In a shortage, a little more loss outranks an overload.** Any outage that adds to the losses is then `loses_demand`, and lost MW come before stress. So one that loses 0.5 MW and overloads a line comes after one that only loses 0.6 MW.
+- **In a shortage, a little more loss outranks an overload.** Any outage that adds more than 0.001 MW to the losses is then `loses_demand`, and lost MW come before stress. So one that loses 0.5 MW and overloads a line comes after one that only loses 0.6 MW.
 
 ### Calling from C
 - **An action's `kind` has to be one of the header's constants.** Any other aborts the caller.
@@ -154,7 +165,10 @@ These times come from hosts/c/large.c, and were all measured together on one cor
 - **The ranking makes a plan for each `unsolved` outage,** unless every load is protected. The grids in the table have no such outage. With 43% more demand, the 300-bus grid has one, and its ranking takes 38 s if every town can be shed, or 1 s if none can.
 
 ## What's proved, checked and tested
-**Checked on every call.** The solver's arithmetic isn't proved. Each answer is checked instead, and one that fails is reported as no solution, unless darkening islands with no load mends it. It's proved that `solve` and `preview` return nothing that breaks these rules:
+Run `stet prove --thorough` to prove the claims, and `stet test --thorough --scripts` to run the tests.
+
+### Checked on every call
+The solver's arithmetic isn't proved. Each answer is checked instead, and one that fails is reported as no solution, unless darkening islands with no load mends it. It's proved that `solve` and `preview` return nothing that breaks these rules:
 - Generation matches the demand served plus the losses to within 1 kW, and MW and MVAr balance as closely at every bus.
 - A generator that's off or tripped makes nothing. Any other is running, and is within its MW and MVAr limits.
 - Of two generators at one bus whose MVAr ranges both include 0, one never gives MVAr while the other absorbs it.
@@ -162,9 +176,10 @@ These times come from hosts/c/large.c, and were all measured together on one cor
 - A bus is live exactly when closed branches connect it to a running generator that can make MW.
 - No live bus is below 0.5 per unit.
 
-**Proved,** for every call that returns. The claims are in powergrid.stet and proved.stet, and their terms are in src/rules.stet, src/rules/, src/taps/ and src/shedding.stet. In these rules, "a solution" is one that the solver finds.
+### Proved
+These rules are proved for every call that returns. The claims are in powergrid.stet and proved.stet. Their terms are in src/rules.stet and src/rules/, and those for taps at rest are in src/taps/resting.stet. In these rules, "a solution" is one that the solver finds.
 
-The grid:
+These rules are about the grid:
 - `new` accepts exactly the valid networks, and otherwise names a part that's at fault. A grid stays valid whatever is done to it.
 - Each action changes just what it names. `apply` is refused exactly when an action names a part or a tap that isn't there, or would leave the network invalid, whatever follows it in the call. So are previews and plans.
 - A transformer that comes back takes its partner's position, or the nearest in its own range, by the rule above. Apart from that, `set_tap` is the only action that moves a tap.
@@ -177,20 +192,20 @@ The grid:
 - Solving again with nothing changed moves no tap, and gives the same solution.
 - A preview gives the very solution or failure that `apply` and then `solve` would.
 
-A solution:
+These are about a solution:
 - It's the solver's answer for the grid as it now stands, with the taps where they were left.
 - Its totals are the sums of its lists, and `unserved_mw` is the demand that's switched on, less what's served.
 - Two buses have the same island exactly when closed branches connect them.
 - An open or dark branch carries nothing. Any other's loading is the current at its busier end, by the reported flows and voltages, and its tap's state fits the reported voltage.
 
-A plan:
+These are about a plan:
 - Actions are refused exactly as a preview refuses them.
 - Applying the actions and the plan's disconnections, and then solving, gives exactly the plan's solution. No island is in trouble in it.
 - It leaves no branch overloaded and no live bus below its minimum, by the margins, and no connected load dark that has a path to a shed one.
 - Each of its loads is named once, isn't protected, is connected after the actions, and couldn't be put back by itself without trouble. `shed_mw` is their demand after the actions.
 - If the actions leave no island in trouble, there's a plan, which is empty and has 0 MW.
 
-The ranking that `rank_outages` returns:
+These are about the ranking that `rank_outages` returns:
 - There's one exactly when the live grid has a solution. It has every closed branch once, in the whole order given above.
 - Each outage is judged by what a preview of opening that branch gives, and is `unsolved` exactly when that finds no solution.
 - An `unsolved` outage has the `shed_mw` of the plan for opening its branch, or none if there's no plan. Any other has none.
@@ -203,7 +218,7 @@ The ranking that `rank_outages` returns:
 
 `preview`, `plan_shedding` and `rank_outages` can't change the grid, because the compiler gives them only read access to it.
 
-**Only tested:**
+### Only tested
 - A solution is found when there is one. A solver that always gave up would keep every rule above.
 - The voltages and flows are right. They're compared with the published IEEE 14-bus solution, the two-bus formula, and random networks that are built from a known answer.
 - Closed breakers make no difference to a solution, on random networks and on a mesh with 2,790 of them.
