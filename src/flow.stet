@@ -11,7 +11,7 @@ import ./island_flow { IslandFlow }
 import ./islands { Island }
 import ./network { Branch, Network }
 import ./rules
-import ./solution { BranchResult, BusResult, GeneratorResult, NoSolution, Power, Reason, Solution }
+import ./solution { BranchResult, BusResult, GeneratorResult, NoSolution, Power, Solution }
 import ./tap_changer
 import ./trips
 
